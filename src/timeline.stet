@@ -1,0 +1,42 @@
+// Cuts time into cells at every release and deadline. Nothing arrives or falls due inside a cell,
+// so the cost of planning depends on the number of jobs and not on the number of ticks.
+
+import ./sharing { Need }
+
+pub type Tick = Int where it >= 0
+pub type Work = Int where it >= 0
+pub type JobId = Int
+
+// What's left of a job that was accepted.
+pub data Task { id: JobId, work: Work, release: Tick, deadline: Tick } where release < deadline
+
+// Cell `i` runs from `cuts[i]` to `cuts[i + 1]`. There's a need for each task, in the same order.
+pub data Timeline { cuts: List<Tick>, needs: List<Need> }
+
+pub fn Timeline.new(tasks: [Task]) -> Timeline {
+  var cuts = List<Tick>()
+  for task in tasks {
+    cuts.push(task.release)
+    cuts.push(task.deadline)
+  }
+
+  cuts.sort_by_int(tick => tick)
+  cuts.dedup()
+  needs = tasks.map(task => Need {
+    first: position(cuts, task.release),
+    end: position(cuts, task.deadline),
+    amount: task.work,
+  })
+
+  Timeline { cuts, needs }
+}
+
+pub fn Timeline.cell_count(self) -> Size { max(@cuts.size - 1, 0) }
+
+pub fn Timeline.ticks_in(self, cell: Size) -> Int { @cuts[cell + 1] - @cuts[cell] }
+
+fn position(cuts: [Tick], tick: Tick) -> Size {
+  at = cuts.partition_point(cut => cut < tick)
+  if cuts.get(at) != tick { panic("every release and deadline is a cut") }
+  at
+}
