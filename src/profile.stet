@@ -1,0 +1,54 @@
+// The ideal speed over time, before it's rounded to levels.
+
+import ./busiest { Tier, find_tiers }
+import ./fraction { Fraction }
+import ./timeline { JobId, Task, Tick, Timeline, Work }
+
+// The windows of `jobs` lie wholly between `start` and `end`, and they need `work` in all.
+pub data Interval { start: Tick, end: Tick, work: Work, jobs: List<JobId> } where start < end
+
+pub data Pace { start: Tick, end: Tick, speed: Fraction }
+
+// The paces are in order of time, and leave out idle time. With no jobs, `busiest` is none.
+pub data Profile { busiest: Interval?, paces: List<Pace> }
+
+// Returns the demand per tick.
+pub fn Interval.speed(self) -> Fraction { Fraction(@work, @end - @start) }
+
+// Returns the highest speed, which is 0 if there are no jobs.
+pub fn Profile.peak(self) -> Fraction { @busiest?.speed() else Fraction(0) }
+
+pub fn profile_of(tasks: [Task]) -> Profile {
+  line = Timeline(tasks)
+  tiers = find_tiers(line)
+  Profile { busiest: busiest_interval(tasks, line, tiers), paces: paces_of(line, tiers) }
+}
+
+// Returns the first unbroken run of the fastest tier. No job of that tier spans a gap in it, so
+// each run's own jobs account for its speed.
+pub fn busiest_interval(tasks: [Task], line: Timeline, tiers: [Tier]) -> Interval? {
+  cells = (try tiers.first()).cells
+  var size = 1
+  while size < cells.size and cells[size] == cells[0] + size { size += 1 }
+
+  (start, end) = (line.cuts[cells[0]], line.cuts[cells[0] + size])
+  inside = tasks.filter(task => start <= task.release and task.deadline <= end)
+  Interval { start, end, work: inside.sum(task => task.work), jobs: inside.map(task => task.id) }
+}
+
+fn paces_of(line: Timeline, tiers: [Tier]) -> List<Pace> {
+  var paces = List<Pace>()
+  for tier in tiers {
+    speed = Fraction(tier.work, tier.ticks)
+    for at, cell in tier.cells {
+      if at > 0 and tier.cells[at - 1] == cell - 1 {
+        paces[paces.size - 1].end = line.cuts[cell + 1]
+      } else {
+        paces.push(Pace { start: line.cuts[cell], end: line.cuts[cell + 1], speed })
+      }
+    }
+  }
+
+  paces.sort_by_int(pace => pace.start)
+  paces
+}
