@@ -1,0 +1,40 @@
+// The speeds that the worker may run at, in work per tick.
+
+pub type Speed = Int where it >= 0
+
+// `speeds` rises from 0, since the worker may always stop.
+pub type Levels { pub readonly speeds: List<Speed> }
+
+pub type BadLevels = no_positive_speed | negative_speed(Int)
+
+BadLevels is Shown {
+  fn text(self) -> LogLine {
+    match self {
+      :no_positive_speed => "the worker needs a speed above 0"
+      :negative_speed(speed) => "the speed {speed} is negative"
+    }
+  }
+}
+
+// The speeds may come in any order, and may repeat.
+pub fn Levels.new(permitted: [Int]) -> Levels fails BadLevels {
+  var speeds: List<Speed> = [0]
+  for speed in permitted {
+    if speed < 0 { fail :negative_speed(speed) }
+    if speed > 0 { speeds.push(speed) }
+  }
+
+  if speeds.size == 1 { fail :no_positive_speed }
+  speeds.sort()
+  Levels { speeds }
+}
+
+pub fn Levels.top(self) -> Speed { @speeds[@speeds.size - 1] }
+
+// Returns the fastest level that can't do `work` in `ticks`, and the slowest one that can.
+pub fn neighbors(levels: Levels, work: Int, ticks: Int) -> (Speed, Speed) {
+  require ticks > 0, 0 < work <= i128(levels.top()) * ticks
+
+  at = levels.speeds.partition_point(speed => i128(speed) * ticks < work)
+  (levels.speeds[at - 1], levels.speeds[at])
+}
