@@ -1,0 +1,65 @@
+import ./fraction { Fraction }
+import ./model { Sketch }
+
+type Level = Int where 1 <= it <= 60
+
+test "a job isn't cut where nothing changes for it" {
+  tasks: List<Task> = [
+    Task { id: 7, work: 4, release: 0, deadline: 4 },
+    Task { id: 8, work: 4, release: 1, deadline: 4 },
+  ]
+
+  var plan = Plan(tasks, Levels([2]))
+  expect plan.run_until(4) == [
+    Run { job: 7, speed: 2, start: Fraction(0), end: Fraction(2) },
+    Run { job: 8, speed: 2, start: Fraction(2), end: Fraction(4) },
+  ]
+}
+
+test "jobs are refused just when the model's peak is above the top" (
+  sketches: List<Sketch>,
+  top: Level,
+) {
+  tasks = model.tasks_of(sketches)
+  fits = model.ideal_speeds(tasks).all(speed => speed.compare(Fraction(top)) <= 0)
+  _ = Plan(tasks, Levels([top])) catch Overload(overload) {
+    Interval { start, end, work, .. } = overload.interval
+    expect not fits and work == model.work_inside(tasks, start, end) and work > top * (end - start)
+    return
+  }
+
+  expect fits
+}
+
+test "each job gets its work in its window, for the least energy that the levels allow" (
+  sketches: List<Sketch>,
+  lower: List<Level>,
+) {
+  tasks = model.tasks_of(sketches)
+  speeds = lower.map(level => Int(level)) + [0, 20 * tasks.size + 1].list()
+  var plan = Plan(tasks, Levels(speeds))
+  var done = List.filled(tasks.size, Fraction(0)), energy = Fraction(0), reached = Fraction(0)
+  for run in plan.run_until(model.horizon) {
+    expect speeds.has(run.speed) and run.start.compare(reached) >= 0
+    expect run.start.compare(Fraction(tasks[run.job].release)) >= 0
+    expect run.end.compare(Fraction(tasks[run.job].deadline)) <= 0
+    reached = run.end
+    done[run.job] = done[run.job].add(run.work())
+    energy = energy.add(run.ticks().mul(Fraction(run.speed.pow(3))))
+  }
+
+  expect done == tasks.map(task => Fraction(task.work))
+
+  var least = Fraction(0)
+  for ideal in model.ideal_speeds(tasks) { least = least.add(least_power(speeds, ideal)) }
+  expect energy == least
+}
+
+// If power is the cube of speed, the cheapest way to average `ideal` is on the straight line
+// between the levels on each side of it.
+fn least_power(speeds: [Int], ideal: Fraction) -> Fraction {
+  slow = speeds.filter(speed => Fraction(speed).compare(ideal) <= 0).max() else panic("0 is there")
+  fast = speeds.filter(speed => speed > slow).min() else panic("the top is above any demand")
+  slope = Fraction(fast.pow(3) - slow.pow(3), fast - slow)
+  Fraction(slow.pow(3)).add(ideal.sub(Fraction(slow)).mul(slope))
+}
