@@ -1,8 +1,115 @@
 // A deadline queue that also chooses the worker's speed, so that every job finishes on time at the
 // gentlest pace.
+//
+//     var queue = Queue(Levels([1, 2, 4]))
+//     backup = queue.submit(Job { work: 12, release: 0, deadline: 10 })
+//     for run in queue.advance_to(5) { … }
+//
+// The queue reads no clock and runs nothing itself. The caller chooses the units of work and time.
 
 pub module
 
+import ./src/blend
 import ./src/fraction
+import ./src/levels as speed_levels
+import ./src/plan { Plan }
+import ./src/profile
+import ./src/timeline { Task }
 
+pub type Speed = speed_levels.Speed
+
+pub type Work = timeline.Work
+
+pub type BadLevels = speed_levels.BadLevels
 pub type Fraction = fraction.Fraction
+pub type Interval = profile.Interval
+pub type JobId = timeline.JobId
+pub type Levels = speed_levels.Levels
+pub type Overload = plan.Overload
+pub type Pace = profile.Pace
+pub type Profile = profile.Profile
+pub type Run = blend.Run
+pub type Tick = timeline.Tick
+
+// Work that may start at `release`, may be interrupted, and has to be done by `deadline`.
+pub data Job { work: Int, release: Int, deadline: Int }
+
+pub type Refusal =
+  | overload(Overload)  // No schedule could stay under the top speed.
+  | no_work(Job)        // The work is 0 or less.
+  | no_time(Job)        // The deadline isn't after both the release and the present tick.
+  | too_much_work       // The unfinished work of all jobs wouldn't fit in an Int.
+
+Refusal is Shown {
+  fn text(self) -> LogLine {
+    match self {
+      :overload(Overload { interval, top_speed }) => "ticks {interval.start} to {interval.end} need a speed of {interval.speed()}, and the top speed is {top_speed}"
+      :no_work(job) => "a job's work has to be above 0, and isn't at {job.work}"
+      :no_time(job) => "no time is left between ticks {job.release} and {job.deadline}"
+      :too_much_work => "the unfinished work would be more than {Int.max_value()}"
+    }
+  }
+}
+
+pub type Queue { pub readonly levels: Levels, pub readonly now: Tick, next_id: JobId, plan: Plan }
+
+pub fn Queue.new(take levels: Levels, now: Tick = 0) -> Queue {
+  Queue { levels, now, next_id: 0, plan: Plan.empty() }
+}
+
+// Adds a job, replans all that's unfinished, and returns the job's id. A refusal changes nothing.
+pub fn Queue.submit(edit self, job: Job) -> JobId fails Refusal { @submit_all([job])[0] }
+
+// Adds all of the jobs or none, and returns their ids in the same order. It replans only once.
+pub fn Queue.submit_all(edit self, jobs: [Job]) -> List<JobId> fails Refusal {
+  var tasks = @unfinished(), ids = List<JobId>()
+  var total = tasks.sum(task => task.work)
+  for at, job in jobs {
+    release = max(job.release, @now)
+    if job.work <= 0 { fail :no_work(job) }
+    if job.deadline <= release { fail :no_time(job) }
+    total = total.checked_add(job.work) else fail :too_much_work
+
+    id = @next_id + at
+    tasks.push(Task { id, work: job.work, release, deadline: job.deadline })
+    ids.push(id)
+  }
+
+  @plan = Plan(tasks, @levels) catch overload { fail :overload(overload) }
+  @next_id += jobs.size
+  ids
+}
+
+// Moves the clock on, and returns what the worker has to do from the old `now` until `tick`. The
+// queue counts that work as done, so later arrivals can only change what comes after `tick`.
+pub fn Queue.advance_to(edit self, tick: Tick) -> List<Run> {
+  require tick >= @now
+
+  runs = @plan.run_until(tick)
+  @now = tick
+  runs
+}
+
+// Returns all that the worker will do from now on, if no more jobs arrive.
+pub fn Queue.upcoming(self) -> List<Run> {
+  var rehearsal = copy @plan
+  rehearsal.run_until(Int.max_value())
+}
+
+// Works out the ideal speeds for the unfinished work, before any rounding to levels.
+pub fn Queue.profile(self) -> Profile { profile.profile_of(@unfinished()) }
+
+// Returns the work that a job has left, which is 0 once it's done, or none if no job had that id.
+pub fn Queue.remaining(self, id: JobId) -> Int? {
+  if not (0 <= id < @next_id) { return none }
+
+  // The tasks are in order of id, and finished ones are dropped at each replanning.
+  at = @plan.tasks.partition_point(task => task.id < id)
+  if @plan.tasks.get(at) is some(task) and task.id == id { task.work } else { 0 }
+}
+
+fn Queue.unfinished(self) -> List<Task> {
+  @plan.tasks
+    .filter(task => task.work > 0)
+    .map(task => Task { ..task, release: max(task.release, @now) })
+}
