@@ -1,3 +1,6 @@
+import random
+import ./src/model { Sketch }
+
 fn described(runs: [Run]) -> List<Text> {
   runs.map(run => "job {run.job} at {run.speed}: {run.start}..{run.end}")
 }
@@ -69,4 +72,125 @@ test "the largest numbers stay exact" {
   var done = [Fraction(0), Fraction(0)]
   for run in queue.advance_to(most) { done[run.job] = done[run.job].add(run.work()) }
   expect done == [Fraction(most - 5), Fraction(5)]
+}
+
+type Pause = Int where 0 <= it <= 5
+type Step = submit(Sketch) | wait(Pause)
+
+// What a caller can know from the queue's answers alone: each job, with the work that it has left.
+type Ledger { queue: Queue, jobs: List<Task> = [] }
+
+fn Ledger.submit(edit self, sketch: Sketch) {
+  release = @queue.now + sketch.start
+  task = Task { id: @jobs.size, work: sketch.work, release, deadline: release + sketch.length }
+  known = @known() + [task]
+  before = copy @queue
+  id = @queue.submit(Job { work: task.work, release, deadline: task.deadline }) catch refusal {
+    :overload(Overload { interval, top_speed }) = refusal else panic("the job is well formed")
+    expect top_speed == @queue.levels.top()
+    expect interval.work == model.work_inside(known, interval.start, interval.end)
+    expect interval.work > top_speed * (interval.end - interval.start)
+    expect interval.jobs.has(task.id) and @queue == before
+    return
+  }
+
+  expect id == task.id
+  @jobs.push(task)
+}
+
+fn Ledger.wait(edit self, ticks: Int) {
+  until = @queue.now + ticks
+  var reached = Fraction(@queue.now), done = Map<JobId, Fraction>()
+  for run in @queue.advance_to(until) {
+    expect run.speed > 0 and @queue.levels.speeds.has(run.speed)
+    expect reached.compare(run.start) <= 0 and run.start.compare(run.end) < 0
+    expect run.start.compare(Fraction(@jobs[run.job].release)) >= 0
+    expect run.end.compare(Fraction(min(@jobs[run.job].deadline, until))) <= 0
+    reached = run.end
+    done[run.job] = run.work().add(done.get(run.job) else Fraction(0))
+  }
+
+  for edit job in @jobs {
+    left = @queue.remaining(job.id) else panic("the queue gave this id")
+    expect Fraction(job.work - left) == (done.get(job.id) else Fraction(0))
+    expect left == 0 or until < job.deadline
+    job.work = left
+  }
+}
+
+fn Ledger.known(self) -> List<Task> {
+  @jobs
+    .filter(job => job.work > 0)
+    .map(job => Task { ..job, release: max(job.release, @queue.now) })
+}
+
+fn Ledger.check_peak(self) {
+  known = @known()
+  var peak = (0, 1)
+  for start in @queue.now..@queue.now + model.horizon {
+    for end in start + 1..=@queue.now + model.horizon {
+      work = model.work_inside(known, start, end)
+      if work * peak.1 > peak.0 * (end - start) { peak = (work, end - start) }
+    }
+  }
+
+  expect @queue.profile().peak() == Fraction(peak.0, peak.1)
+}
+
+test "the rules hold through any arrivals and pauses" (steps: List<Step>) {
+  var ledger = Ledger { queue: Queue(Levels([2, 3, 7, 12])) }
+  for step in steps {
+    match step {
+      :submit(sketch) => ledger.submit(sketch)
+      :wait(ticks) => ledger.wait(ticks)
+    }
+
+    ledger.check_peak()
+  }
+
+  ledger.wait(model.horizon)
+}
+
+test "the rules hold through a long run that replans on every tick" {
+  var ledger = Ledger { queue: Queue(Levels([2, 7, 12])) }, rng = random.new(1)
+  for _ in 0..600 {
+    ledger.submit(Sketch {
+      start: rng.below(4),
+      length: 1 + rng.below(12),
+      work: 1 + rng.below(20),
+    })
+
+    ledger.wait(1)
+    ledger.check_peak()
+  }
+
+  ledger.wait(model.horizon)
+  expect 300 < ledger.jobs.size < 600
+}
+
+test "advancing in steps does just what was announced" (
+  sketches: List<Sketch>,
+  pauses: List<Pause>,
+) {
+  var queue = Queue(Levels([2, 3, 7, 20 * sketches.size]))
+  _ = queue.submit_all(sketches.map(sketch => Job {
+    work: sketch.work,
+    release: sketch.start,
+    deadline: sketch.start + sketch.length,
+  }))
+
+  announced = queue.upcoming()
+
+  var pieces = List<Run>(), joined = List<Run>()
+  for ticks in pauses { pieces.append(queue.advance_to(queue.now + ticks)) }
+  for run in pieces + queue.upcoming() {
+    if joined.last() is some(last)
+        and (last.job, last.speed, last.end) == (run.job, run.speed, run.start) {
+      joined[joined.size - 1].end = run.end
+    } else {
+      joined.push(run)
+    }
+  }
+
+  expect joined == announced
 }
