@@ -3,6 +3,8 @@
 // The faster level comes first, which leaves more room for jobs that haven't arrived yet. The
 // change of level may fall inside a tick, but the work that's done by the end of any tick is whole.
 
+part proofs/blend
+
 import ./fraction { Fraction }
 import ./levels { Levels, Speed, neighbors }
 import ./timeline { JobId, Tick, Work }
@@ -20,12 +22,18 @@ pub fn Run.ticks(self) -> Fraction { @end.sub(@start) }
 pub fn Run.work(self) -> Fraction { @ticks().mul(Fraction(@speed)) }
 
 pub fn Blend.new(levels: Levels, start: Tick, end: Tick, work: Work) -> Blend {
+  claim result.start == start and result.end == end and result.work == work
+  claim result.uses_only(levels)
+
   (slow, fast) = neighbors(levels, work, end - start)
   Blend { start, end, work, slow, fast }
 }
 
 // Returns how much of the work is done when the clock reaches `tick`.
 pub fn Blend.work_by(self, tick: Tick) -> Work {
+  claim result <= @work
+  claim if tick >= @end { result == @work }
+
   if tick <= @start { return 0 }
   if tick >= @end { return @work }
   Int(min(i128(@fast) * (tick - @start), @work - i128(@slow) * (@end - tick)))
@@ -34,29 +42,99 @@ pub fn Blend.work_by(self, tick: Tick) -> Work {
 // Returns the runs that do the units `from..to` of the work. There are two if the level changes.
 pub fn Blend.runs(self, job: JobId, from: Work, to: Work) -> List<Run> {
   require from < to <= @work
+  claim do_exactly(result, to - from)
+  claim every run in result {
+    run.job == job and (run.speed == @fast or run.speed == @slow)
+  }
+
+  claim every run in result {
+    run.start.is_between(@start, @end) and run.end.is_between(@start, @end)
+  }
 
   // The fast part lasts `extra / gap` ticks, and so does `fast_work / gap` of the work.
   gap = @fast - @slow
   extra = @work - @slow * (@end - @start)
   fast_work = i128(@fast) * extra
   if i128(to) * gap <= fast_work {
-    return [Run { job, speed: @fast, start: @fast_moment(from), end: @fast_moment(to) }]
+    run = Run { job, speed: @fast, start: @fast_moment(from), end: @fast_moment(to) }
+    proof run_work(run, @start * @fast + from, @fast, @start * @fast + to, @fast, to - from, 1)
+    return [run]
   }
 
+  spec slow_origin = @end * @slow - @work
+  prove to >= extra
   if i128(from) * gap >= fast_work {
-    return [Run { job, speed: @slow, start: @slow_moment(from), end: @slow_moment(to) }]
+    prove from >= extra
+    run = Run { job, speed: @slow, start: @slow_moment(from), end: @slow_moment(to) }
+    proof run_work(run, slow_origin + from, @slow, slow_origin + to, @slow, to - from, 1)
+    return [run]
   }
 
   change = Fraction(i128(@start) * gap + extra, gap)
-  [
-    Run { job, speed: @fast, start: @fast_moment(from), end: change },
-    Run { job, speed: @slow, start: change, end: @slow_moment(to) },
-  ]
+  first = Run { job, speed: @fast, start: @fast_moment(from), end: change }
+  second = Run { job, speed: @slow, start: change, end: @slow_moment(to) }
+  proof ratio_is_between(first.end, @start * gap + extra, gap, @start, @end)
+  proof run_work(
+    first,
+    @start * @fast + from,
+    @fast,
+    @start * gap + extra,
+    gap,
+    fast_work - from * gap,
+    gap,
+  )
+  proof run_work(
+    second,
+    @start * gap + extra,
+    gap,
+    slow_origin + to,
+    @slow,
+    to * gap - fast_work,
+    gap,
+  )
+  proof works_add_up(first, second, fast_work - from * gap, to * gap - fast_work, gap, to - from)
+  [first, second]
 }
 
 // These return the moment when `done` units are done, if that's in the fast or the slow part.
-fn Blend.fast_moment(self, done: Work) -> Fraction { Fraction(i128(@start) * @fast + done, @fast) }
+fn Blend.fast_moment(self, done: Work) -> Fraction {
+  claim @fast > 0 and result.is_ratio(@start * @fast + done, @fast)
+  claim if done <= @work { result.is_between(@start, @end) } by {
+    ratio_is_between(result, @start * @fast + done, @fast, @start, @end)
+  }
+
+  Fraction(i128(@start) * @fast + done, @fast)
+}
 
 fn Blend.slow_moment(self, done: Work) -> Fraction {
-  Fraction(i128(@end) * @slow - (@work - done), @slow)
+  claim @slow > 0 and result.is_ratio(@end * @slow - @work + done, @slow)
+  claim if 0 <= @work - done <= @slow * (@end - @start) { result.is_between(@start, @end) } by {
+    ratio_is_between(result, @end * @slow - @work + done, @slow, @start, @end)
+  }
+
+  Fraction(i128(@end) * @slow - @work + done, @slow)
 }
+
+pub spec fn Blend.uses_only(self, levels: Levels) -> Bool {
+  levels.speeds.has(@slow) and levels.speeds.has(@fast)
+}
+
+// Says that speed times duration, added over one or two runs, is exactly `work`.
+spec fn do_exactly(runs: [Run], work: Int) -> Bool {
+  match runs {
+    [run] => run.scaled_work() == work * run.scale()
+    [a, b] =>
+      a.scaled_work() * b.scale() + b.scaled_work() * a.scale() == work * (a.scale() * b.scale())
+    else => false
+  }
+}
+
+// A run's work is `scaled_work() / scale()`.
+spec fn Run.scaled_work(self) -> Int {
+  @speed * (
+    @end.numerator.value() * @start.denominator.value()
+      - @start.numerator.value() * @end.denominator.value()
+  )
+}
+
+spec fn Run.scale(self) -> Int { @start.denominator.value() * @end.denominator.value() }
