@@ -12,7 +12,7 @@ pub module
 import ./src/blend
 import ./src/fraction
 import ./src/levels as speed_levels
-import ./src/plan { Plan }
+import ./src/plan { Plan, is_in_own_window, only_work_fell }
 import ./src/profile
 import ./src/timeline { Task }
 
@@ -52,6 +52,9 @@ Refusal is Shown {
 }
 
 pub type Queue { pub readonly levels: Levels, pub readonly now: Tick, next_id: JobId, plan: Plan }
+  // No job is ever late.
+  claim every task in @plan.tasks { task.work == 0 or @now < task.deadline }
+  claim @plan.uses_only(@levels)
 
 pub fn Queue.new(take levels: Levels, now: Tick = 0) -> Queue {
   Queue { levels, now, next_id: 0, plan: Plan.empty() }
@@ -62,9 +65,24 @@ pub fn Queue.submit(edit self, job: Job) -> JobId fails Refusal { @submit_all([j
 
 // Adds all of the jobs or none, and returns their ids in the same order. It replans only once.
 pub fn Queue.submit_all(edit self, jobs: [Job]) -> List<JobId> fails Refusal {
+  spec kept = (old self).unfinished()
+
+  claim if fails { identical(self, old self) }
+  claim if succeeds {
+    result.size == jobs.size
+      and @plan.tasks.size == kept.size + jobs.size
+      and @plan.tasks[..kept.size] == kept
+      and every at, job in jobs {
+        is_task_for(@plan.tasks[kept.size + at], job, result[at], @now)
+      }
+  }
+
   var tasks = @unfinished(), ids = List<JobId>()
   var total = tasks.sum(task => task.work)
   for at, job in jobs {
+    invariant ids.size == at and tasks.size == kept.size + at and tasks[..kept.size] == kept
+    invariant every i in 0..at { is_task_for(tasks[kept.size + i], jobs[i], ids[i], @now) }
+
     release = max(job.release, @now)
     if job.work <= 0 { fail :no_work(job) }
     if job.deadline <= release { fail :no_time(job) }
@@ -84,6 +102,10 @@ pub fn Queue.submit_all(edit self, jobs: [Job]) -> List<JobId> fails Refusal {
 // queue counts that work as done, so later arrivals can only change what comes after `tick`.
 pub fn Queue.advance_to(edit self, tick: Tick) -> List<Run> {
   require tick >= @now
+  claim @now == tick and @levels == old @levels and only_work_fell(old @plan.tasks, @plan.tasks)
+  claim every run in result {
+    is_in_own_window(run, old @plan.tasks) and @levels.speeds.has(run.speed)
+  }
 
   runs = @plan.run_until(tick)
   @now = tick
@@ -109,7 +131,21 @@ pub fn Queue.remaining(self, id: JobId) -> Int? {
 }
 
 fn Queue.unfinished(self) -> List<Task> {
+  // Replanning neither loses nor repeats work.
+  claim every id: JobId { work_of(result, id) == work_of(@plan.tasks, id) }
+
   @plan.tasks
     .filter(task => task.work > 0)
     .map(task => Task { ..task, release: max(task.release, @now) })
+}
+
+spec fn work_of(tasks: [Task], id: JobId) -> Int {
+  tasks.sum(task => if task.id == id { task.work } else { 0 })
+}
+
+spec fn is_task_for(task: Task, job: Job, id: JobId, now: Tick) -> Bool {
+  task.id == id
+    and task.work == job.work
+    and task.release == max(job.release, now)
+    and task.deadline == job.deadline
 }

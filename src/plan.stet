@@ -2,16 +2,23 @@
 
 import ./blend { Blend, Run }
 import ./busiest { Tier, find_tiers }
+import ./fraction { Fraction }
 import ./levels { Levels, Speed }
-import ./profile { Interval, busiest_interval }
-import ./sharing { Amount, share_out }
-import ./timeline { Task, Tick, Timeline, Work }
+import ./profile { Interval, busiest_interval, is_true_of }
+import ./sharing { Amount, Share, given, share_out }
+import ./timeline { JobId, Task, Tick, Timeline, Work }
 
 // The task at position `task` gets the units `from..to` of a blend's work.
 data Turn { task: Size, blend: Blend, from: Work, to: Work } where from < to <= blend.work
 
 // Each task has the work that's still to do, and `turns` does it, in order of time.
 pub type Plan { pub readonly tasks: List<Task>, turns: Deque<Turn> }
+  // Every task is planned exactly its work,
+  claim every at, task in @tasks { planned(@turns.items(), at) == task.work }
+  // inside its own window,
+  claim every turn in @turns.items() { turn.is_in_window(@tasks) }
+  // and no two turns overlap.
+  claim in_order(@turns.items())
 
 // The jobs in `interval` need more than `top_speed`.
 pub data Overload { interval: Interval, top_speed: Speed }
@@ -20,6 +27,13 @@ pub fn Plan.empty() -> Plan { Plan { tasks: [], turns: Deque() } }
 
 // The total work has to fit in an Int.
 pub fn Plan.new(take tasks: List<Task>, levels: Levels) -> Plan fails Overload {
+  claim if succeeds { result.tasks == old tasks and result.uses_only(levels) }
+  claim if fails Overload { interval, top_speed } {
+    top_speed == levels.top()
+      and is_true_of(interval, old tasks)
+      and interval.work > top_speed * (interval.end - interval.start)
+  }
+
   line = Timeline(tasks)
   tiers = find_tiers(line)
   if busiest_interval(tasks, line, tiers) is some(interval) {
@@ -33,7 +47,16 @@ pub fn Plan.new(take tasks: List<Task>, levels: Levels) -> Plan fails Overload {
   if sharing.unmet.any(amount => amount > 0) { panic("the ideal speeds leave no job short") }
 
   var turns = Deque<Turn>()
-  for share in sharing.shares {
+  for at, share in sharing.shares {
+    invariant turns.size == at
+    invariant every i in 0..at {
+      turns.items()[i].is_for(sharing.shares[i], line) and turns.items()[i].blend.uses_only(levels)
+    }
+
+    invariant every task in 0..tasks.size {
+      planned(turns.items(), task) == given(sharing.shares[..at], task)
+    }
+
     cell = share.cell
     blend = Blend(levels, line.cuts[cell], line.cuts[cell + 1], Int(quotas[cell]))
     turns.push_back(Turn { task: share.need, blend, from: Int(share.from), to: Int(share.to) })
@@ -64,9 +87,32 @@ fn whole_quotas(line: Timeline, tiers: [Tier]) -> List<Amount> {
 
 // Removes all that's planned before `tick`, counts it as done, and returns it.
 pub fn Plan.run_until(edit self, tick: Tick) -> List<Run> {
+  claim only_work_fell(old @tasks, @tasks)
+  claim every task in @tasks { task.work == 0 or tick < task.deadline }
+  claim every run in result { is_in_own_window(run, old @tasks) }
+  claim every levels: Levels {
+    if (old self).uses_only(levels) {
+      @uses_only(levels) and every run in result { levels.speeds.has(run.speed) }
+    }
+  }
+
   var runs = List<Run>()
   while @next_turn(tick) is some(turn) {
+    invariant only_work_fell(old @tasks, @tasks)
+    invariant every run in runs { is_in_own_window(run, old @tasks) }
+    invariant every levels: Levels {
+      if (old self).uses_only(levels) {
+        @uses_only(levels) and every run in runs { levels.speeds.has(run.speed) }
+      }
+    }
+
     for run in turn.blend.runs(@tasks[turn.task].id, turn.from, turn.to) {
+      invariant every each_run in runs { is_in_own_window(each_run, old @tasks) }
+
+      spec task = (old @tasks)[turn.task]
+      prove run.start.is_between(task.release, task.deadline)
+      prove run.end.is_between(task.release, task.deadline)
+      prove is_in_own_window(run, old @tasks)
       push_or_extend(edit runs, run)
     }
   }
@@ -76,6 +122,20 @@ pub fn Plan.run_until(edit self, tick: Tick) -> List<Run> {
 
 // Removes as much of the first turn as comes before `tick`, and counts it as done.
 fn Plan.next_turn(edit self, tick: Tick) -> Turn? {
+  claim only_work_fell(old @tasks, @tasks)
+  claim if result is some(turn) {
+    turn.is_in_window(@tasks)
+      and every at, task in old @tasks { @tasks[at].work == task.work - planned([turn], at) }
+  } else {
+    @tasks == old @tasks and every task in @tasks { task.work == 0 or tick < task.deadline }
+  }
+
+  claim every levels: Levels {
+    if (old self).uses_only(levels) {
+      @uses_only(levels) and if result is some(turn) { turn.blend.uses_only(levels) }
+    }
+  }
+
   turn = try @turns.first()
   reached = min(turn.to, turn.blend.work_by(tick))
   if reached <= turn.from { return none }
@@ -94,5 +154,55 @@ fn push_or_extend(edit runs: List<Run>, take run: Run) {
     runs[runs.size - 1].end = run.end
   } else {
     runs.push(run)
+  }
+}
+
+spec fn planned(turns: [Turn], task: Int) -> Int {
+  turns.sum(turn => if turn.task == task { turn.to - turn.from } else { 0 })
+}
+
+spec fn Turn.is_in_window(self, tasks: [Task]) -> Bool {
+  @task < tasks.size
+    and tasks[@task].release <= @blend.start
+    and @blend.end <= tasks[@task].deadline
+}
+
+spec fn Turn.precedes(self, later: Turn) -> Bool {
+  @blend.end <= later.blend.start
+    or (@blend.start == later.blend.start and @blend.end == later.blend.end and @to <= later.from)
+}
+
+spec fn in_order(turns: [Turn]) -> Bool {
+  every j in 0..turns.size {
+    every i in 0..j { turns[i].precedes(turns[j]) }
+  }
+}
+
+spec fn Turn.is_for(self, share: Share, line: Timeline) -> Bool {
+  @task == share.need
+    and @from == share.from
+    and @to == share.to
+    and line.cuts.get(share.cell) == @blend.start
+    and line.cuts.get(share.cell + 1) == @blend.end
+}
+
+pub spec fn Plan.uses_only(self, levels: Levels) -> Bool {
+  every turn in @turns.items() { turn.blend.uses_only(levels) }
+}
+
+pub spec fn only_work_fell(before: [Task], after: [Task]) -> Bool {
+  after.size == before.size and every at, task in before {
+    after[at].work <= task.work and after[at] == Task { ..task, work: after[at].work }
+  }
+}
+
+pub spec fn is_in_own_window(run: Run, tasks: [Task]) -> Bool {
+  is_open_at(run.job, run.start, tasks) and is_open_at(run.job, run.end, tasks)
+}
+
+spec fn is_open_at(job: JobId, moment: Fraction, tasks: [Task]) -> Bool {
+  opaque
+  any task in tasks {
+    task.id == job and moment.is_between(task.release, task.deadline)
   }
 }

@@ -12,6 +12,15 @@ pub data Pace { start: Tick, end: Tick, speed: Fraction }
 // The paces are in order of time, and leave out idle time. With no jobs, `busiest` is none.
 pub data Profile { busiest: Interval?, paces: List<Pace> }
 
+pub spec fn lies_in(task: Task, interval: Interval) -> Bool {
+  interval.start <= task.release and task.deadline <= interval.end
+}
+
+pub spec fn is_true_of(interval: Interval, tasks: [Task]) -> Bool {
+  interval.work == tasks.sum(task => if lies_in(task, interval) { task.work } else { 0 })
+    and interval.jobs == tasks.filter(task => lies_in(task, interval)).map(task => task.id)
+}
+
 // Returns the demand per tick.
 pub fn Interval.speed(self) -> Fraction { Fraction(@work, @end - @start) }
 
@@ -27,6 +36,8 @@ pub fn profile_of(tasks: [Task]) -> Profile {
 // Returns the first unbroken run of the fastest tier. No job of that tier spans a gap in it, so
 // each run's own jobs account for its speed.
 pub fn busiest_interval(tasks: [Task], line: Timeline, tiers: [Tier]) -> Interval? {
+  claim if result is some(interval) { is_true_of(interval, tasks) }
+
   cells = (try tiers.first()).cells
   var size = 1
   while size < cells.size and cells[size] == cells[0] + size { size += 1 }

@@ -14,6 +14,13 @@ pub data Task { id: JobId, work: Work, release: Tick, deadline: Tick } where rel
 pub data Timeline { cuts: List<Tick>, needs: List<Need> }
 
 pub fn Timeline.new(tasks: [Task]) -> Timeline {
+  claim every j in 0..result.cuts.size {
+    every i in 0..j { result.cuts[i] < result.cuts[j] }
+  }
+
+  claim result.needs.size == tasks.size
+  claim every at, task in tasks { stands_for(result.needs[at], task, result.cuts) }
+
   var cuts = List<Tick>()
   for task in tasks {
     cuts.push(task.release)
@@ -35,7 +42,15 @@ pub fn Timeline.cell_count(self) -> Size { max(@cuts.size - 1, 0) }
 
 pub fn Timeline.ticks_in(self, cell: Size) -> Int { @cuts[cell + 1] - @cuts[cell] }
 
+spec fn stands_for(need: Need, task: Task, cuts: [Tick]) -> Bool {
+  need.amount == task.work
+    and cuts.get(need.first) == task.release
+    and cuts.get(need.end) == task.deadline
+}
+
 fn position(cuts: [Tick], tick: Tick) -> Size {
+  claim result < cuts.size and cuts[result] == tick
+
   at = cuts.partition_point(cut => cut < tick)
   if cuts.get(at) != tick { panic("every release and deadline is a cut") }
   at
