@@ -1,5 +1,7 @@
 // The ideal speed over time, before it's rounded to levels.
 
+part proofs/profile
+
 import ./busiest { Tier, find_tiers }
 import ./fraction { Fraction }
 import ./timeline { JobId, Task, Tick, Timeline, Work }
@@ -12,12 +14,16 @@ pub data Pace { start: Tick, end: Tick, speed: Fraction }
 // The paces are in order of time, and leave out idle time. With no jobs, `busiest` is none.
 pub data Profile { busiest: Interval?, paces: List<Pace> }
 
-pub spec fn lies_in(task: Task, interval: Interval) -> Bool {
+spec fn lies_in(task: Task, interval: Interval) -> Bool {
   interval.start <= task.release and task.deadline <= interval.end
 }
 
+spec fn demand(tasks: [Task], interval: Interval) -> Int {
+  tasks.sum(task => if lies_in(task, interval) { task.work } else { 0 })
+}
+
 pub spec fn is_true_of(interval: Interval, tasks: [Task]) -> Bool {
-  interval.work == tasks.sum(task => if lies_in(task, interval) { task.work } else { 0 })
+  interval.work == demand(tasks, interval)
     and interval.jobs == tasks.filter(task => lies_in(task, interval)).map(task => task.id)
 }
 
@@ -44,7 +50,14 @@ pub fn busiest_interval(tasks: [Task], line: Timeline, tiers: [Tier]) -> Interva
 
   (start, end) = (line.cuts[cells[0]], line.cuts[cells[0] + size])
   inside = tasks.filter(task => start <= task.release and task.deadline <= end)
-  Interval { start, end, work: inside.sum(task => task.work), jobs: inside.map(task => task.id) }
+  work = inside.sum(task => task.work)
+
+  // No schedule can stay below this interval's demand, so a plan that stays at it is the best.
+  if tiers.any(tier => i128(tier.work) * (end - start) > i128(work) * tier.ticks) {
+    panic("no tier is faster than the busiest interval demands")
+  }
+
+  Interval { start, end, work, jobs: inside.map(task => task.id) }
 }
 
 fn paces_of(line: Timeline, tiers: [Tier]) -> List<Pace> {

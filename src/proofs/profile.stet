@@ -1,0 +1,126 @@
+// Why an interval's demand is a floor under the peak speed of every possible schedule. That's what
+// makes a profile's peak the lowest, and a refusal unavoidable.
+
+part of profile
+
+// Part of anyone's schedule. Its times and its work have been multiplied by a common denominator,
+// so a list of these can describe any schedule in fractions.
+pub spec data Piece { task: Int, start: Int, end: Int, work: Int }
+
+// If a schedule does all the work on time, and never runs faster than `limit / per`, then that
+// speed is at least the interval's demand per tick.
+pub proof fn no_schedule_is_slower(
+  tasks: [Task],
+  interval: Interval,
+  schedule: [Piece],
+  denominator: Int,
+  limit: Int,
+  per: Int,
+) {
+  require is_true_of(interval, tasks), denominator > 0, limit >= 0, per > 0
+  require serves(schedule, tasks, denominator), is_one_worker(schedule, limit, per)
+  claim interval.work * per <= limit * (interval.end - interval.start)
+
+  (start, end) = (interval.start * denominator, interval.end * denominator)
+  demand_is_done_inside(tasks, tasks.size, interval, schedule, denominator)
+  speed_limits_work(schedule, start, end, limit, per)
+  prove interval.work * denominator <= work_between(schedule, start, end)
+  prove interval.work * per * denominator <= limit * (interval.end - interval.start) * denominator
+}
+
+// Each task gets its work inside its window.
+pub spec fn serves(schedule: [Piece], tasks: [Task], denominator: Int) -> Bool {
+  every at, task in tasks {
+    work_for(schedule, at) == task.work * denominator
+      and stays_between(schedule, at, task.release * denominator, task.deadline * denominator)
+  }
+}
+
+// The pieces come one after another, and none is faster than `limit / per`.
+pub spec fn is_one_worker(schedule: [Piece], limit: Int, per: Int) -> Bool {
+  every j, piece in schedule {
+    piece.start < piece.end
+      and piece.work >= 0
+      and piece.work * per <= limit * (piece.end - piece.start)
+      and every i in 0..j { schedule[i].end <= piece.start }
+  }
+}
+
+spec fn work_for(schedule: [Piece], task: Int) -> Int {
+  schedule.sum(piece => if piece.task == task { piece.work } else { 0 })
+}
+
+spec fn stays_between(schedule: [Piece], task: Int, start: Int, end: Int) -> Bool {
+  every piece in schedule {
+    if piece.task == task { start <= piece.start and piece.end <= end }
+  }
+}
+
+spec fn work_between(schedule: [Piece], start: Int, end: Int) -> Int {
+  schedule.sum(piece => if start <= piece.start and piece.end <= end { piece.work } else { 0 })
+}
+
+// The same, for only the first `count` tasks.
+spec fn work_of_first(schedule: [Piece], count: Int, start: Int, end: Int) -> Int {
+  schedule.sum(piece => if piece.task < count and start <= piece.start and piece.end <= end {
+    piece.work
+  } else {
+    0
+  })
+}
+
+proof fn demand_is_done_inside(
+  tasks: [Task],
+  count: Int,
+  interval: Interval,
+  schedule: [Piece],
+  denominator: Int,
+) {
+  require 0 <= count <= tasks.size, denominator > 0, serves(schedule, tasks, denominator)
+  require every piece in schedule { piece.work >= 0 }
+  claim demand(tasks[..count], interval) * denominator
+    <= work_of_first(schedule, count, interval.start * denominator, interval.end * denominator)
+
+  if count > 0 {
+    (start, end) = (interval.start * denominator, interval.end * denominator)
+    last = tasks[count - 1]
+    demand_is_done_inside(tasks, count - 1, interval, schedule, denominator)
+    one_more_task(schedule, count - 1, start, end)
+    prove demand(tasks[..count], interval)
+      == demand(tasks[..count - 1], interval) + if lies_in(last, interval) { last.work } else { 0 }
+    prove if lies_in(last, interval) {
+      start <= last.release * denominator and last.deadline * denominator <= end
+    }
+
+    prove if lies_in(last, interval) { stays_between(schedule, count - 1, start, end) }
+  }
+}
+
+proof fn one_more_task(schedule: [Piece], task: Int, start: Int, end: Int) {
+  require every piece in schedule { piece.work >= 0 }
+  claim work_of_first(schedule, task + 1, start, end)
+    >= work_of_first(schedule, task, start, end)
+      + if stays_between(schedule, task, start, end) { work_for(schedule, task) } else { 0 }
+
+  if schedule.size > 0 {
+    one_more_task(schedule[..schedule.size - 1], task, start, end)
+  }
+}
+
+proof fn speed_limits_work(schedule: [Piece], start: Int, end: Int, limit: Int, per: Int) {
+  require start <= end, limit >= 0, is_one_worker(schedule, limit, per)
+  claim work_between(schedule, start, end) * per <= limit * (end - start)
+  decreases schedule.size
+
+  if schedule.last() is some(last) {
+    earlier = schedule[..schedule.size - 1]
+    if start <= last.start and last.end <= end {
+      speed_limits_work(earlier, start, last.start, limit, per)
+      prove work_between(earlier, start, end) == work_between(earlier, start, last.start)
+      prove work_between(schedule, start, end) == work_between(earlier, start, end) + last.work
+    } else {
+      speed_limits_work(earlier, start, end, limit, per)
+      prove work_between(schedule, start, end) == work_between(earlier, start, end)
+    }
+  }
+}
