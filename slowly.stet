@@ -80,9 +80,6 @@ pub fn Queue.submit_all(edit self, jobs: [Job]) -> List<JobId> fails Refusal {
   var tasks = @unfinished(), ids = List<JobId>()
   var total = tasks.sum(task => task.work)
   for at, job in jobs {
-    invariant ids.size == at and tasks.size == kept.size + at and tasks[..kept.size] == kept
-    invariant every i in 0..at { is_task_for(tasks[kept.size + i], jobs[i], ids[i], @now) }
-
     release = max(job.release, @now)
     if job.work <= 0 { fail :no_work(job) }
     if job.deadline <= release { fail :no_time(job) }

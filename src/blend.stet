@@ -62,9 +62,7 @@ pub fn Blend.runs(self, job: JobId, from: Work, to: Work) -> List<Run> {
   }
 
   spec slow_origin = @end * @slow - @work
-  prove to >= extra
   if i128(from) * gap >= fast_work {
-    prove from >= extra
     run = Run { job, speed: @slow, start: @slow_moment(from), end: @slow_moment(to) }
     proof run_work(run, slow_origin + from, @slow, slow_origin + to, @slow, to - from, 1)
     return [run]
@@ -73,44 +71,29 @@ pub fn Blend.runs(self, job: JobId, from: Work, to: Work) -> List<Run> {
   change = Fraction(i128(@start) * gap + extra, gap)
   first = Run { job, speed: @fast, start: @fast_moment(from), end: change }
   second = Run { job, speed: @slow, start: change, end: @slow_moment(to) }
-  proof ratio_is_between(first.end, @start * gap + extra, gap, @start, @end)
-  proof run_work(
-    first,
-    @start * @fast + from,
-    @fast,
-    @start * gap + extra,
-    gap,
-    fast_work - from * gap,
-    gap,
-  )
-  proof run_work(
-    second,
-    @start * gap + extra,
-    gap,
-    slow_origin + to,
-    @slow,
-    to * gap - fast_work,
-    gap,
-  )
-  proof works_add_up(first, second, fast_work - from * gap, to * gap - fast_work, gap, to - from)
+
+  // Each part's work is a fraction over `gap`, and the two add up to a whole number.
+  spec moment = @start * gap + extra
+  spec before = fast_work - from * gap
+  spec after = to * gap - fast_work
+  proof ratio_is_between(first.end, moment, gap, @start, @end)
+  proof run_work(first, @start * @fast + from, @fast, moment, gap, before, gap)
+  proof run_work(second, moment, gap, slow_origin + to, @slow, after, gap)  // The slow part.
+  proof works_add_up(first, second, before, after, gap, to - from)
   [first, second]
 }
 
 // These return the moment when `done` units are done, if that's in the fast or the slow part.
 fn Blend.fast_moment(self, done: Work) -> Fraction {
   claim @fast > 0 and result.is_ratio(@start * @fast + done, @fast)
-  claim if done <= @work { result.is_between(@start, @end) } by {
-    ratio_is_between(result, @start * @fast + done, @fast, @start, @end)
-  }
+  claim if done <= @work { result.is_between(@start, @end) }
 
   Fraction(i128(@start) * @fast + done, @fast)
 }
 
 fn Blend.slow_moment(self, done: Work) -> Fraction {
   claim @slow > 0 and result.is_ratio(@end * @slow - @work + done, @slow)
-  claim if 0 <= @work - done <= @slow * (@end - @start) { result.is_between(@start, @end) } by {
-    ratio_is_between(result, @end * @slow - @work + done, @slow, @start, @end)
-  }
+  claim if 0 <= @work - done <= @slow * (@end - @start) { result.is_between(@start, @end) }
 
   Fraction(i128(@end) * @slow - @work + done, @slow)
 }

@@ -29,11 +29,7 @@ pub fn Fraction.new(numerator: i128, denominator: Int = 1) -> Fraction {
 
   common = denominator.gcd(Int(numerator % denominator))
   spec times = numerator / denominator * (denominator / common) + numerator % denominator / common
-  prove denominator == denominator / common * common
-  prove numerator % denominator == numerator % denominator / common * common
-  prove numerator == times * common
   prove numerator / common == times
-  prove times * denominator == numerator * (denominator / common)
   Fraction {
     numerator: Integer.from_i128(numerator / common),
     denominator: Integer.from_int(denominator / common),

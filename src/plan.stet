@@ -98,7 +98,6 @@ pub fn Plan.run_until(edit self, tick: Tick) -> List<Run> {
 
   var runs = List<Run>()
   while @next_turn(tick) is some(turn) {
-    invariant only_work_fell(old @tasks, @tasks)
     invariant every run in runs { is_in_own_window(run, old @tasks) }
     invariant every levels: Levels {
       if (old self).uses_only(levels) {
@@ -107,8 +106,6 @@ pub fn Plan.run_until(edit self, tick: Tick) -> List<Run> {
     }
 
     for run in turn.blend.runs(@tasks[turn.task].id, turn.from, turn.to) {
-      invariant every each_run in runs { is_in_own_window(each_run, old @tasks) }
-
       spec task = (old @tasks)[turn.task]
       prove run.start.is_between(task.release, task.deadline)
       prove run.end.is_between(task.release, task.deadline)

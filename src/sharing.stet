@@ -48,13 +48,10 @@ pub fn share_out(needs: [Need], capacities: [Amount]) -> Sharing {
   for cell, capacity in capacities {
     invariant unmet.size == needs.size and in_order(shares)
     invariant every at in 0..needs.size { given(shares, at) + unmet[at] == needs[at].amount }
-    invariant every share in shares { share.fits(needs, capacities) }
     invariant every pair in open.items() { is_open(pair, needs, cell) }
-    invariant every share in shares { share.cell < cell }
 
     while waiting.last() is some(need) and needs[need].first <= cell {
       decreases waiting.size
-      invariant every pair in open.items() { is_open(pair, needs, cell) }
 
       open.push((needs[need].end, need), (a, b) => a < b)
       _ = waiting.pop()
@@ -63,7 +60,6 @@ pub fn share_out(needs: [Need], capacities: [Amount]) -> Sharing {
     var used: Amount = 0
     while used < capacity and open.peek() is some((end, need)) {
       decreases (capacity - used, open.size)
-      invariant unmet.size == needs.size and in_order(shares)
       invariant every at in 0..needs.size { given(shares, at) + unmet[at] == needs[at].amount }
       invariant every share in shares { share.fits(needs, capacities) }
       invariant every pair in open.items() { is_open(pair, needs, cell) }

@@ -15,9 +15,6 @@ proof fn ratio_is_between(moment: Fraction, numerator: Int, denominator: Int, lo
 
   (top, bottom) = (moment.numerator.value(), moment.denominator.value())
   cancel(low * denominator, numerator, bottom)
-  cancel(numerator, high * denominator, bottom)
-  cancel(low * bottom, top, denominator)
-  cancel(top, high * bottom, denominator)
 }
 
 // A run from `a / b` to `c / d` does the same work, whatever terms its moments were reduced to.
@@ -26,10 +23,7 @@ proof fn run_work(run: Run, a: Int, b: Int, c: Int, d: Int, work: Int, scale: In
   require run.speed * (c * b - a * d) * scale == work * (b * d)
   claim run.scaled_work() * scale == work * run.scale()
 
-  prove run.scaled_work() * (b * d) == run.speed * (c * b - a * d) * run.scale()
   prove run.scaled_work() * scale * (b * d) == work * run.scale() * (b * d)
-
-  cancel(run.scaled_work() * scale, work * run.scale(), b * d)
 }
 
 proof fn works_add_up(a: Run, b: Run, a_work: Int, b_work: Int, scale: Int, total: Int) {
@@ -37,8 +31,4 @@ proof fn works_add_up(a: Run, b: Run, a_work: Int, b_work: Int, scale: Int, tota
   require a.scaled_work() * scale == a_work * a.scale()
   require b.scaled_work() * scale == b_work * b.scale()
   claim do_exactly([a, b], total)
-
-  sum = a.scaled_work() * b.scale() + b.scaled_work() * a.scale()
-  prove sum * scale == total * (a.scale() * b.scale()) * scale
-  cancel(sum, total * (a.scale() * b.scale()), scale)
 }

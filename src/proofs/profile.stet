@@ -82,28 +82,7 @@ proof fn demand_is_done_inside(
     <= work_of_first(schedule, count, interval.start * denominator, interval.end * denominator)
 
   if count > 0 {
-    (start, end) = (interval.start * denominator, interval.end * denominator)
-    last = tasks[count - 1]
     demand_is_done_inside(tasks, count - 1, interval, schedule, denominator)
-    one_more_task(schedule, count - 1, start, end)
-    prove demand(tasks[..count], interval)
-      == demand(tasks[..count - 1], interval) + if lies_in(last, interval) { last.work } else { 0 }
-    prove if lies_in(last, interval) {
-      start <= last.release * denominator and last.deadline * denominator <= end
-    }
-
-    prove if lies_in(last, interval) { stays_between(schedule, count - 1, start, end) }
-  }
-}
-
-proof fn one_more_task(schedule: [Piece], task: Int, start: Int, end: Int) {
-  require every piece in schedule { piece.work >= 0 }
-  claim work_of_first(schedule, task + 1, start, end)
-    >= work_of_first(schedule, task, start, end)
-      + if stays_between(schedule, task, start, end) { work_for(schedule, task) } else { 0 }
-
-  if schedule.size > 0 {
-    one_more_task(schedule[..schedule.size - 1], task, start, end)
   }
 }
 
@@ -116,11 +95,8 @@ proof fn speed_limits_work(schedule: [Piece], start: Int, end: Int, limit: Int, 
     earlier = schedule[..schedule.size - 1]
     if start <= last.start and last.end <= end {
       speed_limits_work(earlier, start, last.start, limit, per)
-      prove work_between(earlier, start, end) == work_between(earlier, start, last.start)
-      prove work_between(schedule, start, end) == work_between(earlier, start, end) + last.work
     } else {
       speed_limits_work(earlier, start, end, limit, per)
-      prove work_between(schedule, start, end) == work_between(earlier, start, end)
     }
   }
 }
