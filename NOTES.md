@@ -17,3 +17,15 @@
 4. Jobs are refused for their demand only if no schedule could fit them under the top speed, and
    I'm told the interval that's responsible.
 5. A refusal changes nothing.
+
+## Other rules
+- Ids count up from 0, and a refused job doesn't use one.
+- The clock is never negative. A release that's in the past counts as now.
+- The job with the earliest deadline runs first, and on a tie, the one that was submitted first.
+- Between one release or deadline and the next, the faster of two levels comes first. Below the
+  lowest level, the worker runs at that level and then stops.
+- A profile describes the work that's really left. Blending runs a little ahead of or behind the
+  ideal speed, so the peak can shift as the clock advances, even with no arrivals.
+- Of several overloaded intervals, a refusal names the one with the greatest demand per tick. On a
+  tie it's the earliest, at its full length, and the same goes for a profile's busiest interval.
+- An overload's `jobs` lists the refused jobs under the ids that they would have had.

@@ -16,10 +16,6 @@ import ./src/plan { Plan, is_in_own_window, only_work_fell }
 import ./src/profile
 import ./src/timeline { Task }
 
-pub type Speed = speed_levels.Speed
-
-pub type Work = timeline.Work
-
 pub type BadLevels = speed_levels.BadLevels
 pub type Fraction = fraction.Fraction
 pub type Interval = profile.Interval
@@ -29,7 +25,9 @@ pub type Overload = plan.Overload
 pub type Pace = profile.Pace
 pub type Profile = profile.Profile
 pub type Run = blend.Run
+pub type Speed = speed_levels.Speed
 pub type Tick = timeline.Tick
+pub type Work = timeline.Work
 
 // Work that may start at `release`, may be interrupted, and has to be done by `deadline`.
 pub data Job { work: Int, release: Int, deadline: Int }
@@ -43,8 +41,11 @@ pub type Refusal =
 Refusal is Shown {
   fn text(self) -> LogLine {
     match self {
-      :overload(Overload { interval, top_speed }) => "ticks {interval.start} to {interval.end} need a speed of {interval.speed()}, and the top speed is {top_speed}"
-      :no_work(job) => "a job's work has to be above 0, and isn't at {job.work}"
+      :overload(Overload { interval, top_speed }) => {
+        (start, end, speed) = (interval.start, interval.end, interval.speed())
+        "ticks {start} to {end} need a speed of {speed}, and the top speed is {top_speed}"
+      }
+      :no_work(job) => "a job's work is {job.work}, but has to be above 0"
       :no_time(job) => "no time is left between ticks {job.release} and {job.deadline}"
       :too_much_work => "the unfinished work would be more than {Int.max_value()}"
     }
