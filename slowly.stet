@@ -13,7 +13,7 @@ import ./src/blend
 import ./src/fraction
 import ./src/levels as speed_levels
 import ./src/plan { Plan, is_in_own_window, only_work_fell }
-import ./src/profile
+import ./src/profile { demand, is_true_of }
 import ./src/timeline { Task }
 
 pub type BadLevels = speed_levels.BadLevels
@@ -69,6 +69,11 @@ pub fn Queue.submit_all(edit self, jobs: [Job]) -> List<JobId> fails Refusal {
   spec kept = (old self).unfinished()
 
   claim if fails { identical(self, old self) }
+  claim if fails :overload(Overload { interval, .. }) {
+    interval.work == demand(kept, interval) + new_demand(jobs, interval, @now)
+      and interval.work > @levels.top() * (interval.end - interval.start)
+  }
+
   claim if succeeds {
     result.size == jobs.size
       and @plan.tasks.size == kept.size + jobs.size
@@ -117,7 +122,11 @@ pub fn Queue.upcoming(self) -> List<Run> {
 }
 
 // Works out the ideal speeds for the unfinished work, before any rounding to levels.
-pub fn Queue.profile(self) -> Profile { profile.profile_of(@unfinished()) }
+pub fn Queue.profile(self) -> Profile {
+  claim if result.busiest is some(interval) { is_true_of(interval, @unfinished()) }
+
+  profile.profile_of(@unfinished())
+}
 
 // Returns the work that a job has left, which is 0 once it's done, or none if no job had that id.
 pub fn Queue.remaining(self, id: JobId) -> Int? {
@@ -146,4 +155,12 @@ spec fn is_task_for(task: Task, job: Job, id: JobId, now: Tick) -> Bool {
     and task.work == job.work
     and task.release == max(job.release, now)
     and task.deadline == job.deadline
+}
+
+spec fn new_demand(jobs: [Job], interval: Interval, now: Tick) -> Int {
+  jobs.sum(job => if interval.start <= max(job.release, now) and job.deadline <= interval.end {
+    job.work
+  } else {
+    0
+  })
 }

@@ -74,6 +74,33 @@ test "the largest numbers stay exact" {
   expect done == [Fraction(most - 5), Fraction(5)]
 }
 
+// Returns a number of up to 56 bits, with each length as likely as any other.
+fn any_magnitude(edit rng: random.Rng) -> Int {
+  bits = rng.below(57)
+  1 + rng.below(1 << bits)
+}
+
+test "huge and tiny numbers may be mixed" {
+  var rng = random.new(each(0..100))
+  var queue = Queue(Levels([any_magnitude(edit rng), any_magnitude(edit rng), 1 << 62]))
+  var owed = List<Fraction>(), runs = List<Run>()
+  for _ in 0..40 {
+    (work, release) = (any_magnitude(edit rng), queue.now + any_magnitude(edit rng) - 1)
+    _ = queue.submit(Job { work, release, deadline: release + any_magnitude(edit rng) })
+    owed.push(Fraction(work))
+    runs.append(queue.advance_to(queue.now + any_magnitude(edit rng)))
+  }
+
+  var reached = Fraction(0)
+  for run in runs + queue.upcoming() {
+    expect reached.compare(run.start) <= 0 and run.start.compare(run.end) < 0
+    reached = run.end
+    owed[run.job] = owed[run.job].sub(run.work())
+  }
+
+  expect owed.all(work => work == Fraction(0))
+}
+
 type Pause = Int where 0 <= it <= 5
 type Step = submit(Sketch) | wait(Pause)
 

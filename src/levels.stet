@@ -44,7 +44,11 @@ pub fn Levels.new(permitted: [Int]) -> Levels fails BadLevels {
   Levels { speeds }
 }
 
-pub fn Levels.top(self) -> Speed { @speeds[@speeds.size - 1] }
+pub fn Levels.top(self) -> Speed {
+  claim @speeds.has(result) and every speed in @speeds { speed <= result }
+
+  @speeds[@speeds.size - 1]
+}
 
 // Returns the fastest level that can't do `work` in `ticks`, and the slowest one that can.
 pub fn neighbors(levels: Levels, work: Int, ticks: Int) -> (Speed, Speed) {

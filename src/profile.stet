@@ -18,7 +18,7 @@ spec fn lies_in(task: Task, interval: Interval) -> Bool {
   interval.start <= task.release and task.deadline <= interval.end
 }
 
-spec fn demand(tasks: [Task], interval: Interval) -> Int {
+pub spec fn demand(tasks: [Task], interval: Interval) -> Int {
   tasks.sum(task => if lies_in(task, interval) { task.work } else { 0 })
 }
 
