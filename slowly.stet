@@ -14,7 +14,7 @@ import ./src/fraction
 import ./src/levels as speed_levels
 import ./src/plan { Plan, is_in_own_window, only_work_fell }
 import ./src/profile { demand, is_true_of }
-import ./src/timeline { Task }
+import ./src/timeline { Task, ids_rise }
 
 pub type BadLevels = speed_levels.BadLevels
 pub type Fraction = fraction.Fraction
@@ -56,8 +56,15 @@ pub type Queue { pub readonly levels: Levels, pub readonly now: Tick, next_id: J
   // No job is ever late.
   claim every task in @plan.tasks { task.work == 0 or @now < task.deadline }
   claim @plan.uses_only(@levels)
+  // No two jobs have the same id, and no id is ever given again.
+  claim ids_rise(@plan.tasks) and @next_id >= 0
+  claim every task in @plan.tasks { 0 <= task.id < @next_id }
+  claim every method { @next_id >= old @next_id and @levels == old @levels }
 
 pub fn Queue.new(take levels: Levels, now: Tick = 0) -> Queue {
+  claim result.levels == old levels and result.now == now
+  claim result.next_id == 0 and result.plan.tasks.is_empty()
+
   Queue { levels, now, next_id: 0, plan: Plan.empty() }
 }
 
@@ -72,6 +79,11 @@ pub fn Queue.submit_all(edit self, jobs: [Job]) -> List<JobId> fails Refusal {
   claim if fails :overload(Overload { interval, .. }) {
     interval.work == demand(kept, interval) + new_demand(jobs, interval, @now)
       and interval.work > @levels.top() * (interval.end - interval.start)
+  }
+
+  // Ids count up, and only the jobs that are accepted use them.
+  claim if succeeds {
+    result == range_list(old @next_id, @next_id) and @now == old @now
   }
 
   claim if succeeds {
@@ -130,6 +142,15 @@ pub fn Queue.profile(self) -> Profile {
 
 // Returns the work that a job has left, which is 0 once it's done, or none if no job had that id.
 pub fn Queue.remaining(self, id: JobId) -> Int? {
+  claim (result is not none) == (0 <= id < @next_id)
+  claim every task in @plan.tasks {
+    if task.id == id { result == task.work }
+  }
+
+  claim if result is some(work) {
+    work == 0 or any task in @plan.tasks { task.id == id }
+  }
+
   if not (0 <= id < @next_id) { return none }
 
   // The tasks are in order of id, and finished ones are dropped at each replanning.
@@ -140,6 +161,7 @@ pub fn Queue.remaining(self, id: JobId) -> Int? {
 fn Queue.unfinished(self) -> List<Task> {
   // Replanning neither loses nor repeats work.
   claim every id: JobId { work_of(result, id) == work_of(@plan.tasks, id) }
+  claim ids_rise(result) and every task in result { 0 <= task.id < @next_id }
 
   @plan.tasks
     .filter(task => task.work > 0)

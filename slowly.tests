@@ -52,6 +52,20 @@ test "a batch is refused as a whole" {
   expect queue.upcoming().is_empty()
 }
 
+test "ids count up through batches, and a refusal uses none" {
+  var queue = Queue(Levels([10]))
+  jobs = [1, 2, 3].map(work => Job { work, release: 0, deadline: 2 })
+  expect queue.submit_all(jobs) == [0, 1, 2]
+  expect queue.submit_all(jobs + jobs + jobs) fails :overload(_)
+  expect queue.submit_all(jobs) == [3, 4, 5] and queue.submit(jobs[1]) == 6
+  expect List.filled_by(8, id => queue.remaining(id)) == [1, 2, 3, 1, 2, 3, 2, none]
+
+  // The ids of finished jobs aren't used again, even once the queue is empty.
+  _ = queue.advance_to(2)
+  expect queue.submit(Job { work: 9, release: 2, deadline: 3 }) == 7
+  expect queue.remaining(6) == 0 and queue.remaining(7) == 9
+}
+
 test "a job can't use time that has passed" {
   var queue = Queue(Levels([1]), now: 5)
   expect queue.submit(Job { work: 1, release: 0, deadline: 5 }) fails :no_time(_)

@@ -10,6 +10,12 @@ pub type JobId = Int
 // What's left of a job that was accepted.
 pub data Task { id: JobId, work: Work, release: Tick, deadline: Tick } where release < deadline
 
+pub spec fn ids_rise(tasks: [Task]) -> Bool {
+  every j in 0..tasks.size {
+    every i in 0..j { tasks[i].id < tasks[j].id }
+  }
+}
+
 // Cell `i` runs from `cuts[i]` to `cuts[i + 1]`. There's a need for each task, in the same order.
 pub data Timeline { cuts: List<Tick>, needs: List<Need> }
 
