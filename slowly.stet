@@ -52,20 +52,30 @@ Refusal is Shown {
   }
 }
 
-pub type Queue { pub readonly levels: Levels, pub readonly now: Tick, next_id: JobId, plan: Plan }
+pub type Queue {
+  pub readonly levels: Levels,
+  pub readonly now: Tick,
+  next_id: JobId,
+  plan: Plan,
+  accepted: ProofOnly<List<Job>>,  // Every job as it was submitted, at the position of its id.
+}
   // No job is ever late.
   claim every task in @plan.tasks { task.work == 0 or @now < task.deadline }
   claim @plan.uses_only(@levels)
   // No two jobs have the same id, and no id is ever given again.
-  claim ids_rise(@plan.tasks) and @next_id >= 0
+  claim ids_rise(@plan.tasks) and @next_id == @accepted.size
   claim every task in @plan.tasks { 0 <= task.id < @next_id }
-  claim every method { @next_id >= old @next_id and @levels == old @levels }
+  claim every method {
+    (old @accepted).is_prefix_of(@accepted) and @levels == old @levels
+  }
+  // However often the plan changes, a job keeps the window that it was submitted with.
+  claim every task in @plan.tasks { keeps_window(task, @accepted[task.id], @now) }
 
 pub fn Queue.new(take levels: Levels, now: Tick = 0) -> Queue {
   claim result.levels == old levels and result.now == now
   claim result.next_id == 0 and result.plan.tasks.is_empty()
 
-  Queue { levels, now, next_id: 0, plan: Plan.empty() }
+  Queue { levels, now, next_id: 0, plan: Plan.empty(), accepted: proof_only([]) }
 }
 
 // Adds a job, replans all that's unfinished, and returns the job's id. A refusal changes nothing.
@@ -83,7 +93,9 @@ pub fn Queue.submit_all(edit self, jobs: [Job]) -> List<JobId> fails Refusal {
 
   // Ids count up, and only the jobs that are accepted use them.
   claim if succeeds {
-    result == range_list(old @next_id, @next_id) and @now == old @now
+    result == range_list(old @next_id, @next_id)
+      and @accepted == old @accepted + jobs
+      and @now == old @now
   }
 
   claim if succeeds {
@@ -110,6 +122,7 @@ pub fn Queue.submit_all(edit self, jobs: [Job]) -> List<JobId> fails Refusal {
 
   @plan = Plan(tasks, @levels) catch overload { fail :overload(overload) }
   @next_id += jobs.size
+  @accepted = proof_only(@accepted + jobs)
   ids
 }
 
@@ -118,9 +131,8 @@ pub fn Queue.submit_all(edit self, jobs: [Job]) -> List<JobId> fails Refusal {
 pub fn Queue.advance_to(edit self, tick: Tick) -> List<Run> {
   require tick >= @now
   claim @now == tick and @levels == old @levels and only_work_fell(old @plan.tasks, @plan.tasks)
-  claim every run in result {
-    is_in_own_window(run, old @plan.tasks) and @levels.speeds.has(run.speed)
-  }
+  claim @next_id == old @next_id
+  claim every run in result { is_in_own_window(run, old @plan.tasks) and @allows(run) }
 
   runs = @plan.run_until(tick)
   @now = tick
@@ -129,6 +141,8 @@ pub fn Queue.advance_to(edit self, tick: Tick) -> List<Run> {
 
 // Returns all that the worker will do from now on, if no more jobs arrive.
 pub fn Queue.upcoming(self) -> List<Run> {
+  claim every run in result { @allows(run) }
+
   var rehearsal = copy @plan
   rehearsal.run_until(Int.max_value())
 }
@@ -163,9 +177,27 @@ fn Queue.unfinished(self) -> List<Task> {
   claim every id: JobId { work_of(result, id) == work_of(@plan.tasks, id) }
   claim ids_rise(result) and every task in result { 0 <= task.id < @next_id }
 
+  // All that a job's window loses is the time that has passed.
+  claim every task in result {
+    task.work > 0
+      and is_task_for(task, Job { ..@accepted[task.id], work: task.work }, task.id, @now)
+  }
+
   @plan.tasks
     .filter(task => task.work > 0)
     .map(task => Task { ..task, release: max(task.release, @now) })
+}
+
+// Says that a run is at a permitted level, and in the window that its job was submitted with.
+spec fn Queue.allows(self, run: Run) -> Bool {
+  @levels.speeds.has(run.speed)
+    and @accepted.get(run.job) is some(job)
+    and run.start.is_between(job.release, job.deadline)
+    and run.end.is_between(job.release, job.deadline)
+}
+
+spec fn keeps_window(task: Task, job: Job, now: Tick) -> Bool {
+  job.release <= task.release <= max(job.release, now) and task.deadline == job.deadline
 }
 
 spec fn work_of(tasks: [Task], id: JobId) -> Int {

@@ -28,6 +28,14 @@ test "an arrival changes the plan from now on" {
   expect queue.remaining(photo) == 0 and queue.remaining(backup) == 6
 }
 
+test "replanning doesn't start a job before its release" {
+  var queue = Queue(Levels([1, 2]))
+  _ = queue.submit(Job { work: 4, release: 6, deadline: 8 })
+  expect queue.advance_to(1).is_empty()
+  _ = queue.submit(Job { work: 1, release: 0, deadline: 2 })
+  expect described(queue.upcoming()) == ["job 1 at 1: 1..2", "job 0 at 2: 6..8"]
+}
+
 test "the top speed may be met exactly, and one unit more is refused with its interval" {
   var queue = Queue(Levels([4]))
   _ = queue.submit(Job { work: 1, release: 0, deadline: 20 })
@@ -131,7 +139,10 @@ fn Ledger.submit(edit self, sketch: Sketch) {
     expect top_speed == @queue.levels.top()
     expect interval.work == model.work_inside(known, interval.start, interval.end)
     expect interval.work > top_speed * (interval.end - interval.start)
-    expect interval.jobs.has(task.id) and @queue == before
+    expect interval.jobs.has(task.id)
+    expect (@queue.levels, @queue.now, @queue.next_id, @queue.plan)
+      == (before.levels, before.now, before.next_id, before.plan)
+
     return
   }
 
