@@ -13,8 +13,8 @@ import ./src/blend
 import ./src/fraction
 import ./src/levels as speed_levels
 import ./src/plan { Plan, is_in_own_window, only_work_fell }
-import ./src/profile { demand, is_true_of }
-import ./src/timeline { Task, ids_rise }
+import ./src/profile { is_true_of }
+import ./src/timeline { Task, demand, ids_rise }
 
 pub type BadLevels = speed_levels.BadLevels
 pub type Fraction = fraction.Fraction
@@ -79,16 +79,32 @@ pub fn Queue.new(take levels: Levels, now: Tick = 0) -> Queue {
 }
 
 // Adds a job, replans all that's unfinished, and returns the job's id. A refusal changes nothing.
-pub fn Queue.submit(edit self, job: Job) -> JobId fails Refusal { @submit_all([job])[0] }
+pub fn Queue.submit(edit self, job: Job) -> JobId fails Refusal {
+  claim if (old self).has_room_for([job]) { succeeds }
+  claim if fails refusal {
+    identical(self, old self) and @is_right_to_refuse([job], refusal)
+  }
+
+  claim if succeeds {
+    result == old @next_id and @accepted == old @accepted + [job] and @now == old @now
+  }
+
+  claim if succeeds {
+    @plan.tasks.last() is some(task)
+      and is_task_for(task, job, result, @now)
+      and @plan.tasks == (old self).unfinished() + [task]
+  }
+
+  @submit_all([job])[0]
+}
 
 // Adds all of the jobs or none, and returns their ids in the same order. It replans only once.
 pub fn Queue.submit_all(edit self, jobs: [Job]) -> List<JobId> fails Refusal {
   spec kept = (old self).unfinished()
 
-  claim if fails { identical(self, old self) }
-  claim if fails :overload(Overload { interval, .. }) {
-    interval.work == demand(kept, interval) + new_demand(jobs, interval, @now)
-      and interval.work > @levels.top() * (interval.end - interval.start)
+  claim if (old self).has_room_for(jobs) { succeeds }
+  claim if fails refusal {
+    identical(self, old self) and @is_right_to_refuse(jobs, refusal)
   }
 
   // Ids count up, and only the jobs that are accepted use them.
@@ -110,6 +126,13 @@ pub fn Queue.submit_all(edit self, jobs: [Job]) -> List<JobId> fails Refusal {
   var tasks = @unfinished(), ids = List<JobId>()
   var total = tasks.sum(task => task.work)
   for at, job in jobs {
+    invariant total == @total_with(jobs[..at]) and total == tasks.sum(task => task.work)
+    invariant every start: Tick {
+      every end: Tick {
+        demand(tasks, start, end) == @demand_with(jobs[..at], start, end)
+      }
+    }
+
     release = max(job.release, @now)
     if job.work <= 0 { fail :no_work(job) }
     if job.deadline <= release { fail :no_time(job) }
@@ -120,7 +143,17 @@ pub fn Queue.submit_all(edit self, jobs: [Job]) -> List<JobId> fails Refusal {
     ids.push(id)
   }
 
-  @plan = Plan(tasks, @levels) catch overload { fail :overload(overload) }
+  @plan = Plan(tasks, @levels) catch overload {
+    spec (start, end) = (overload.interval.start, overload.interval.end)
+    prove overload.interval.work == @demand_with(jobs, start, end)
+    prove every id in overload.interval.jobs { @is_to_blame(jobs, id, start, end) }
+    prove every id: JobId {
+      if @is_to_blame(jobs, id, start, end) { overload.interval.jobs.has(id) }
+    }
+
+    fail :overload(overload)
+  }
+
   @next_id += jobs.size
   @accepted = proof_only(@accepted + jobs)
   ids
@@ -188,6 +221,58 @@ fn Queue.unfinished(self) -> List<Task> {
     .map(task => Task { ..task, release: max(task.release, @now) })
 }
 
+// Says that the jobs are valid, and that with them no interval needs more than the top speed.
+spec fn Queue.has_room_for(self, jobs: [Job]) -> Bool {
+  jobs.all(job => job.work > 0 and max(job.release, @now) < job.deadline)
+    and @total_with(jobs) <= Int.max_value()
+    and every start: Tick {
+      every end: Tick {
+        if start < end {
+          @demand_with(jobs, start, end) <= @levels.top() * (end - start)
+        }
+      }
+    }
+}
+
+spec fn Queue.is_right_to_refuse(self, jobs: [Job], refusal: Refusal) -> Bool {
+  match refusal {
+    :overload(Overload { interval, top_speed }) => top_speed == @levels.top()
+      and interval.work == @demand_with(jobs, interval.start, interval.end)
+      and interval.work > top_speed * (interval.end - interval.start)
+      and every id: JobId {
+        interval.jobs.has(id) == @is_to_blame(jobs, id, interval.start, interval.end)
+      }
+    :no_work(job) => jobs.has(job) and job.work <= 0
+    :no_time(job) => jobs.has(job) and (job.deadline <= job.release or job.deadline <= @now)
+    :too_much_work => @total_with(jobs) > Int.max_value()
+  }
+}
+
+spec fn Queue.total_with(self, jobs: [Job]) -> Int {
+  @plan.tasks.sum(task => task.work) + jobs.sum(job => max(job.work, 0))
+}
+
+// The work, old and new, that can only be done between `start` and `end`.
+spec fn Queue.demand_with(self, jobs: [Job], start: Int, end: Int) -> Int {
+  @plan.tasks.sum(task => if @lies_in(task.release, task.deadline, start, end) {
+    task.work
+  } else {
+    0
+  }) + jobs.sum(job => if @lies_in(job.release, job.deadline, start, end) { job.work } else { 0 })
+}
+
+// Says that `id` is a job, old or new, whose work can only be done between `start` and `end`.
+spec fn Queue.is_to_blame(self, jobs: [Job], id: JobId, start: Int, end: Int) -> Bool {
+  if jobs.get(id - @next_id) is some(job) { return @lies_in(job.release, job.deadline, start, end) }
+  any task in @plan.tasks {
+    task.id == id and task.work > 0 and @lies_in(task.release, task.deadline, start, end)
+  }
+}
+
+spec fn Queue.lies_in(self, release: Int, deadline: Int, start: Int, end: Int) -> Bool {
+  start <= max(release, @now) and deadline <= end
+}
+
 // Says that a run is at a permitted level, and in the window that its job was submitted with.
 spec fn Queue.allows(self, run: Run) -> Bool {
   @levels.speeds.has(run.speed)
@@ -209,12 +294,4 @@ spec fn is_task_for(task: Task, job: Job, id: JobId, now: Tick) -> Bool {
     and task.work == job.work
     and task.release == max(job.release, now)
     and task.deadline == job.deadline
-}
-
-spec fn new_demand(jobs: [Job], interval: Interval, now: Tick) -> Int {
-  jobs.sum(job => if interval.start <= max(job.release, now) and job.deadline <= interval.end {
-    job.work
-  } else {
-    0
-  })
 }

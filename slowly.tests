@@ -83,6 +83,31 @@ test "a job can't use time that has passed" {
   expect described(queue.upcoming()) == ["job 0 at 1: 5..7"]
 }
 
+test "a refusal names the job that's at fault" {
+  var queue = Queue(Levels([1]), now: 2)
+  good = Job { work: 1, release: 0, deadline: 3 }
+  expect queue.submit_all([good, Job { ..good, work: 0 }]) fails :no_work(Job { work: 0, .. })
+  expect queue.submit_all([good, Job { ..good, deadline: 2 }]) fails :no_time(Job {
+    deadline: 2,
+    ..,
+  })
+
+  expect "{Refusal.no_work(Job { ..good, work: -1 })}"
+    == "a job's work is -1, but has to be above 0"
+  expect "{Refusal.no_time(good)}" == "no time is left between ticks 0 and 3"
+  expect "{Refusal.too_much_work}" == "the unfinished work would be more than 9223372036854775807"
+}
+
+test "work that's done no longer counts toward the limit" {
+  most = Int.max_value()
+  var queue = Queue(Levels([most]))
+  _ = queue.submit(Job { work: most, release: 0, deadline: 1 })
+  next = Job { work: most, release: 1, deadline: 2 }
+  expect queue.submit(next) fails :too_much_work
+  _ = queue.advance_to(1)
+  expect queue.submit(next) == 1
+}
+
 test "the largest numbers stay exact" {
   most = Int.max_value()
   start = each(0, most - 2)

@@ -4,7 +4,7 @@ part proofs/profile
 
 import ./busiest { Tier, find_tiers }
 import ./fraction { Fraction }
-import ./timeline { JobId, Task, Tick, Timeline, Work }
+import ./timeline { JobId, Task, Tick, Timeline, Work, demand }
 
 // The windows of `jobs` lie wholly between `start` and `end`, and they need `work` in all.
 pub data Interval { start: Tick, end: Tick, work: Work, jobs: List<JobId> } where start < end
@@ -14,17 +14,10 @@ pub data Pace { start: Tick, end: Tick, speed: Fraction }
 // The paces are in order of time, and leave out idle time. With no jobs, `busiest` is none.
 pub data Profile { busiest: Interval?, paces: List<Pace> }
 
-spec fn lies_in(task: Task, interval: Interval) -> Bool {
-  interval.start <= task.release and task.deadline <= interval.end
-}
-
-pub spec fn demand(tasks: [Task], interval: Interval) -> Int {
-  tasks.sum(task => if lies_in(task, interval) { task.work } else { 0 })
-}
-
 pub spec fn is_true_of(interval: Interval, tasks: [Task]) -> Bool {
-  interval.work == demand(tasks, interval)
-    and interval.jobs == tasks.filter(task => lies_in(task, interval)).map(task => task.id)
+  (start, end) = (interval.start, interval.end)
+  interval.work == demand(tasks, start, end)
+    and interval.jobs == tasks.filter(task => task.lies_in(start, end)).map(task => task.id)
 }
 
 // Returns the demand per tick.

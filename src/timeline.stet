@@ -10,6 +10,15 @@ pub type JobId = Int
 // What's left of a job that was accepted.
 pub data Task { id: JobId, work: Work, release: Tick, deadline: Tick } where release < deadline
 
+pub spec fn Task.lies_in(self, start: Int, end: Int) -> Bool {
+  start <= @release and @deadline <= end
+}
+
+// The work that can only be done between `start` and `end`.
+pub spec fn demand(tasks: [Task], start: Int, end: Int) -> Int {
+  tasks.sum(task => if task.lies_in(start, end) { task.work } else { 0 })
+}
+
 pub spec fn ids_rise(tasks: [Task]) -> Bool {
   every j in 0..tasks.size {
     every i in 0..j { tasks[i].id < tasks[j].id }

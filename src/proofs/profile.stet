@@ -78,7 +78,7 @@ proof fn demand_is_done_inside(
 ) {
   require 0 <= count <= tasks.size, denominator > 0, serves(schedule, tasks, denominator)
   require every piece in schedule { piece.work >= 0 }
-  claim demand(tasks[..count], interval) * denominator
+  claim demand(tasks[..count], interval.start, interval.end) * denominator
     <= work_of_first(schedule, count, interval.start * denominator, interval.end * denominator)
 
   if count > 0 {
