@@ -9,11 +9,11 @@
 
 pub module
 
-import ./src/blend
 import ./src/fraction
 import ./src/levels as speed_levels
 import ./src/plan { Plan, is_in_own_window, only_work_fell }
 import ./src/profile { is_true_of }
+import ./src/runs as worker_runs { go_forward }
 import ./src/timeline { Task, demand, ids_rise }
 
 pub type BadLevels = speed_levels.BadLevels
@@ -24,7 +24,7 @@ pub type Levels = speed_levels.Levels
 pub type Overload = plan.Overload
 pub type Pace = profile.Pace
 pub type Profile = profile.Profile
-pub type Run = blend.Run
+pub type Run = worker_runs.Run
 pub type Speed = speed_levels.Speed
 pub type Tick = timeline.Tick
 pub type Work = timeline.Work
@@ -61,7 +61,7 @@ pub type Queue {
 }
   // No job is ever late.
   claim every task in @plan.tasks { task.work == 0 or @now < task.deadline }
-  claim @plan.uses_only(@levels)
+  claim @plan.uses_only(@levels) and @plan.starts_from(@now, 1)
   // No two jobs have the same id, and no id is ever given again.
   claim ids_rise(@plan.tasks) and @next_id == @accepted.size
   claim every task in @plan.tasks { 0 <= task.id < @next_id }
@@ -167,6 +167,9 @@ pub fn Queue.advance_to(edit self, tick: Tick) -> List<Run> {
   claim @next_id == old @next_id
   claim every run in result { is_in_own_window(run, old @plan.tasks) and @allows(run) }
 
+  // The worker does one thing at a time, and only between the two ticks.
+  claim go_forward(result) and every run in result { run.lies_in(old @now, tick) }
+
   runs = @plan.run_until(tick)
   @now = tick
   runs
@@ -174,7 +177,8 @@ pub fn Queue.advance_to(edit self, tick: Tick) -> List<Run> {
 
 // Returns all that the worker will do from now on, if no more jobs arrive.
 pub fn Queue.upcoming(self) -> List<Run> {
-  claim every run in result { @allows(run) }
+  claim go_forward(result)
+  claim every run in result { @allows(run) and run.lies_in(@now, Int.max_value()) }
 
   var rehearsal = copy @plan
   rehearsal.run_until(Int.max_value())

@@ -7,6 +7,7 @@ part proofs/blend
 
 import ./fraction { Fraction }
 import ./levels { Levels, Speed, neighbors }
+import ./runs { Run, go_forward }
 import ./timeline { JobId, Tick, Work }
 
 pub data Blend { start: Tick, end: Tick, work: Work, slow: Speed, fast: Speed }
@@ -14,16 +15,9 @@ pub data Blend { start: Tick, end: Tick, work: Work, slow: Speed, fast: Speed }
     and slow < fast
     and i128(slow) * (end - start) < work <= i128(fast) * (end - start)
 
-// The worker runs `job` at `speed`, from the moment `start` to the moment `end`.
-pub data Run { job: JobId, speed: Speed, start: Fraction, end: Fraction }
-
-pub fn Run.ticks(self) -> Fraction { @end.sub(@start) }
-
-pub fn Run.work(self) -> Fraction { @ticks().mul(Fraction(@speed)) }
-
 pub fn Blend.new(levels: Levels, start: Tick, end: Tick, work: Work) -> Blend {
   claim result.start == start and result.end == end and result.work == work
-  claim result.uses_only(levels)
+  claim result.is_closest(levels)
 
   (slow, fast) = neighbors(levels, work, end - start)
   Blend { start, end, work, slow, fast }
@@ -33,6 +27,8 @@ pub fn Blend.new(levels: Levels, start: Tick, end: Tick, work: Work) -> Blend {
 pub fn Blend.work_by(self, tick: Tick) -> Work {
   claim result <= @work
   claim if tick >= @end { result == @work }
+  claim if result > 0 { @has_reached(result, tick, 1) }
+  claim if result < @work { @has_not_passed(result, tick, 1) }
 
   if tick <= @start { return 0 }
   if tick >= @end { return @work }
@@ -51,6 +47,8 @@ pub fn Blend.runs(self, job: JobId, from: Work, to: Work) -> List<Run> {
     run.start.is_between(@start, @end) and run.end.is_between(@start, @end)
   }
 
+  claim go_forward(result) and every run in result { @keeps_to(run, from, to) }
+
   // The fast part lasts `extra / gap` ticks, and so does `fast_work / gap` of the work.
   gap = @fast - @slow
   extra = @work - @slow * (@end - @start)
@@ -58,6 +56,16 @@ pub fn Blend.runs(self, job: JobId, from: Work, to: Work) -> List<Run> {
   if i128(to) * gap <= fast_work {
     run = Run { job, speed: @fast, start: @fast_moment(from), end: @fast_moment(to) }
     proof run_work(run, @start * @fast + from, @fast, @start * @fast + to, @fast, to - from, 1)
+    proof run_keeps_to(
+      self,
+      run,
+      from,
+      to,
+      @start * @fast + from,
+      @fast,
+      @start * @fast + to,
+      @fast,
+    )
     return [run]
   }
 
@@ -65,6 +73,7 @@ pub fn Blend.runs(self, job: JobId, from: Work, to: Work) -> List<Run> {
   if i128(from) * gap >= fast_work {
     run = Run { job, speed: @slow, start: @slow_moment(from), end: @slow_moment(to) }
     proof run_work(run, slow_origin + from, @slow, slow_origin + to, @slow, to - from, 1)
+    proof run_keeps_to(self, run, from, to, slow_origin + from, @slow, slow_origin + to, @slow)
     return [run]
   }
 
@@ -80,6 +89,8 @@ pub fn Blend.runs(self, job: JobId, from: Work, to: Work) -> List<Run> {
   proof run_work(first, @start * @fast + from, @fast, moment, gap, before, gap)
   proof run_work(second, moment, gap, slow_origin + to, @slow, after, gap)  // The slow part.
   proof works_add_up(first, second, before, after, gap, to - from)
+  proof run_keeps_to(self, first, from, to, @start * @fast + from, @fast, moment, gap)
+  proof run_keeps_to(self, second, from, to, moment, gap, slow_origin + to, @slow)
   [first, second]
 }
 
@@ -98,8 +109,30 @@ fn Blend.slow_moment(self, done: Work) -> Fraction {
   Fraction(i128(@end) * @slow - @work + done, @slow)
 }
 
+// These compare the moment `time / per` with the first one at which `done` units are done.
+pub spec fn Blend.has_reached(self, done: Int, time: Int, per: Int) -> Bool {
+  @fast * (time - @start * per) >= done * per
+    and @slow * (@end * per - time) <= (@work - done) * per
+}
+
+pub spec fn Blend.has_not_passed(self, done: Int, time: Int, per: Int) -> Bool {
+  @fast * (time - @start * per) <= done * per
+    or (@slow > 0 and @slow * (@end * per - time) >= (@work - done) * per)
+}
+
+// Says that a run stays in the time that the units `from..to` take.
+pub spec fn Blend.keeps_to(self, run: Run, from: Int, to: Int) -> Bool {
+  @has_reached(from, run.start.numerator.value(), run.start.denominator.value())
+    and @has_not_passed(to, run.end.numerator.value(), run.end.denominator.value())
+}
+
 pub spec fn Blend.uses_only(self, levels: Levels) -> Bool {
   levels.speeds.has(@slow) and levels.speeds.has(@fast)
+}
+
+// Says that no other level is between the two that are blended.
+pub spec fn Blend.is_closest(self, levels: Levels) -> Bool {
+  @uses_only(levels) and every speed in levels.speeds { speed <= @slow or speed >= @fast }
 }
 
 // Says that speed times duration, added over one or two runs, is exactly `work`.
@@ -111,13 +144,3 @@ spec fn do_exactly(runs: [Run], work: Int) -> Bool {
     else => false
   }
 }
-
-// A run's work is `scaled_work() / scale()`.
-spec fn Run.scaled_work(self) -> Int {
-  @speed * (
-    @end.numerator.value() * @start.denominator.value()
-      - @start.numerator.value() * @end.denominator.value()
-  )
-}
-
-spec fn Run.scale(self) -> Int { @start.denominator.value() * @end.denominator.value() }

@@ -23,6 +23,10 @@ pub spec fn Fraction.is_between(self, low: Int, high: Int) -> Bool {
   low * @denominator.value() <= @numerator.value() <= high * @denominator.value()
 }
 
+pub spec fn Fraction.is_before(self, other: Fraction) -> Bool {
+  @numerator.value() * other.denominator.value() < other.numerator.value() * @denominator.value()
+}
+
 pub fn Fraction.new(numerator: i128, denominator: Int = 1) -> Fraction {
   require denominator > 0
   claim result.is_ratio(numerator, denominator)

@@ -1,10 +1,13 @@
 // Turns the ideal speeds into a timetable for the worker, and hands it out as time passes.
 
-import ./blend { Blend, Run }
+part proofs/plan
+
+import ./blend { Blend, moments_are_in_order, one_blend_is_closest }
 import ./busiest { Tier, find_tiers }
 import ./fraction { Fraction }
 import ./levels { Levels, Speed }
 import ./profile { Interval, busiest_interval, is_true_of }
+import ./runs { Run, go_forward, join }
 import ./sharing { Amount, Share, given, share_out }
 import ./timeline { JobId, Task, Tick, Timeline, Work }
 
@@ -28,6 +31,10 @@ pub fn Plan.empty() -> Plan { Plan { tasks: [], turns: Deque() } }
 // The total work has to fit in an Int.
 pub fn Plan.new(take tasks: List<Task>, levels: Levels) -> Plan fails Overload {
   claim if succeeds { result.tasks == old tasks and result.uses_only(levels) }
+  claim every now: Tick {
+    if succeeds and (old tasks).all(task => now <= task.release) { result.starts_from(now, 1) }
+  }
+
   claim if fails Overload { interval, top_speed } {
     top_speed == levels.top()
       and is_true_of(interval, old tasks)
@@ -50,7 +57,8 @@ pub fn Plan.new(take tasks: List<Task>, levels: Levels) -> Plan fails Overload {
   for at, share in sharing.shares {
     invariant turns.size == at
     invariant every i in 0..at {
-      turns.items()[i].is_for(sharing.shares[i], line) and turns.items()[i].blend.uses_only(levels)
+      turns.items()[i].is_for(sharing.shares[i], line, quotas)
+        and turns.items()[i].blend.is_closest(levels)
     }
 
     invariant every task in 0..tasks.size {
@@ -60,6 +68,14 @@ pub fn Plan.new(take tasks: List<Task>, levels: Levels) -> Plan fails Overload {
     cell = share.cell
     blend = Blend(levels, line.cuts[cell], line.cuts[cell + 1], Int(quotas[cell]))
     turns.push_back(Turn { task: share.need, blend, from: Int(share.from), to: Int(share.to) })
+  }
+
+  prove every j in 0..turns.size {
+    every i in 0..j { turns.items()[i].precedes(turns.items()[j]) }
+  } by {
+    if sharing.shares[i].cell == sharing.shares[j].cell {
+      one_blend_is_closest(turns.items()[i].blend, turns.items()[j].blend, levels)
+    }
   }
 
   Plan { tasks, turns }
@@ -96,8 +112,27 @@ pub fn Plan.run_until(edit self, tick: Tick) -> List<Run> {
     }
   }
 
+  // The runs go forward in time, from where the plan started to `tick`, where it now starts.
+  claim go_forward(result) and @starts_from(tick, 1)
+  claim every since: Tick {
+    if (old self).starts_from(since, 1) {
+      every run in result { run.lies_in(since, tick) }
+    }
+  }
+
   var runs = List<Run>()
   while @next_turn(tick) is some(turn) {
+    invariant go_forward(runs)
+    invariant if runs.last() is some(last) {
+      @starts_from(last.end.numerator.value(), last.end.denominator.value())
+    }
+
+    invariant every since: Tick {
+      if (old self).starts_from(since, 1) {
+        @starts_from(since, 1) and every run in runs { run.lies_in(since, tick) }
+      }
+    }
+
     invariant every run in runs { is_in_own_window(run, old @tasks) }
     invariant every levels: Levels {
       if (old self).uses_only(levels) {
@@ -105,13 +140,15 @@ pub fn Plan.run_until(edit self, tick: Tick) -> List<Run> {
       }
     }
 
-    for run in turn.blend.runs(@tasks[turn.task].id, turn.from, turn.to) {
-      spec task = (old @tasks)[turn.task]
+    more = turn.blend.runs(@tasks[turn.task].id, turn.from, turn.to)
+    spec task = (old @tasks)[turn.task]
+    prove every run in more { is_in_own_window(run, old @tasks) } by {
       prove run.start.is_between(task.release, task.deadline)
       prove run.end.is_between(task.release, task.deadline)
-      prove is_in_own_window(run, old @tasks)
-      push_or_extend(edit runs, run)
     }
+
+    proof runs_fit_in(turn, more, runs, @turns.items(), tick)
+    join(edit runs, more)
   }
 
   runs
@@ -133,25 +170,26 @@ fn Plan.next_turn(edit self, tick: Tick) -> Turn? {
     }
   }
 
+  claim if result is some(turn) {
+    turn.blend.has_reached(turn.to, tick, 1)
+      and (old @turns).items().first() is some(first)
+      and turn == Turn { ..first, to: turn.to }
+      and every later in @turns.items() { turn.precedes(later) }
+  } else {
+    @starts_from(tick, 1) and @turns == old @turns
+  }
+
   turn = try @turns.first()
   reached = min(turn.to, turn.blend.work_by(tick))
-  if reached <= turn.from { return none }
+  if reached <= turn.from {
+    proof later_turns_wait(turn, @turns.items()[1..], tick, 1)
+    return none
+  }
 
   _ = @turns.pop_front()
   if reached < turn.to { @turns.push_front(Turn { ..turn, from: reached }) }
   @tasks[turn.task].work -= reached - turn.from
   Turn { ..turn, to: reached }
-}
-
-fn push_or_extend(edit runs: List<Run>, take run: Run) {
-  if runs.last() is some(last)
-      and last.job == run.job
-      and last.speed == run.speed
-      and last.end == run.start {
-    runs[runs.size - 1].end = run.end
-  } else {
-    runs.push(run)
-  }
 }
 
 spec fn planned(turns: [Turn], task: Int) -> Int {
@@ -165,8 +203,7 @@ spec fn Turn.is_in_window(self, tasks: [Task]) -> Bool {
 }
 
 spec fn Turn.precedes(self, later: Turn) -> Bool {
-  @blend.end <= later.blend.start
-    or (@blend.start == later.blend.start and @blend.end == later.blend.end and @to <= later.from)
+  @blend.end <= later.blend.start or (@blend == later.blend and @to <= later.from)
 }
 
 spec fn in_order(turns: [Turn]) -> Bool {
@@ -175,16 +212,26 @@ spec fn in_order(turns: [Turn]) -> Bool {
   }
 }
 
-spec fn Turn.is_for(self, share: Share, line: Timeline) -> Bool {
+spec fn Turn.is_for(self, share: Share, line: Timeline, quotas: [Amount]) -> Bool {
   @task == share.need
     and @from == share.from
     and @to == share.to
     and line.cuts.get(share.cell) == @blend.start
     and line.cuts.get(share.cell + 1) == @blend.end
+    and quotas.get(share.cell) == @blend.work
 }
 
 pub spec fn Plan.uses_only(self, levels: Levels) -> Bool {
   every turn in @turns.items() { turn.blend.uses_only(levels) }
+}
+
+// Says that nothing is planned before the moment `time / per`.
+pub spec fn Plan.starts_from(self, time: Int, per: Int) -> Bool {
+  start_from(@turns.items(), time, per)
+}
+
+spec fn start_from(turns: [Turn], time: Int, per: Int) -> Bool {
+  every turn in turns { turn.blend.has_not_passed(turn.from, time, per) }
 }
 
 pub spec fn only_work_fell(before: [Task], after: [Task]) -> Bool {

@@ -32,3 +32,44 @@ proof fn works_add_up(a: Run, b: Run, a_work: Int, b_work: Int, scale: Int, tota
   require b.scaled_work() * scale == b_work * b.scale()
   claim do_exactly([a, b], total)
 }
+
+// A run from `a / b` to `c / d` stays in its time, whatever terms its moments were reduced to.
+proof fn run_keeps_to(blend: Blend, run: Run, from: Int, to: Int, a: Int, b: Int, c: Int, d: Int) {
+  require b > 0, d > 0, run.start.is_ratio(a, b), run.end.is_ratio(c, d)
+  require blend.has_reached(from, a, b), blend.has_not_passed(to, c, d), a * d < c * b
+  claim blend.keeps_to(run, from, to) and run.start.is_before(run.end)
+
+  any_terms(blend, from, a, b, run.start.numerator.value(), run.start.denominator.value())
+  any_terms(blend, to, c, d, run.end.numerator.value(), run.end.denominator.value())
+}
+
+proof fn any_terms(blend: Blend, done: Int, a: Int, b: Int, c: Int, d: Int) {
+  require b > 0, d > 0, c * b == a * d
+  claim if blend.has_reached(done, a, b) { blend.has_reached(done, c, d) }
+  claim if blend.has_not_passed(done, a, b) { blend.has_not_passed(done, c, d) }
+
+  prove (blend.fast * (a - blend.start * b) - done * b) * d
+    == (blend.fast * (c - blend.start * d) - done * d) * b
+  prove (blend.slow * (blend.end * b - a) - (blend.work - done) * b) * d
+    == (blend.slow * (blend.end * d - c) - (blend.work - done) * d) * b
+}
+
+// Work that isn't yet done at `a / b`, and is done at `c / d`, puts those moments in order.
+pub proof fn moments_are_in_order(blend: Blend, done: Int, a: Int, b: Int, c: Int, d: Int) {
+  require b > 0, d > 0, blend.has_not_passed(done, a, b), blend.has_reached(done, c, d)
+  claim a * d <= c * b
+
+  if blend.fast * (a - blend.start * b) <= done * b {
+    prove blend.fast * (a * d) <= blend.fast * (c * b)
+  } else {
+    prove blend.slow * (a * d) <= blend.slow * (c * b)
+  }
+}
+
+pub proof fn one_blend_is_closest(a: Blend, b: Blend, levels: Levels) {
+  require a.start == b.start, a.end == b.end, a.work == b.work
+  require a.is_closest(levels), b.is_closest(levels)
+  claim a == b
+
+  prove a.slow < b.fast and b.slow < a.fast
+}

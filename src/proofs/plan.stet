@@ -1,0 +1,72 @@
+// Why the runs of one turn come after those of the turns before it.
+
+part of plan
+
+proof fn later_turns_wait(turn: Turn, later: [Turn], time: Int, per: Int) {
+  require per > 0, every next in later { turn.precedes(next) }
+  claim if turn.blend.has_not_passed(turn.from, time, per) {
+    turn.blend.has_not_passed(turn.to, time, per)
+  }
+
+  claim if turn.blend.has_not_passed(turn.to, time, per) { start_from(later, time, per) }
+
+  if turn.blend.has_not_passed(turn.to, time, per) {
+    moments_are_in_order(turn.blend, turn.to, time, per, turn.blend.end, 1)
+    prove every next in later { next.blend.has_not_passed(next.from, time, per) } by {
+      cases turn.blend == next.blend
+    }
+  }
+}
+
+// A turn's runs, `more`, fit between the `earlier` runs and the `later` turns.
+proof fn runs_fit_in(turn: Turn, more: [Run], earlier: [Run], later: [Turn], tick: Tick) {
+  require every run in more { turn.blend.keeps_to(run, turn.from, turn.to) }
+  require go_forward(earlier), go_forward(more), more.size > 0
+  require turn.blend.has_reached(turn.to, tick, 1), every next in later { turn.precedes(next) }
+  require if earlier.last() is some(last) {
+    turn.blend.has_not_passed(turn.from, last.end.numerator.value(), last.end.denominator.value())
+  }
+
+  spec end = more[more.size - 1].end
+  claim go_forward(earlier + more)
+  claim start_from(later, end.numerator.value(), end.denominator.value())
+  claim every since: Tick {
+    if turn.blend.has_not_passed(turn.from, since, 1) {
+      start_from(later, since, 1) and every run in more { run.lies_in(since, tick) }
+    }
+  } by {
+    if turn.blend.has_not_passed(turn.from, since, 1) {
+      later_turns_wait(turn, later, since, 1)
+      prove every run in more { run.lies_in(since, tick) } by {
+        moments_are_in_order(
+          turn.blend,
+          turn.from,
+          since,
+          1,
+          run.start.numerator.value(),
+          run.start.denominator.value(),
+        )
+        moments_are_in_order(
+          turn.blend,
+          turn.to,
+          run.end.numerator.value(),
+          run.end.denominator.value(),
+          tick,
+          1,
+        )
+      }
+    }
+  }
+
+  later_turns_wait(turn, later, end.numerator.value(), end.denominator.value())
+  if earlier.last() is some(last) {
+    moments_are_in_order(
+      turn.blend,
+      turn.from,
+      last.end.numerator.value(),
+      last.end.denominator.value(),
+      more[0].start.numerator.value(),
+      more[0].start.denominator.value(),
+    )
+  }
+}

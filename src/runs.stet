@@ -1,0 +1,76 @@
+// What the worker is told to do.
+
+part proofs/runs
+
+import ./fraction { Fraction }
+import ./levels { Speed }
+import ./timeline { JobId }
+
+// The worker runs `job` at `speed`, from the moment `start` to the moment `end`.
+pub data Run { job: JobId, speed: Speed, start: Fraction, end: Fraction }
+
+pub fn Run.ticks(self) -> Fraction { @end.sub(@start) }
+
+pub fn Run.work(self) -> Fraction { @ticks().mul(Fraction(@speed)) }
+
+// Adds `more` to the list. A run that just carries on from the last one is made part of it.
+pub fn join(edit runs: List<Run>, take more: List<Run>) {
+  spec all = old runs + old more
+
+  claim if all.last() is some(last) { runs.last() is some(joined) and joined.end == last.end }
+  claim if go_forward(all) { go_forward(runs) }
+  claim every run in runs { is_made_from(run, all) }
+
+  for at, run in take more {
+    invariant if go_forward(all) { go_forward(runs) }
+    invariant every run in runs { is_made_from(run, all) }
+    invariant (runs.size == 0) == (old runs.size + at == 0)
+    invariant if runs.last() is some(joined) { joined.end == all[old runs.size + at - 1].end }
+
+    push_or_extend(edit runs, run)
+  }
+}
+
+fn push_or_extend(edit runs: List<Run>, take run: Run) {
+  claim runs.last() is some(last) and last.end == old run.end
+  claim if go_forward(old runs + [old run]) { go_forward(runs) }
+
+  if runs.last() is some(last)
+      and last.job == run.job
+      and last.speed == run.speed
+      and last.end == run.start {
+    proof in_turn(last.start, last.end, run.end)
+    runs[runs.size - 1].end = run.end
+  } else {
+    runs.push(run)
+  }
+}
+
+// Says that each run takes some time, and ends before the next one starts.
+pub spec fn go_forward(runs: [Run]) -> Bool {
+  every at, run in runs {
+    run.start.is_before(run.end) and (at == 0 or not run.start.is_before(runs[at - 1].end))
+  }
+}
+
+pub spec fn Run.lies_in(self, start: Int, end: Int) -> Bool {
+  start * @start.denominator.value() <= @start.numerator.value()
+    and @end.numerator.value() <= end * @end.denominator.value()
+}
+
+// Says that a run starts as one of `parts` does, and ends as one for the same job does.
+spec fn is_made_from(run: Run, parts: [Run]) -> Bool {
+  (any part in parts {
+    part.job == run.job and part.speed == run.speed and part.start == run.start
+  }) and any part in parts { part.job == run.job and part.end == run.end }
+}
+
+// A run's work is `scaled_work() / scale()`.
+pub spec fn Run.scaled_work(self) -> Int {
+  @speed * (
+    @end.numerator.value() * @start.denominator.value()
+      - @start.numerator.value() * @end.denominator.value()
+  )
+}
+
+pub spec fn Run.scale(self) -> Int { @start.denominator.value() * @end.denominator.value() }
