@@ -11,10 +11,13 @@ pub module
 
 import ./src/fraction
 import ./src/levels as speed_levels
-import ./src/plan { Plan, is_in_own_window, only_work_fell }
+import ./src/plan { Plan, do_the_difference, is_in_own_window, only_work_fell }
 import ./src/profile { is_true_of }
 import ./src/runs as worker_runs { go_forward }
-import ./src/timeline { Task, demand, ids_rise }
+import ./src/timeline { Task, demand, ids_rise, work_of }
+import ./src/ratio
+
+pub type Ratio = ratio.Ratio
 
 pub type BadLevels = speed_levels.BadLevels
 pub type Fraction = fraction.Fraction
@@ -167,6 +170,9 @@ pub fn Queue.advance_to(edit self, tick: Tick) -> List<Run> {
   claim @next_id == old @next_id
   claim every run in result { is_in_own_window(run, old @plan.tasks) and @allows(run) }
 
+  // The work that's counted as done is just what the runs do.
+  claim do_the_difference(result, old @plan.tasks, @plan.tasks)
+
   // The worker does one thing at a time, and only between the two ticks.
   claim go_forward(result) and every run in result { run.lies_in(old @now, tick) }
 
@@ -177,7 +183,7 @@ pub fn Queue.advance_to(edit self, tick: Tick) -> List<Run> {
 
 // Returns all that the worker will do from now on, if no more jobs arrive.
 pub fn Queue.upcoming(self) -> List<Run> {
-  claim go_forward(result)
+  claim go_forward(result) and do_the_difference(result, @plan.tasks, [])
   claim every run in result { @allows(run) and run.lies_in(@now, Int.max_value()) }
 
   var rehearsal = copy @plan
@@ -194,13 +200,7 @@ pub fn Queue.profile(self) -> Profile {
 // Returns the work that a job has left, which is 0 once it's done, or none if no job had that id.
 pub fn Queue.remaining(self, id: JobId) -> Int? {
   claim (result is not none) == (0 <= id < @next_id)
-  claim every task in @plan.tasks {
-    if task.id == id { result == task.work }
-  }
-
-  claim if result is some(work) {
-    work == 0 or any task in @plan.tasks { task.id == id }
-  }
+  claim if result is some(work) { work == work_of(@plan.tasks, id) }
 
   if not (0 <= id < @next_id) { return none }
 
@@ -287,10 +287,6 @@ spec fn Queue.allows(self, run: Run) -> Bool {
 
 spec fn keeps_window(task: Task, job: Job, now: Tick) -> Bool {
   job.release <= task.release <= max(job.release, now) and task.deadline == job.deadline
-}
-
-spec fn work_of(tasks: [Task], id: JobId) -> Int {
-  tasks.sum(task => if task.id == id { task.work } else { 0 })
 }
 
 spec fn is_task_for(task: Task, job: Job, id: JobId, now: Tick) -> Bool {

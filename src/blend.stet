@@ -7,7 +7,8 @@ part proofs/blend
 
 import ./fraction { Fraction }
 import ./levels { Levels, Speed, neighbors }
-import ./runs { Run, go_forward }
+import ./ratio { whole }
+import ./runs { Run, go_forward, work_done }
 import ./timeline { JobId, Tick, Work }
 
 pub data Blend { start: Tick, end: Tick, work: Work, slow: Speed, fast: Speed }
@@ -136,7 +137,7 @@ pub spec fn Blend.is_closest(self, levels: Levels) -> Bool {
 }
 
 // Says that speed times duration, added over one or two runs, is exactly `work`.
-spec fn do_exactly(runs: [Run], work: Int) -> Bool {
+pub spec fn do_exactly(runs: [Run], work: Int) -> Bool {
   match runs {
     [run] => run.scaled_work() == work * run.scale()
     [a, b] =>

@@ -2,14 +2,15 @@
 
 part proofs/plan
 
-import ./blend { Blend, moments_are_in_order, one_blend_is_closest }
+import ./blend { Blend, do_exactly, moments_are_in_order, one_blend_is_closest, only_one_job_gains }
 import ./busiest { Tier, find_tiers }
 import ./fraction { Fraction }
 import ./levels { Levels, Speed }
 import ./profile { Interval, busiest_interval, is_true_of }
-import ./runs { Run, go_forward, join }
+import ./ratio { whole }
+import ./runs { Run, do_the_same, go_forward, join, whole_works_add_up, work_done }
 import ./sharing { Amount, Share, given, share_out }
-import ./timeline { JobId, Task, Tick, Timeline, Work }
+import ./timeline { JobId, Task, Tick, Timeline, Work, work_of }
 
 // The task at position `task` gets the units `from..to` of a blend's work.
 data Turn { task: Size, blend: Blend, from: Work, to: Work } where from < to <= blend.work
@@ -112,6 +113,9 @@ pub fn Plan.run_until(edit self, tick: Tick) -> List<Run> {
     }
   }
 
+  // The work that's counted as done is just what the runs do.
+  claim do_the_difference(result, old @tasks, @tasks)
+
   // The runs go forward in time, from where the plan started to `tick`, where it now starts.
   claim go_forward(result) and @starts_from(tick, 1)
   claim every since: Tick {
@@ -122,7 +126,7 @@ pub fn Plan.run_until(edit self, tick: Tick) -> List<Run> {
 
   var runs = List<Run>()
   while @next_turn(tick) is some(turn) {
-    invariant go_forward(runs)
+    invariant go_forward(runs) and do_the_difference(runs, old @tasks, @tasks)
     invariant if runs.last() is some(last) {
       @starts_from(last.end.numerator.value(), last.end.denominator.value())
     }
@@ -148,7 +152,9 @@ pub fn Plan.run_until(edit self, tick: Tick) -> List<Run> {
     }
 
     proof runs_fit_in(turn, more, runs, @turns.items(), tick)
+    spec (earlier, added) = (runs, more)
     join(edit runs, more)
+    proof count_runs(earlier, added, runs, old @tasks, @tasks, task.id, turn.to - turn.from)
   }
 
   runs
@@ -167,6 +173,13 @@ fn Plan.next_turn(edit self, tick: Tick) -> Turn? {
   claim every levels: Levels {
     if (old self).uses_only(levels) {
       @uses_only(levels) and if result is some(turn) { turn.blend.uses_only(levels) }
+    }
+  }
+
+  claim if result is some(turn) {
+    every job: JobId {
+      work_of(old @tasks, job) - work_of(@tasks, job)
+        == if job == @tasks[turn.task].id { turn.to - turn.from } else { 0 }
     }
   }
 
@@ -232,6 +245,13 @@ pub spec fn Plan.starts_from(self, time: Int, per: Int) -> Bool {
 
 spec fn start_from(turns: [Turn], time: Int, per: Int) -> Bool {
   every turn in turns { turn.blend.has_not_passed(turn.from, time, per) }
+}
+
+// Says that the runs do just the work that each job had `before` and doesn't have `after`.
+pub spec fn do_the_difference(runs: [Run], before: [Task], after: [Task]) -> Bool {
+  every job: JobId {
+    work_done(runs, job).equals(whole(work_of(before, job) - work_of(after, job)))
+  }
 }
 
 pub spec fn only_work_fell(before: [Task], after: [Task]) -> Bool {

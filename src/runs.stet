@@ -4,6 +4,7 @@ part proofs/runs
 
 import ./fraction { Fraction }
 import ./levels { Speed }
+import ./ratio { Ratio, equal_sums, equals_in_turn, regroup, whole }
 import ./timeline { JobId }
 
 // The worker runs `job` at `speed`, from the moment `start` to the moment `end`.
@@ -20,27 +21,36 @@ pub fn join(edit runs: List<Run>, take more: List<Run>) {
   claim if all.last() is some(last) { runs.last() is some(joined) and joined.end == last.end }
   claim if go_forward(all) { go_forward(runs) }
   claim every run in runs { is_made_from(run, all) }
+  claim do_the_same(runs, all)
 
   for at, run in take more {
     invariant if go_forward(all) { go_forward(runs) }
     invariant every run in runs { is_made_from(run, all) }
     invariant (runs.size == 0) == (old runs.size + at == 0)
     invariant if runs.last() is some(joined) { joined.end == all[old runs.size + at - 1].end }
+    invariant do_the_same(runs, all[..old runs.size + at])
 
+    spec (before, parts) = (runs, all[..old runs.size + at])
+    spec part = run
     push_or_extend(edit runs, run)
+    proof one_more_run(before, parts, part, runs)
+    prove all[..old runs.size + at + 1] == parts + [part]
   }
 }
 
 fn push_or_extend(edit runs: List<Run>, take run: Run) {
   claim runs.last() is some(last) and last.end == old run.end
   claim if go_forward(old runs + [old run]) { go_forward(runs) }
+  claim do_the_same(runs, old runs + [old run])
 
   if runs.last() is some(last)
       and last.job == run.job
       and last.speed == run.speed
       and last.end == run.start {
     proof in_turn(last.start, last.end, run.end)
+    proof extending_keeps_work(runs[..runs.size - 1], last, run)
     runs[runs.size - 1].end = run.end
+    prove runs == (old runs)[..runs.size - 1] + [runs[runs.size - 1]]
   } else {
     runs.push(run)
   }
@@ -64,6 +74,19 @@ spec fn is_made_from(run: Run, parts: [Run]) -> Bool {
     part.job == run.job and part.speed == run.speed and part.start == run.start
   }) and any part in parts { part.job == run.job and part.end == run.end }
 }
+
+pub spec fn do_the_same(a: [Run], b: [Run]) -> Bool {
+  every job: JobId { work_done(a, job).equals(work_done(b, job)) }
+}
+
+// Speed times duration, added over all of a job's runs.
+pub spec fn work_done(runs: [Run], job: JobId) -> Ratio {
+  last = runs.last() else return whole(0)
+  earlier = work_done(runs[..runs.size - 1], job)
+  if last.job == job { earlier.plus(last.exact_work()) } else { earlier }
+}
+
+pub spec fn Run.exact_work(self) -> Ratio { Ratio { top: @scaled_work(), bottom: @scale() } }
 
 // A run's work is `scaled_work() / scale()`.
 pub spec fn Run.scaled_work(self) -> Int {

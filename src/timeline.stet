@@ -19,6 +19,10 @@ pub spec fn demand(tasks: [Task], start: Int, end: Int) -> Int {
   tasks.sum(task => if task.lies_in(start, end) { task.work } else { 0 })
 }
 
+pub spec fn work_of(tasks: [Task], id: JobId) -> Int {
+  tasks.sum(task => if task.id == id { task.work } else { 0 })
+}
+
 pub spec fn ids_rise(tasks: [Task]) -> Bool {
   every j in 0..tasks.size {
     every i in 0..j { tasks[i].id < tasks[j].id }

@@ -73,3 +73,16 @@ pub proof fn one_blend_is_closest(a: Blend, b: Blend, levels: Levels) {
 
   prove a.slow < b.fast and b.slow < a.fast
 }
+
+pub proof fn only_one_job_gains(runs: [Run], job: JobId, work: Int, other: JobId) {
+  require do_exactly(runs, work), every run in runs { run.job == job }
+  claim work_done(runs, other).equals(whole(if other == job { work } else { 0 }))
+
+  prove work_done(runs[..0], other) == whole(0)
+  prove work_done(runs[..1], other) == if other == job { runs[0].exact_work() } else { whole(0) }
+
+  if runs.size == 2 {
+    prove work_done(runs, other)
+      == if other == job { runs[0].exact_work().plus(runs[1].exact_work()) } else { whole(0) }
+  }
+}

@@ -70,3 +70,39 @@ proof fn runs_fit_in(turn: Turn, more: [Run], earlier: [Run], later: [Turn], tic
     )
   }
 }
+
+// The `added` runs do `work` of one job, which has already been taken off the tasks `after`.
+proof fn count_runs(
+  earlier: [Run],
+  added: [Run],
+  both: [Run],
+  before: [Task],
+  after: [Task],
+  id: JobId,
+  work: Int,
+) {
+  require do_exactly(added, work)
+  require every run in added { run.job == id }
+  require do_the_same(both, earlier + added)
+  require every job: JobId {
+    work_done(earlier, job)
+      .equals(whole(work_of(before, job) - work_of(after, job) - if job == id { work } else { 0 }))
+  }
+
+  claim do_the_difference(both, before, after)
+
+  prove every job: JobId {
+    work_done(both, job).equals(whole(work_of(before, job) - work_of(after, job)))
+  } by {
+    gain = if job == id { work } else { 0 }
+    only_one_job_gains(added, id, work, job)
+    whole_works_add_up(
+      earlier,
+      added,
+      both,
+      job,
+      work_of(before, job) - work_of(after, job) - gain,
+      gain,
+    )
+  }
+}
