@@ -13,7 +13,10 @@ import ./src/fraction
 import ./src/levels as speed_levels
 import ./src/plan { Plan, do_the_difference, is_in_own_window, only_work_fell }
 import ./src/profile { is_true_of }
-import ./src/runs as worker_runs { go_forward }
+import ./src/ratio { whole }
+import ./src/runs as worker_runs {
+  go_forward, never_ran, one_after_another, whole_works_add_up, work_done,
+}
 import ./src/timeline { Task, demand, ids_rise, work_of }
 import ./src/ratio
 
@@ -61,6 +64,7 @@ pub type Queue {
   next_id: JobId,
   plan: Plan,
   accepted: ProofOnly<List<Job>>,  // Every job as it was submitted, at the position of its id.
+  released: ProofOnly<List<Run>>,  // Every run that `advance_to` has returned.
 }
   // No job is ever late.
   claim every task in @plan.tasks { task.work == 0 or @now < task.deadline }
@@ -73,12 +77,25 @@ pub type Queue {
   }
   // However often the plan changes, a job keeps the window that it was submitted with.
   claim every task in @plan.tasks { keeps_window(task, @accepted[task.id], @now) }
+  // What the worker was told to do for a job, and what's left of it, make up exactly its work.
+  claim every id, job in @accepted {
+    work_done(@released, id).equals(whole(job.work - work_of(@plan.tasks, id)))
+  }
+  claim every run in @released { @allows(run) and run.lies_in(0, @now) }
+  claim go_forward(@released)
 
 pub fn Queue.new(take levels: Levels, now: Tick = 0) -> Queue {
   claim result.levels == old levels and result.now == now
   claim result.next_id == 0 and result.plan.tasks.is_empty()
 
-  Queue { levels, now, next_id: 0, plan: Plan.empty(), accepted: proof_only([]) }
+  Queue {
+    levels,
+    now,
+    next_id: 0,
+    plan: Plan.empty(),
+    accepted: proof_only([]),
+    released: proof_only([]),
+  }
 }
 
 // Adds a job, replans all that's unfinished, and returns the job's id. A refusal changes nothing.
@@ -114,6 +131,7 @@ pub fn Queue.submit_all(edit self, jobs: [Job]) -> List<JobId> fails Refusal {
   claim if succeeds {
     result == range_list(old @next_id, @next_id)
       and @accepted == old @accepted + jobs
+      and @released == old @released
       and @now == old @now
   }
 
@@ -134,6 +152,10 @@ pub fn Queue.submit_all(edit self, jobs: [Job]) -> List<JobId> fails Refusal {
       every end: Tick {
         demand(tasks, start, end) == @demand_with(jobs[..at], start, end)
       }
+    }
+
+    invariant every id: JobId {
+      work_of(tasks, id) == work_of(@plan.tasks, id) + (jobs[..at].get(id - @next_id)?.work else 0)
     }
 
     release = max(job.release, @now)
@@ -157,6 +179,10 @@ pub fn Queue.submit_all(edit self, jobs: [Job]) -> List<JobId> fails Refusal {
     fail :overload(overload)
   }
 
+  prove every id in @next_id..@next_id + jobs.size { work_done(@released, id) == whole(0) } by {
+    never_ran(@released, id)
+  }
+
   @next_id += jobs.size
   @accepted = proof_only(@accepted + jobs)
   ids
@@ -167,7 +193,7 @@ pub fn Queue.submit_all(edit self, jobs: [Job]) -> List<JobId> fails Refusal {
 pub fn Queue.advance_to(edit self, tick: Tick) -> List<Run> {
   require tick >= @now
   claim @now == tick and @levels == old @levels and only_work_fell(old @plan.tasks, @plan.tasks)
-  claim @next_id == old @next_id
+  claim @accepted == old @accepted and @released == old @released + result
   claim every run in result { is_in_own_window(run, old @plan.tasks) and @allows(run) }
 
   // The work that's counted as done is just what the runs do.
@@ -177,6 +203,15 @@ pub fn Queue.advance_to(edit self, tick: Tick) -> List<Run> {
   claim go_forward(result) and every run in result { run.lies_in(old @now, tick) }
 
   runs = @plan.run_until(tick)
+  proof one_after_another(@released, runs, @now, tick)
+  prove every id, job in @accepted {
+    work_done(@released + runs, id).equals(whole(job.work - work_of(@plan.tasks, id)))
+  } by {
+    (had, has) = (work_of(old @plan.tasks, id), work_of(@plan.tasks, id))
+    whole_works_add_up(@released, runs, @released + runs, id, job.work - had, had - has)
+  }
+
+  @released = proof_only(@released + runs)
   @now = tick
   runs
 }

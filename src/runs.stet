@@ -5,7 +5,7 @@ part proofs/runs
 import ./fraction { Fraction }
 import ./levels { Speed }
 import ./ratio { Ratio, equal_sums, equals_in_turn, regroup, whole }
-import ./timeline { JobId }
+import ./timeline { JobId, Tick }
 
 // The worker runs `job` at `speed`, from the moment `start` to the moment `end`.
 pub data Run { job: JobId, speed: Speed, start: Fraction, end: Fraction }

@@ -80,3 +80,19 @@ pub proof fn whole_works_add_up(
   equal_sums(work_done(a, job), whole(a_work), work_done(b, job), whole(b_work))
   equals_in_turn(work_done(both, job), work_done(a + b, job), whole(a_work + b_work))
 }
+
+pub proof fn never_ran(runs: [Run], job: JobId) {
+  require every run in runs { run.job != job }
+  claim work_done(runs, job) == whole(0)
+}
+
+pub proof fn one_after_another(earlier: [Run], later: [Run], since: Tick, until: Tick) {
+  require go_forward(earlier), every run in earlier { run.lies_in(0, since) }
+  require go_forward(later), every run in later { run.lies_in(since, until) }
+  require since <= until
+  claim go_forward(earlier + later), every run in earlier + later { run.lies_in(0, until) }
+
+  if earlier.last() is some(last) and later.first() is some(next) {
+    prove not next.start.is_before(last.end)
+  }
+}
