@@ -2,6 +2,7 @@
 // or overflow.
 
 import big { Integer }
+import ./ratio { Ratio }
 
 // A Fraction is kept in lowest terms, so `==` compares values.
 pub type Fraction { pub readonly numerator: Integer, pub readonly denominator: Integer }
@@ -13,6 +14,10 @@ Fraction is Shown {
   fn text(self) -> Text {
     if @denominator.to_int() == 1 { "{@numerator}" } else { "{@numerator}/{@denominator}" }
   }
+}
+
+pub spec fn Fraction.value(self) -> Ratio {
+  Ratio { top: @numerator.value(), bottom: @denominator.value() }
 }
 
 pub spec fn Fraction.is_ratio(self, numerator: Int, denominator: Int) -> Bool {
@@ -41,20 +46,28 @@ pub fn Fraction.new(numerator: i128, denominator: Int = 1) -> Fraction {
 }
 
 pub fn Fraction.add(self, other: Fraction) -> Fraction {
+  claim result.value().equals(@value().plus(other.value()))
+
   numerator = @numerator.mul(other.denominator).add(other.numerator.mul(@denominator))
   reduced(numerator, @denominator.mul(other.denominator))
 }
 
 pub fn Fraction.sub(self, other: Fraction) -> Fraction {
+  claim result.value().equals(@value().minus(other.value()))
+
   @add(Fraction { ..other, numerator: other.numerator.neg() })
 }
 
 pub fn Fraction.mul(self, other: Fraction) -> Fraction {
+  claim result.value().equals(@value().times(other.value()))
+
   reduced(@numerator.mul(other.numerator), @denominator.mul(other.denominator))
 }
 
 // Returns -1, 0 or 1, as this fraction is less than, equal to or greater than `other`.
 pub fn Fraction.compare(self, other: Fraction) -> Int {
+  claim result == if @is_before(other) { -1 } else if other.is_before(self) { 1 } else { 0 }
+
   @numerator.mul(other.denominator).compare(other.numerator.mul(@denominator))
 }
 
@@ -63,6 +76,7 @@ pub fn Fraction.to_float(self) -> F64? { @numerator.divide_to_float(@denominator
 
 fn reduced(numerator: Integer, denominator: Integer) -> Fraction {
   proved require denominator.value() > 0
+  claim result.is_ratio(numerator.value(), denominator.value())
 
   common = numerator.magnitude.gcd(denominator.magnitude).to_integer()
   Fraction {

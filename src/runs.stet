@@ -4,15 +4,32 @@ part proofs/runs
 
 import ./fraction { Fraction }
 import ./levels { Speed }
-import ./ratio { Ratio, equal_sums, equals_in_turn, regroup, whole }
+import ./ratio { Ratio, equal_products, equal_sums, equals_in_turn, regroup, whole }
 import ./timeline { JobId, Tick }
 
 // The worker runs `job` at `speed`, from the moment `start` to the moment `end`.
 pub data Run { job: JobId, speed: Speed, start: Fraction, end: Fraction }
 
-pub fn Run.ticks(self) -> Fraction { @end.sub(@start) }
+pub fn Run.ticks(self) -> Fraction {
+  claim result.value().equals(@end.value().minus(@start.value()))
 
-pub fn Run.work(self) -> Fraction { @ticks().mul(Fraction(@speed)) }
+  @end.sub(@start)
+}
+
+pub fn Run.work(self) -> Fraction {
+  claim result.value().equals(@exact_work())
+
+  (ticks, speed) = (@ticks(), Fraction(@speed))
+  work = ticks.mul(speed)
+  proof equal_products(
+    ticks.value(),
+    @end.value().minus(@start.value()),
+    speed.value(),
+    whole(@speed),
+  )
+  proof equals_in_turn(work.value(), ticks.value().times(speed.value()), @exact_work())
+  work
+}
 
 // Adds `more` to the list. A run that just carries on from the last one is made part of it.
 pub fn join(edit runs: List<Run>, take more: List<Run>) {
