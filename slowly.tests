@@ -1,5 +1,5 @@
 import random
-import ./src/model { Sketch }
+import ./src/model { Sketch, any_magnitude }
 
 fn described(runs: [Run]) -> List<Text> {
   runs.map(run => "job {run.job} at {run.speed}: {run.start}..{run.end}")
@@ -119,12 +119,6 @@ test "the largest numbers stay exact" {
   var done = [Fraction(0), Fraction(0)]
   for run in queue.advance_to(most) { done[run.job] = done[run.job].add(run.work()) }
   expect done == [Fraction(most - 5), Fraction(5)]
-}
-
-// Returns a number of up to 56 bits, with each length as likely as any other.
-fn any_magnitude(edit rng: random.Rng) -> Int {
-  bits = rng.below(57)
-  1 + rng.below(1 << bits)
 }
 
 test "huge and tiny numbers may be mixed" {

@@ -1,5 +1,6 @@
-// The spec's method, done slowly, a tick at a time, on jobs small enough for that.
+// The spec's method, done slowly: a tick at a time on small jobs, and a stretch at a time on any.
 
+import random
 import ./fraction { Fraction }
 import ./timeline { Task }
 
@@ -50,6 +51,74 @@ pub fn ideal_speeds(tasks: [Task]) -> List<Fraction> {
   }
 
   speeds
+}
+
+// The time between one release or deadline and the next. Its speed is none if it's idle.
+pub data Stretch { start: Int, end: Int, speed: Fraction? }
+
+// Returns the ideal speeds for jobs of any size, by trying every pair of releases and deadlines.
+pub fn ideal_stretches(tasks: [Task]) -> List<Stretch> {
+  edges = Set.of(tasks.flat_map(task => [task.release, task.deadline].list())).keys().sorted()
+  var stretches = List<Stretch>(), left = copy tasks
+  for at in 1..edges.size {
+    stretches.push(Stretch { start: edges[at - 1], end: edges[at], speed: none })
+  }
+
+  while not left.is_empty() {
+    var best = (0, 0), best_work = 0, best_ticks = 1
+    for first in 0..stretches.size {
+      var ticks = 0
+      for last in stretches[first..] {
+        if last.speed is none { ticks += last.end - last.start }
+        (start, end) = (stretches[first].start, last.end)
+        work = work_inside(left, start, end)
+        if (i128(work) * best_ticks, end - start) > (i128(best_work) * ticks, best.1 - best.0)
+            and work > 0 {
+          best = (start, end)
+          best_work = work
+          best_ticks = ticks
+        }
+      }
+    }
+
+    for edit stretch in stretches {
+      if stretch.speed is none and best.0 <= stretch.start < best.1 {
+        stretch.speed = Fraction(best_work, best_ticks)
+      }
+    }
+
+    left.retain(task => task.release < best.0 or task.deadline > best.1)
+  }
+
+  stretches
+}
+
+// Returns a number of up to `most_bits` bits, with each length as likely as any other.
+pub fn any_magnitude(edit rng: random.Rng, most_bits: Int = 56) -> Int {
+  bits = rng.below(most_bits + 1)
+  1 + rng.below(1 << bits)
+}
+
+// Returns jobs that have huge and tiny numbers side by side.
+pub fn mixed_tasks(edit rng: random.Rng) -> List<Task> {
+  List.filled_by(1 + rng.below(24), id => {
+    (work, release) = (any_magnitude(edit rng), any_magnitude(edit rng) - 1)
+    Task { id, work, release, deadline: release + any_magnitude(edit rng) }
+  })
+}
+
+// Returns small jobs that have been scaled up and nudged, so speeds differ only in their last bits.
+pub fn nearly_tied_tasks(edit rng: random.Rng) -> List<Task> {
+  (work_scale, time_scale) = (any_magnitude(edit rng, 54), 1 + any_magnitude(edit rng))
+  List.filled_by(1 + rng.below(24), id => {
+    (start, length) = (rng.below(16), 1 + rng.below(4))
+    Task {
+      id,
+      work: (1 + rng.below(4)) * work_scale + rng.below(2),
+      release: start * time_scale + rng.below(2),
+      deadline: (start + length) * time_scale + rng.below(2),
+    }
+  })
 }
 
 pub fn work_inside(tasks: [Task], start: Int, end: Int) -> Int {

@@ -1,3 +1,4 @@
+import random
 import ./fraction { Fraction }
 import ./model { Sketch }
 
@@ -55,11 +56,36 @@ test "each job gets its work in its window, for the least energy that the levels
   expect energy == least
 }
 
+test "the least energy is used, however large the numbers" {
+  var rng = random.new(each(0..40))
+  tasks = if each(false, true) {
+    model.mixed_tasks(edit rng)
+  } else {
+    model.nearly_tied_tasks(edit rng)
+  }
+
+  speeds = List.filled_by(6, _ => model.any_magnitude(edit rng)) + [0, Int.max_value()].list()
+  var plan = Plan(tasks, Levels(speeds))
+  var energy = Fraction(0), least = Fraction(0)
+  for run in plan.run_until(Int.max_value()) {
+    energy = energy.add(run.ticks().mul(power(run.speed)))
+  }
+
+  for stretch in model.ideal_stretches(tasks) {
+    ideal = stretch.speed else continue
+    least = least.add(least_power(speeds, ideal).mul(Fraction(stretch.end - stretch.start)))
+  }
+
+  expect energy == least
+}
+
+fn power(speed: Int) -> Fraction { Fraction(i128(speed) * speed).mul(Fraction(speed)) }
+
 // If power is the cube of speed, the cheapest way to average `ideal` is on the straight line
 // between the levels on each side of it.
 fn least_power(speeds: [Int], ideal: Fraction) -> Fraction {
   slow = speeds.filter(speed => Fraction(speed).compare(ideal) <= 0).max() else panic("0 is there")
   fast = speeds.filter(speed => speed > slow).min() else panic("the top is above any demand")
-  slope = Fraction(fast.pow(3) - slow.pow(3), fast - slow)
-  Fraction(slow.pow(3)).add(ideal.sub(Fraction(slow)).mul(slope))
+  slope = power(fast).sub(power(slow)).mul(Fraction(1, fast - slow))
+  power(slow).add(ideal.sub(Fraction(slow)).mul(slope))
 }

@@ -1,3 +1,4 @@
+import random
 import ./model { Sketch }
 
 expect profile_of([]) == Profile { busiest: none, paces: [] }
@@ -25,6 +26,35 @@ test "the paces are the model's" (sketches: List<Sketch>) {
   }
 
   expect speeds == model.ideal_speeds(tasks)
+}
+
+test "the paces are the model's, however large the numbers" {
+  var rng = random.new(each(0..60))
+  tasks = if each(false, true) {
+    model.mixed_tasks(edit rng)
+  } else {
+    model.nearly_tied_tasks(edit rng)
+  }
+
+  var paces = List<Pace>()
+  for stretch in model.ideal_stretches(tasks) {
+    speed = stretch.speed else continue
+    if paces.last() is some(last) and last.end == stretch.start and last.speed == speed {
+      paces[paces.size - 1].end = stretch.end
+    } else {
+      paces.push(Pace { start: stretch.start, end: stretch.end, speed })
+    }
+  }
+
+  var fastest = paces[0]
+  for pace in paces {
+    if pace.speed.compare(fastest.speed) > 0 { fastest = pace }
+  }
+
+  profile = profile_of(tasks)
+  expect profile.paces == paces and profile.peak() == fastest.speed
+  expect profile.busiest is some(busiest)
+    and (busiest.start, busiest.end) == (fastest.start, fastest.end)
 }
 
 test "no interval demands more than the peak" (sketches: List<Sketch>) {
