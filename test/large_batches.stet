@@ -1,0 +1,85 @@
+// Runs batches of the size that README.md speaks of, as a caller would.
+
+import random
+import slowly { Fraction, Job, Levels, Queue }
+
+const batch_size = 100_000
+
+data Mistake { what: Text }
+
+fn check(is_right: Bool, what: Str) {
+  if not is_right { fail Mistake { what } }
+}
+
+fn new_queue() -> Queue { Queue(Levels(List.filled_by(62, power => 1 << power))) }
+
+// Runs a queue to its end, and checks the runs against the jobs that it was given.
+fn check_runs(edit queue: Queue, jobs: [Job]) {
+  var owed = jobs.map(job => Fraction(job.work)), reached = Fraction(queue.now)
+  for run in queue.advance_to(Int.max_value()) {
+    job = jobs[run.job]
+    check(reached.compare(run.start) <= 0 and run.start.compare(run.end) < 0, "runs overlap")
+    check(run.start.compare(Fraction(job.release)) >= 0, "a job ran early")
+    check(run.end.compare(Fraction(job.deadline)) <= 0, "a job ran late")
+    reached = run.end
+    owed[run.job] = owed[run.job].sub(run.work())
+  }
+
+  check(owed.all(work => work == Fraction(0)), "a job didn't get exactly its work")
+}
+
+fn check_scattered() {
+  var rng = random.new(1), queue = new_queue()
+  jobs = List.filled_by(batch_size, _ => {
+    release = rng.below(1_000_000_000)
+    Job { work: 1 + rng.below(1_000_000), release, deadline: release + 1 + rng.below(50_000) }
+  })
+
+  ids = queue.submit_all(jobs[..batch_size / 2]) + queue.submit_all(jobs[batch_size / 2..])
+  check(ids == List.filled_by(batch_size, id => id), "the ids don't count up")
+  check_runs(edit queue, jobs)
+}
+
+// Each job is busier than the one around it, so it's left just its own first and last tick.
+fn check_nested() {
+  var queue = new_queue()
+  jobs = List.filled_by(batch_size, at => {
+    Job { work: (at + 1) * (at + 1), release: at, deadline: 2 * batch_size - at }
+  })
+
+  _ = queue.submit_all(jobs)
+  profile = queue.profile()
+  check(profile.peak() == Fraction(batch_size * batch_size, 2), "the peak is wrong")
+  check(profile.paces.size == 2 * batch_size - 1, "a pace is missing")
+  for pace in profile.paces {
+    job = jobs[min(pace.start, 2 * batch_size - pace.end)]
+    check(pace.speed == Fraction(job.work, 2), "a pace is wrong")
+  }
+
+  check_runs(edit queue, jobs)
+}
+
+// The windows form one chain, and the jobs fill it at exactly the top speed.
+fn check_full() {
+  var queue = Queue(Levels([7]))
+  jobs = List.filled_by(batch_size, at => {
+    Job { work: 7, release: at, deadline: min(at + 3, batch_size) }
+  })
+
+  _ = queue.submit_all(jobs)
+  _ = queue.submit(Job { work: 1, release: 0, deadline: batch_size }) catch :overload(overload) {
+    interval = overload.interval
+    check((interval.start, interval.end) == (0, batch_size), "the wrong interval is blamed")
+    check(interval.jobs.size == batch_size + 1, "the wrong jobs are blamed")
+    check_runs(edit queue, jobs)
+    return
+  }
+
+  fail Mistake { what: "a full queue took one more unit" }
+}
+
+fn main() {
+  check_scattered()
+  check_nested()
+  check_full()
+}
