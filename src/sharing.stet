@@ -33,11 +33,48 @@ pub spec fn in_order(shares: [Share]) -> Bool {
   }
 }
 
+pub spec fn taken(shares: [Share], cell: Int) -> Int {
+  shares.sum(share => if share.cell == cell { share.to - share.from } else { 0 })
+}
+
+// Says that all of a cell went to needs that end by `end`.
+pub spec fn is_crowded(
+  cell: Int,
+  end: Int,
+  shares: [Share],
+  needs: [Need],
+  capacities: [Amount],
+) -> Bool {
+  capacities.get(cell) == taken(shares, cell) and every share in shares {
+    if share.cell == cell { needs.get(share.need) is some(need) and need.end <= end }
+  }
+}
+
+// Says that a need only waits, or goes short, where there's no room among those that are as urgent.
+pub spec fn Sharing.is_by_deadline(self, needs: [Need], capacities: [Amount]) -> Bool {
+  @unmet.size == needs.size
+    and (every cell, capacity in capacities { taken(@shares, cell) <= capacity })
+    and (every share in @shares {
+      share.fits(needs, capacities) and every cell in needs[share.need].first..share.cell {
+        is_crowded(cell, needs[share.need].end, @shares, needs, capacities)
+      }
+    })
+    and every at, need in needs {
+      given(@shares, at) + @unmet[at] == need.amount
+        and every cell in need.first..min(need.end, capacities.size) {
+          @unmet[at] == 0 or is_crowded(cell, need.end, @shares, needs, capacities)
+        }
+    }
+}
+
 pub fn share_out(needs: [Need], capacities: [Amount]) -> Sharing {
   claim result.unmet.size == needs.size
   claim every at, need in needs { given(result.shares, at) + result.unmet[at] == need.amount }
   claim every share in result.shares { share.fits(needs, capacities) }
   claim in_order(result.shares)
+  claim result.is_by_deadline(needs, capacities)
+  claim never panics
+  claim terminates
 
   var waiting = List<Size>.filled_by(needs.size, need => need)
   waiting.sort_by_int(need => -needs[need].first)
@@ -49,14 +86,30 @@ pub fn share_out(needs: [Need], capacities: [Amount]) -> Sharing {
     invariant unmet.size == needs.size and in_order(shares)
     invariant every at in 0..needs.size { given(shares, at) + unmet[at] == needs[at].amount }
     invariant every pair in open.items() { is_open(pair, needs, cell) }
+    invariant is_heap(open.items(), (a, b) => a < b)
+    invariant latest_first(waiting, needs)
+    invariant every at, need in needs {
+      waiting.has(at) or need.end <= cell or unmet[at] == 0 or open.items().has((need.end, at))
+    }
+
+    invariant every share in shares { share.fits(needs, capacities) and share.cell < cell }
+    invariant every earlier in 0..cell { taken(shares, earlier) <= capacities[earlier] }
+    invariant nobody_is_passed(cell, shares, unmet, needs, capacities)
 
     while waiting.last() is some(need) and needs[need].first <= cell {
       decreases waiting.size
+      invariant every pair in open.items() { is_open(pair, needs, cell) }
+      invariant is_heap(open.items(), (a, b) => a < b)
+      invariant latest_first(waiting, needs)
+      invariant every at, other in needs {
+        waiting.has(at) or other.end <= cell or unmet[at] == 0 or open.items().has((other.end, at))
+      }
 
       open.push((needs[need].end, need), (a, b) => a < b)
       _ = waiting.pop()
     }
 
+    prove every at in waiting { needs[at].first > cell }
     var used: Amount = 0
     while used < capacity and open.peek() is some((end, need)) {
       decreases (capacity - used, open.size)
@@ -67,6 +120,19 @@ pub fn share_out(needs: [Need], capacities: [Amount]) -> Sharing {
         share.cell < cell or (share.cell == cell and share.to <= used)
       }
 
+      invariant is_heap(open.items(), (a, b) => a < b)
+      invariant every at, other in needs {
+        waiting.has(at) or other.end <= cell or unmet[at] == 0 or open.items().has((other.end, at))
+      }
+
+      invariant taken(shares, cell) == used and used <= capacity
+      invariant every earlier in 0..cell { taken(shares, earlier) <= capacities[earlier] }
+      invariant nobody_is_passed(cell, shares, unmet, needs, capacities)
+      invariant every share in shares {
+        share.cell < cell or every pair in open.items() { needs[share.need].end <= pair.0 }
+      }
+
+      prove is_minimum((end, need), open.items(), (a, b) => a < b)
       if end <= cell or unmet[need] == 0 {
         open.pop((a, b) => a < b)
         continue
@@ -85,4 +151,29 @@ pub fn share_out(needs: [Need], capacities: [Amount]) -> Sharing {
 spec fn is_open(pair: (Size, Size), needs: [Need], cell: Int) -> Bool {
   (end, need) = pair
   need < needs.size and needs[need].first <= cell and needs[need].end == end
+}
+
+spec fn latest_first(waiting: [Size], needs: [Need]) -> Bool {
+  (every at in waiting { at < needs.size }) and every j in 0..waiting.size {
+    every i in 0..j { needs[waiting[i]].first >= needs[waiting[j]].first }
+  }
+}
+
+spec fn nobody_is_passed(
+  reached: Int,
+  shares: [Share],
+  unmet: [Amount],
+  needs: [Need],
+  capacities: [Amount],
+) -> Bool {
+  (every share in shares {
+    share.need < needs.size and every cell in needs[share.need].first..share.cell {
+      is_crowded(cell, needs[share.need].end, shares, needs, capacities)
+    }
+  })
+    and every at, need in needs {
+      every cell in need.first..min(need.end, reached) {
+        unmet.get(at) == 0 or is_crowded(cell, need.end, shares, needs, capacities)
+      }
+    }
 }
