@@ -1,6 +1,10 @@
 // Shares out a row of cells among those who need them, earliest deadline first. If any way of
 // sharing meets every need, this one does.
 
+part proofs/sharing
+
+import ./cell_set { CellSet, span }
+
 pub type Amount = i128 where it >= 0
 
 // An amount that may only come from the cells `first..end`.
@@ -30,6 +34,35 @@ pub spec fn Share.precedes(self, later: Share) -> Bool {
 pub spec fn in_order(shares: [Share]) -> Bool {
   every j in 0..shares.size {
     every i in 0..j { shares[i].precedes(shares[j]) }
+  }
+}
+
+pub spec fn Need.lies_in(self, set: CellSet) -> Bool {
+  every cell in @first..@end { set.has(cell) }
+}
+
+// The amount that can only come from the cells in `set`.
+pub spec fn asked_of(needs: [Need], set: CellSet) -> Int {
+  needs.sum(need => if need.lies_in(set) { need.amount } else { 0 })
+}
+
+pub spec fn held_by(capacities: [Amount], set: CellSet) -> Int {
+  last = capacities.last() else return 0
+  cell = capacities.size - 1
+  held_by(capacities[..cell], set) + if set.has(cell) { last } else { 0 }
+}
+
+// Says that the needs are for some cells, all below `count`.
+pub spec fn are_within(needs: [Need], count: Int) -> Bool {
+  every need in needs { need.first < need.end <= count }
+}
+
+// Says that no run of cells is asked for more than it holds.
+pub spec fn have_room(needs: [Need], capacities: [Amount]) -> Bool {
+  every end in 0..=capacities.size {
+    every first in 0..end {
+      asked_of(needs, span(first, end)) <= capacities[first..end].sum()
+    }
   }
 }
 

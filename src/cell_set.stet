@@ -1,0 +1,16 @@
+// Sets of cells, for claims.
+
+pub spec data CellSet { cells: List<Int> }
+
+pub spec fn CellSet.has(self, cell: Int) -> Bool { @cells.has(cell) }
+
+// The cells `first..end`.
+pub spec fn span(first: Int, end: Int) -> CellSet {
+  opaque
+
+  claim every cell: Int { result.has(cell) == (first <= cell < end) }
+
+  prove every cell in first..end { range_list(first, end)[cell - first] == cell }
+
+  CellSet { cells: range_list(first, end) }
+}
