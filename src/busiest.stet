@@ -4,7 +4,8 @@
 // It doesn't try every interval in every round. It narrows the search to the time that's busier
 // than average, again and again, and what it sets aside on the way is where later rounds start.
 
-import ./sharing { Amount, Need, share_out }
+import ./blame { blame }
+import ./sharing { Amount, Need, are_within }
 import ./timeline { Timeline, Work }
 
 // All the cells that run at one speed, which is `work / ticks`, in order of time.
@@ -23,6 +24,8 @@ pub fn find_tiers(line: Timeline) -> List<Tier> {
   ]
 
   while set_aside.pop() is some(region) {
+    invariant every other in set_aside { are_within(other.needs, other.cells.size) }
+
     work = Int(region.needs.sum(need => need.amount))
     if work == 0 { continue }
 
@@ -40,45 +43,35 @@ pub fn find_tiers(line: Timeline) -> List<Tier> {
   tiers
 }
 
-// Says for each cell whether it has to run faster than `work / ticks`. It tries that speed, and
-// blames the window of each need that goes short, and of each need that used a blamed cell.
+// Says for each cell whether it has to run faster than `work / ticks`, by trying that speed.
 fn Region.faster_than(self, work: Work, ticks: Int, line: Timeline) -> List<Bool> {
+  proved require are_within(@needs, @cells.size)
+  claim result.size == @cells.size
+
   // Both sides are multiplied by `ticks`, to keep them whole.
-  trial = share_out(
+  blame(
     @needs.map(need => Need { ..need, amount: need.amount * ticks }),
     @cells.map(cell => Amount(i128(work) * line.ticks_in(cell))),
   )
-
-  // Blame only spreads backward in time, since a need that took another's cell ends no later.
-  var short_from = List.filled(@cells.size, @cells.size)
-  for at, need in @needs {
-    if trial.unmet[at] > 0 {
-      short_from[need.end - 1] = min(short_from[need.end - 1], need.first)
-    }
-  }
-
-  var used_from = List.filled(@cells.size, @cells.size)
-  for share in trial.shares {
-    used_from[share.cell] = min(used_from[share.cell], @needs[share.need].first)
-  }
-
-  var is_blamed = List.filled(@cells.size, false), blamed_from = @cells.size
-  for cell in reverse 0..@cells.size {
-    blamed_from = min(blamed_from, short_from[cell])
-    if blamed_from <= cell {
-      is_blamed[cell] = true
-      blamed_from = min(blamed_from, used_from[cell])
-    }
-  }
-
-  is_blamed
 }
 
 // Returns the busy cells with the needs that lie wholly in them, and then everything else.
 fn Region.split(self, is_busy: [Bool]) -> (Region, Region) {
+  proved require are_within(@needs, @cells.size) and is_busy.size == @cells.size
+  claim are_within(result.0.needs, result.0.cells.size)
+    and are_within(result.1.needs, result.1.cells.size)
+
   var busy = Region { cells: [], needs: [] }, rest = Region { cells: [], needs: [] }
   var busy_before: List<Size> = [0]
   for at, cell in @cells {
+    invariant busy_before.size == at + 1
+      and busy_before[0] == 0
+      and busy_before[at] == busy.cells.size
+      and rest.cells.size == at - busy.cells.size
+    invariant every j in 0..=at {
+      every i in 0..=j { 0 <= busy_before[j] - busy_before[i] <= j - i }
+    }
+
     if is_busy[at] { busy.cells.push(cell) } else { rest.cells.push(cell) }
     busy_before.push(busy.cells.size)
   }

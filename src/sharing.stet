@@ -83,6 +83,17 @@ pub spec fn is_crowded(
   }
 }
 
+// Says that all of the cells `first..end` went to needs that end by `end`.
+pub spec fn Sharing.crowds(
+  self,
+  first: Int,
+  end: Int,
+  needs: [Need],
+  capacities: [Amount],
+) -> Bool {
+  every cell in first..end { is_crowded(cell, end, @shares, needs, capacities) }
+}
+
 // Says that a need only waits, or goes short, where there's no room among those that are as urgent.
 pub spec fn Sharing.is_by_deadline(self, needs: [Need], capacities: [Amount]) -> Bool {
   @unmet.size == needs.size

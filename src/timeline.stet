@@ -1,7 +1,7 @@
 // Cuts time into cells at every release and deadline. Nothing arrives or falls due inside a cell,
 // so the cost of planning depends on the number of jobs and not on the number of ticks.
 
-import ./sharing { Need }
+import ./sharing { Need, are_within }
 
 pub type Tick = Int where it >= 0
 pub type Work = Int where it >= 0
@@ -30,13 +30,12 @@ pub spec fn ids_rise(tasks: [Task]) -> Bool {
 }
 
 // Cell `i` runs from `cuts[i]` to `cuts[i + 1]`. There's a need for each task, in the same order.
-pub data Timeline { cuts: List<Tick>, needs: List<Need> }
+pub type Timeline { pub readonly cuts: List<Tick>, pub readonly needs: List<Need> }
+  claim rise(@cuts) and are_within(@needs, max(@cuts.size - 1, 0))
 
 pub fn Timeline.new(tasks: [Task]) -> Timeline {
-  claim every j in 0..result.cuts.size {
-    every i in 0..j { result.cuts[i] < result.cuts[j] }
-  }
-
+  claim never panics
+  claim terminates
   claim result.needs.size == tasks.size
   claim every at, task in tasks { stands_for(result.needs[at], task, result.cuts) }
 
@@ -61,13 +60,20 @@ pub fn Timeline.cell_count(self) -> Size { max(@cuts.size - 1, 0) }
 
 pub fn Timeline.ticks_in(self, cell: Size) -> Int { @cuts[cell + 1] - @cuts[cell] }
 
-spec fn stands_for(need: Need, task: Task, cuts: [Tick]) -> Bool {
+pub spec fn rise(numbers: [Int]) -> Bool {
+  every j in 0..numbers.size {
+    every i in 0..j { numbers[i] < numbers[j] }
+  }
+}
+
+pub spec fn stands_for(need: Need, task: Task, cuts: [Tick]) -> Bool {
   need.amount == task.work
     and cuts.get(need.first) == task.release
     and cuts.get(need.end) == task.deadline
 }
 
 fn position(cuts: [Tick], tick: Tick) -> Size {
+  proved require rise(cuts) and cuts.has(tick)
   claim result < cuts.size and cuts[result] == tick
 
   at = cuts.partition_point(cut => cut < tick)
