@@ -69,6 +69,7 @@ pub type Queue {
   // No job is ever late.
   claim every task in @plan.tasks { task.work == 0 or @now < task.deadline }
   claim @plan.uses_only(@levels) and @plan.starts_from(@now, 1)
+  claim @plan.tasks.sum(task => task.work) <= Int.max_value()
   // No two jobs have the same id, and no id is ever given again.
   claim ids_rise(@plan.tasks) and @next_id == @accepted.size
   claim every task in @plan.tasks { 0 <= task.id < @next_id }

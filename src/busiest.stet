@@ -4,8 +4,11 @@
 // It doesn't try every interval in every round. It narrows the search to the time that's busier
 // than average, again and again, and what it sets aside on the way is where later rounds start.
 
-import ./blame { blame }
-import ./sharing { Amount, Need, are_within }
+part proofs/busiest
+
+import ./blame { blame, excess, marks }
+import ./cell_set { CellSet }
+import ./sharing { Amount, Need, are_within, asked_of, held_by }
 import ./timeline { Timeline, Work }
 
 // All the cells that run at one speed, which is `work / ticks`, in order of time.
@@ -15,27 +18,72 @@ pub data Tier { cells: List<Size>, work: Work, ticks: Int } where ticks > 0
 // need's `first` and `end` are positions in `cells`.
 type Region { cells: List<Size>, needs: List<Need> }
 
-// Returns the tiers from fastest to slowest. Idle cells are in none of them. The total work has to
-// fit in an Int.
+pub spec fn Tier.is_on(self, line: Timeline) -> Bool {
+  @cells.size > 0 and line.has_cells(@cells) and @ticks == @cells.sum(cell => line.length(cell))
+}
+
+// The whole units of work that a tier's speed does in those of its cells that are in `set`.
+pub spec fn Tier.work_in(self, set: CellSet, line: Timeline) -> Int {
+  @work * line.time_of(@cells, set) / @ticks
+}
+
+// Says that no cell is in two tiers.
+pub spec fn are_apart(tiers: [Tier]) -> Bool {
+  every cell: Size { tiers.count(tier => tier.cells.has(cell)) <= 1 }
+}
+
+// Says that in any set of cells, the tiers' speeds do all the work that can't be done elsewhere.
+pub spec fn are_fast_enough(tiers: [Tier], line: Timeline) -> Bool {
+  every set: CellSet {
+    asked_of(line.needs, set) <= tiers.sum(tier => tier.work_in(set, line))
+  }
+}
+
+// Returns the tiers from fastest to slowest. Idle cells are in none of them.
 pub fn find_tiers(line: Timeline) -> List<Tier> {
+  proved require line.needs.sum(need => need.amount) <= Int.max_value()
+  claim every tier in result { tier.is_on(line) }
+  claim are_apart(result) and are_fast_enough(result, line)
+  claim never panics
+
   var tiers = List<Tier>()
   var set_aside: List<Region> = [
     Region { cells: List<Size>.filled_by(line.cell_count(), cell => cell), needs: line.needs },
   ]
 
+  prove every set: CellSet { set_aside[0].asked(set) == asked_of(line.needs, set) }
   while set_aside.pop() is some(region) {
-    invariant every other in set_aside { are_within(other.needs, other.cells.size) }
+    invariant every other in set_aside { other.is_on(line) }
+    invariant every tier in tiers { tier.is_on(line) }
+    invariant every cell: Size {
+      tiers.count(tier => tier.cells.has(cell)) + set_aside.count(other => other.cells.has(cell))
+        <= 1
+    }
+
+    invariant every set: CellSet {
+      asked_of(line.needs, set)
+        <= tiers.sum(tier => tier.work_in(set, line)) + set_aside.sum(other => other.asked(set))
+    }
 
     work = Int(region.needs.sum(need => need.amount))
+    prove every set: CellSet { region.asked(set) <= work }
     if work == 0 { continue }
 
+    proof ticks_fit(line, region.cells)
     ticks = region.cells.sum(cell => line.ticks_in(cell))
     is_busy = region.faster_than(work, ticks, line)
     if is_busy.has(true) {
       (busy, rest) = region.split(is_busy)
+      proof split_loses_nothing(region, region.picked(is_busy), busy, rest, line)
       set_aside.push(rest)
       set_aside.push(busy)
     } else {
+      proof speed_is_enough(
+        region,
+        region.picked(is_busy),
+        Tier { cells: region.cells, work, ticks },
+        line,
+      )
       tiers.push(Tier { cells: region.cells, work, ticks })
     }
   }
@@ -45,38 +93,63 @@ pub fn find_tiers(line: Timeline) -> List<Tier> {
 
 // Says for each cell whether it has to run faster than `work / ticks`, by trying that speed.
 fn Region.faster_than(self, work: Work, ticks: Int, line: Timeline) -> List<Bool> {
-  proved require are_within(@needs, @cells.size)
-  claim result.size == @cells.size
+  proved require @is_on(line) and ticks > 0
+  claim result.size == @cells.size and @is_busiest(@picked(result), work, ticks, line)
+  claim result.has(true) == (@overload(@picked(result), work, ticks, line) > 0)
 
   // Both sides are multiplied by `ticks`, to keep them whole.
-  blame(
-    @needs.map(need => Need { ..need, amount: need.amount * ticks }),
-    @cells.map(cell => Amount(i128(work) * line.ticks_in(cell))),
-  )
+  prove every need in @needs { need.amount <= Int.max_value() }
+  needs = @needs.map(need => Need { ..need, amount: need.amount * ticks })
+  capacities = @cells.map(cell => Amount(i128(work) * line.ticks_in(cell)))
+  is_busy = blame(needs, capacities)
+  prove every set: CellSet {
+    excess(@positions(set), needs, capacities) == @overload(set, work, ticks, line)
+  } by {
+    excess_is_overload(self, set, needs, capacities, work, ticks, line)
+  }
+
+  prove marks(is_busy, @positions(@picked(is_busy)))
+  is_busy
 }
 
 // Returns the busy cells with the needs that lie wholly in them, and then everything else.
 fn Region.split(self, is_busy: [Bool]) -> (Region, Region) {
   proved require are_within(@needs, @cells.size) and is_busy.size == @cells.size
-  claim are_within(result.0.needs, result.0.cells.size)
-    and are_within(result.1.needs, result.1.cells.size)
+  proved require has_no_repeat(@cells)
+  spec picked = @picked(is_busy)
+  claim @splits_into(result.0, result.1, picked)
 
   var busy = Region { cells: [], needs: [] }, rest = Region { cells: [], needs: [] }
   var busy_before: List<Size> = [0]
   for at, cell in @cells {
-    invariant busy_before.size == at + 1
-      and busy_before[0] == 0
-      and busy_before[at] == busy.cells.size
-      and rest.cells.size == at - busy.cells.size
-    invariant every j in 0..=at {
-      every i in 0..=j { 0 <= busy_before[j] - busy_before[i] <= j - i }
-    }
+    invariant busy_before.size == at + 1 and busy.needs.is_empty() and rest.needs.is_empty()
+    invariant busy.cells == @cells[..at].filter(done => picked.has(done))
+    invariant rest.cells == @cells[..at].filter(done => not picked.has(done))
+    invariant are_sorted_out(@cells[..at], picked, busy_before, busy.cells, rest.cells)
 
     if is_busy[at] { busy.cells.push(cell) } else { rest.cells.push(cell) }
     busy_before.push(busy.cells.size)
   }
 
-  for need in @needs {
+  spec (busy_cells, rest_cells) = (busy.cells, rest.cells)
+  for at, need in @needs {
+    invariant busy.cells == busy_cells and rest.cells == rest_cells
+    invariant are_within(busy.needs, busy.cells.size) and are_within(rest.needs, rest.cells.size)
+    invariant busy.work() + rest.work() == @needs[..at].sum(done => done.amount)
+    invariant every set: CellSet {
+      asked_from(busy_cells, busy.needs, set)
+        == asked_from(@cells, @needs[..at], set.intersection(picked))
+    }
+
+    invariant every set: CellSet {
+      asked_from(rest_cells, rest.needs, set)
+        == asked_from(@cells, @needs[..at], set.union(picked))
+          - asked_from(@cells, @needs[..at], picked)
+    }
+
+    proof window_is_sorted_out(
+      @cells, picked, busy_before, busy_cells, rest_cells, need.first, need.end,
+    )
     (first, end) = (busy_before[need.first], busy_before[need.end])
     if end - first == need.end - need.first {
       busy.needs.push(Need { ..need, first, end })

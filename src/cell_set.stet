@@ -14,3 +14,19 @@ pub spec fn span(first: Int, end: Int) -> CellSet {
 
   CellSet { cells: range_list(first, end) }
 }
+
+pub spec fn CellSet.union(self, other: CellSet) -> CellSet {
+  opaque
+
+  claim every cell: Int { result.has(cell) == (@has(cell) or other.has(cell)) }
+
+  CellSet { cells: @cells + other.cells }
+}
+
+pub spec fn CellSet.intersection(self, other: CellSet) -> CellSet {
+  opaque
+
+  claim every cell: Int { result.has(cell) == (@has(cell) and other.has(cell)) }
+
+  CellSet { cells: @cells.filter(cell => other.has(cell)) }
+}

@@ -29,8 +29,8 @@ pub data Overload { interval: Interval, top_speed: Speed }
 
 pub fn Plan.empty() -> Plan { Plan { tasks: [], turns: Deque() } }
 
-// The total work has to fit in an Int.
 pub fn Plan.new(take tasks: List<Task>, levels: Levels) -> Plan fails Overload {
+  proved require tasks.sum(task => task.work) <= Int.max_value()
   claim if succeeds { result.tasks == old tasks and result.uses_only(levels) }
   claim every now: Tick {
     if succeeds and (old tasks).all(task => now <= task.release) { result.starts_from(now, 1) }
@@ -105,6 +105,7 @@ fn whole_quotas(line: Timeline, tiers: [Tier]) -> List<Amount> {
 // Removes all that's planned before `tick`, counts it as done, and returns it.
 pub fn Plan.run_until(edit self, tick: Tick) -> List<Run> {
   claim only_work_fell(old @tasks, @tasks)
+  claim @tasks.sum(task => task.work) <= (old @tasks).sum(task => task.work)
   claim every task in @tasks { task.work == 0 or tick < task.deadline }
   claim every run in result { is_in_own_window(run, old @tasks) }
   claim every levels: Levels {

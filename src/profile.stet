@@ -27,6 +27,8 @@ pub fn Interval.speed(self) -> Fraction { Fraction(@work, @end - @start) }
 pub fn Profile.peak(self) -> Fraction { @busiest?.speed() else Fraction(0) }
 
 pub fn profile_of(tasks: [Task]) -> Profile {
+  proved require tasks.sum(task => task.work) <= Int.max_value()
+
   line = Timeline(tasks)
   tiers = find_tiers(line)
   Profile { busiest: busiest_interval(tasks, line, tiers), paces: paces_of(line, tiers) }

@@ -1,6 +1,7 @@
 // Cuts time into cells at every release and deadline. Nothing arrives or falls due inside a cell,
 // so the cost of planning depends on the number of jobs and not on the number of ticks.
 
+import ./cell_set { CellSet }
 import ./sharing { Need, are_within }
 
 pub type Tick = Int where it >= 0
@@ -37,6 +38,7 @@ pub fn Timeline.new(tasks: [Task]) -> Timeline {
   claim never panics
   claim terminates
   claim result.needs.size == tasks.size
+  claim result.needs.sum(need => need.amount) == tasks.sum(task => task.work)
   claim every at, task in tasks { stands_for(result.needs[at], task, result.cuts) }
 
   var cuts = List<Tick>()
@@ -58,7 +60,29 @@ pub fn Timeline.new(tasks: [Task]) -> Timeline {
 
 pub fn Timeline.cell_count(self) -> Size { max(@cuts.size - 1, 0) }
 
-pub fn Timeline.ticks_in(self, cell: Size) -> Int { @cuts[cell + 1] - @cuts[cell] }
+pub fn Timeline.ticks_in(self, cell: Size) -> Int {
+  claim result == @length(cell)
+
+  @cuts[cell + 1] - @cuts[cell]
+}
+
+pub spec fn Timeline.length(self, cell: Int) -> Int {
+  claim result >= 0 and (result > 0) == (0 <= cell < @cuts.size - 1)
+
+  if 0 <= cell < @cuts.size - 1 { @cuts[cell + 1] - @cuts[cell] } else { 0 }
+}
+
+// The ticks in those of `cells` that are in `set`.
+pub spec fn Timeline.time_of(self, cells: [Size], set: CellSet) -> Int {
+  cells.sum(cell => if set.has(cell) { @length(cell) } else { 0 })
+}
+
+// Says that `cells` are some of the timeline's, in order of time.
+pub spec fn Timeline.has_cells(self, cells: [Size]) -> Bool {
+  (every cell in cells { cell < @cuts.size - 1 }) and every j in 0..cells.size {
+    every i in 0..j { cells[i] < cells[j] }
+  }
+}
 
 pub spec fn rise(numbers: [Int]) -> Bool {
   every j in 0..numbers.size {

@@ -73,7 +73,7 @@ pub proof fn whole_works_add_up(
   b_work: Int,
 ) {
   require work_done(a, job).equals(whole(a_work)), work_done(b, job).equals(whole(b_work))
-  require do_the_same(both, a + b)
+  require work_done(both, job).equals(work_done(a + b, job))
   claim work_done(both, job).equals(whole(a_work + b_work))
 
   work_of_both(a, b, job)
