@@ -3,13 +3,14 @@
 part proofs/plan
 
 import ./blend { Blend, do_exactly, moments_are_in_order, one_blend_is_closest, only_one_job_gains }
-import ./busiest { Tier, find_tiers }
+import ./busiest { find_tiers }
 import ./fraction { Fraction }
 import ./levels { Levels, Speed }
 import ./profile { Interval, busiest_interval, is_true_of }
+import ./quotas { whole_quotas }
 import ./ratio { whole }
 import ./runs { Run, do_the_same, go_forward, join, whole_works_add_up, work_done }
-import ./sharing { Amount, Share, given, share_out }
+import ./sharing { Amount, Share, given, room_is_enough, share_out }
 import ./timeline { JobId, Task, Tick, Timeline, Work, work_of }
 
 // The task at position `task` gets the units `from..to` of a blend's work.
@@ -52,7 +53,7 @@ pub fn Plan.new(take tasks: List<Task>, levels: Levels) -> Plan fails Overload {
 
   quotas = whole_quotas(line, tiers)
   sharing = share_out(line.needs, quotas)
-  if sharing.unmet.any(amount => amount > 0) { panic("the ideal speeds leave no job short") }
+  proof room_is_enough(sharing, line.needs, quotas)  // So no job is left short.
 
   var turns = Deque<Turn>()
   for at, share in sharing.shares {
@@ -80,26 +81,6 @@ pub fn Plan.new(take tasks: List<Task>, levels: Levels) -> Plan fails Overload {
   }
 
   Plan { tasks, turns }
-}
-
-// Returns the work to do in each cell. It rounds up each tier's running total, so any stretch of
-// the tier is less than one unit from its ideal work. A stretch's demand is whole and at most its
-// ideal work, so it still fits, and each cell stays between the same two levels.
-//
-// That's why a job's leftover work is always whole, and replanning never makes numbers longer.
-fn whole_quotas(line: Timeline, tiers: [Tier]) -> List<Amount> {
-  var quotas = List<Amount>.filled(line.cell_count(), 0)
-  for tier in tiers {
-    var ticks = 0, given: i128 = 0
-    for cell in tier.cells {
-      ticks += line.ticks_in(cell)
-      due = (i128(tier.work) * ticks + tier.ticks - 1) / tier.ticks
-      quotas[cell] = due - given
-      given = due
-    }
-  }
-
-  quotas
 }
 
 // Removes all that's planned before `tick`, counts it as done, and returns it.
