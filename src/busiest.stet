@@ -4,10 +4,10 @@
 // It doesn't try every interval in every round. It narrows the search to the time that's busier
 // than average, again and again, and what it sets aside on the way is where later rounds start.
 
-part proofs/busiest
+part proofs/busiest, proofs/fastest
 
 import ./blame { blame, excess, marks }
-import ./cell_set { CellSet }
+import ./cell_set { CellSet, span }
 import ./sharing { Amount, Need, are_within, asked_of, held_by }
 import ./timeline { Timeline, Work }
 
@@ -39,12 +39,27 @@ pub spec fn are_fast_enough(tiers: [Tier], line: Timeline) -> Bool {
   }
 }
 
+// Says that no tier is faster than the first, and that the needs force its speed on it, from its
+// first cell to any gap in it.
+pub spec fn first_is_fastest(tiers: [Tier], line: Timeline) -> Bool {
+  first = tiers.first() else return true
+  start = first.cells.first() else return false
+  (every tier in tiers { tier.work * first.ticks <= first.work * tier.ticks })
+    and every end in start..line.cuts.size {
+      first.cells.has(end)
+        or first.work * line.time_of(first.cells, span(start, end))
+          <= asked_of(line.needs, span(start, end)) * first.ticks
+    }
+}
+
 // Returns the tiers from fastest to slowest. Idle cells are in none of them.
 pub fn find_tiers(line: Timeline) -> List<Tier> {
   proved require line.needs.sum(need => need.amount) <= Int.max_value()
   claim every tier in result { tier.is_on(line) }
   claim are_apart(result) and are_fast_enough(result, line)
+  claim first_is_fastest(result, line)
   claim never panics
+  claim terminates
 
   var tiers = List<Tier>()
   var set_aside: List<Region> = [
@@ -53,7 +68,9 @@ pub fn find_tiers(line: Timeline) -> List<Tier> {
 
   prove every set: CellSet { set_aside[0].asked(set) == asked_of(line.needs, set) }
   while set_aside.pop() is some(region) {
+    decreases set_aside.sum(other => max(2 * other.cells.size - 1, 1))
     invariant every other in set_aside { other.is_on(line) }
+    invariant fastest_leads(tiers, set_aside, line)
     invariant every tier in tiers { tier.is_on(line) }
     invariant every cell: Size {
       tiers.count(tier => tier.cells.has(cell)) + set_aside.count(other => other.cells.has(cell))
@@ -75,10 +92,19 @@ pub fn find_tiers(line: Timeline) -> List<Tier> {
     if is_busy.has(true) {
       (busy, rest) = region.split(is_busy)
       proof split_loses_nothing(region, region.picked(is_busy), busy, rest, line)
+      proof busy_part_leads(tiers, set_aside, region, region.picked(is_busy), busy, rest, line)
       set_aside.push(rest)
       set_aside.push(busy)
     } else {
       proof speed_is_enough(
+        region,
+        region.picked(is_busy),
+        Tier { cells: region.cells, work, ticks },
+        line,
+      )
+      proof first_tier_leads(
+        tiers,
+        set_aside,
         region,
         region.picked(is_busy),
         Tier { cells: region.cells, work, ticks },
@@ -135,6 +161,7 @@ fn Region.split(self, is_busy: [Bool]) -> (Region, Region) {
   for at, need in @needs {
     invariant busy.cells == busy_cells and rest.cells == rest_cells
     invariant are_within(busy.needs, busy.cells.size) and are_within(rest.needs, rest.cells.size)
+    invariant if @is_unbroken() { busy.is_unbroken() }
     invariant busy.work() + rest.work() == @needs[..at].sum(done => done.amount)
     invariant every set: CellSet {
       asked_from(busy_cells, busy.needs, set)

@@ -68,9 +68,11 @@ spec fn Region.positions(self, set: CellSet) -> CellSet {
 spec fn Region.splits_into(self, busy: Region, rest: Region, picked: CellSet) -> Bool {
   busy.cells == @cells.filter(cell => picked.has(cell))
     and rest.cells == @cells.filter(cell => not picked.has(cell))
+    and busy.cells.size + rest.cells.size == @cells.size
     and are_within(busy.needs, busy.cells.size)
     and are_within(rest.needs, rest.cells.size)
     and busy.work() + rest.work() == @work()
+    and (if @is_unbroken() { busy.is_unbroken() })
     and (every set: CellSet { busy.asked(set) == @asked(set.intersection(picked)) })
     and every set: CellSet {
       rest.asked(set) == @asked(set.union(picked)) - @asked(picked)
