@@ -12,7 +12,7 @@ pub module
 import ./src/fraction
 import ./src/levels as speed_levels
 import ./src/plan { Plan, do_the_difference, is_in_own_window, only_work_fell }
-import ./src/profile { is_true_of }
+import ./src/profile { has_lowest_peak }
 import ./src/ratio { whole }
 import ./src/runs as worker_runs {
   go_forward, never_ran, one_after_another, whole_works_add_up, work_done,
@@ -228,7 +228,7 @@ pub fn Queue.upcoming(self) -> List<Run> {
 
 // Works out the ideal speeds for the unfinished work, before any rounding to levels.
 pub fn Queue.profile(self) -> Profile {
-  claim if result.busiest is some(interval) { is_true_of(interval, @unfinished()) }
+  claim has_lowest_peak(result, @unfinished())
 
   profile.profile_of(@unfinished())
 }

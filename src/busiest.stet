@@ -52,12 +52,18 @@ pub spec fn first_is_fastest(tiers: [Tier], line: Timeline) -> Bool {
     }
 }
 
+// All that `find_tiers` promises.
+pub spec fn are_ideal(tiers: [Tier], line: Timeline) -> Bool {
+  (every tier in tiers { tier.is_on(line) and tier.work > 0 })
+    and are_apart(tiers)
+    and are_fast_enough(tiers, line)
+    and first_is_fastest(tiers, line)
+}
+
 // Returns the tiers from fastest to slowest. Idle cells are in none of them.
 pub fn find_tiers(line: Timeline) -> List<Tier> {
   proved require line.needs.sum(need => need.amount) <= Int.max_value()
-  claim every tier in result { tier.is_on(line) }
-  claim are_apart(result) and are_fast_enough(result, line)
-  claim first_is_fastest(result, line)
+  claim are_ideal(result, line)
   claim never panics
   claim terminates
 
@@ -71,7 +77,7 @@ pub fn find_tiers(line: Timeline) -> List<Tier> {
     decreases set_aside.sum(other => max(2 * other.cells.size - 1, 1))
     invariant every other in set_aside { other.is_on(line) }
     invariant fastest_leads(tiers, set_aside, line)
-    invariant every tier in tiers { tier.is_on(line) }
+    invariant every tier in tiers { tier.is_on(line) and tier.work > 0 }
     invariant every cell: Size {
       tiers.count(tier => tier.cells.has(cell)) + set_aside.count(other => other.cells.has(cell))
         <= 1
@@ -88,6 +94,7 @@ pub fn find_tiers(line: Timeline) -> List<Tier> {
 
     proof ticks_fit(line, region.cells)
     ticks = region.cells.sum(cell => line.ticks_in(cell))
+    prove work == region.work() and ticks == region.ticks(line)
     is_busy = region.faster_than(work, ticks, line)
     if is_busy.has(true) {
       (busy, rest) = region.split(is_busy)

@@ -28,6 +28,10 @@ pub spec fn Fraction.is_between(self, low: Int, high: Int) -> Bool {
   low * @denominator.value() <= @numerator.value() <= high * @denominator.value()
 }
 
+pub spec fn Fraction.is_at_most(self, numerator: Int, denominator: Int) -> Bool {
+  @numerator.value() * denominator <= numerator * @denominator.value()
+}
+
 pub spec fn Fraction.is_before(self, other: Fraction) -> Bool {
   @numerator.value() * other.denominator.value() < other.numerator.value() * @denominator.value()
 }

@@ -20,6 +20,15 @@ pub spec fn demand(tasks: [Task], start: Int, end: Int) -> Int {
   tasks.sum(task => if task.lies_in(start, end) { task.work } else { 0 })
 }
 
+// Says that no interval demands more than the speed `work / ticks`.
+pub spec fn fit_under(tasks: [Task], work: Int, ticks: Int) -> Bool {
+  every start: Tick {
+    every end: Tick {
+      if start < end { demand(tasks, start, end) * ticks <= work * (end - start) }
+    }
+  }
+}
+
 pub spec fn work_of(tasks: [Task], id: JobId) -> Int {
   tasks.sum(task => if task.id == id { task.work } else { 0 })
 }
@@ -37,9 +46,8 @@ pub type Timeline { pub readonly cuts: List<Tick>, pub readonly needs: List<Need
 pub fn Timeline.new(tasks: [Task]) -> Timeline {
   claim never panics
   claim terminates
-  claim result.needs.size == tasks.size
-  claim result.needs.sum(need => need.amount) == tasks.sum(task => task.work)
-  claim every at, task in tasks { stands_for(result.needs[at], task, result.cuts) }
+  claim result.is_of(tasks)
+    and result.needs.sum(need => need.amount) == tasks.sum(task => task.work)
 
   var cuts = List<Tick>()
   for task in tasks {
@@ -90,7 +98,11 @@ pub spec fn rise(numbers: [Int]) -> Bool {
   }
 }
 
-pub spec fn stands_for(need: Need, task: Task, cuts: [Tick]) -> Bool {
+pub spec fn Timeline.is_of(self, tasks: [Task]) -> Bool {
+  @needs.size == tasks.size and every at, task in tasks { stands_for(@needs[at], task, @cuts) }
+}
+
+spec fn stands_for(need: Need, task: Task, cuts: [Tick]) -> Bool {
   need.amount == task.work
     and cuts.get(need.first) == task.release
     and cuts.get(need.end) == task.deadline

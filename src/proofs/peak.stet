@@ -1,0 +1,218 @@
+// Why no tier is faster than the busiest interval demands, and no other interval demands more.
+
+part of profile
+
+proof fn demand_in_cells(tasks: [Task], line: Timeline, first: Int, end: Int) {
+  require line.is_of(tasks), 0 <= first <= end < line.cuts.size
+  claim demand(tasks, line.cuts[first], line.cuts[end]) == asked_of(line.needs, span(first, end))
+
+  prove every at, task in tasks {
+    task.lies_in(line.cuts[first], line.cuts[end]) == line.needs[at].lies_in(span(first, end))
+  } by {
+    need = line.needs[at]
+    prove need.lies_in(span(first, end)) == (first <= need.first and need.end - 1 < end)
+  }
+
+  prove every count in 0..=tasks.size {
+    demand(tasks[..count], line.cuts[first], line.cuts[end])
+      == asked_of(line.needs[..count], span(first, end))
+  }
+}
+
+proof fn no_tier_means_no_work(tasks: [Task], line: Timeline, tiers: [Tier]) {
+  require line.is_of(tasks), are_fast_enough(tiers, line)
+  claim if tiers.is_empty() { tasks.all(task => task.work == 0) }
+
+  if tiers.is_empty() {
+    prove asked_of(line.needs, span(0, line.cuts.size)) <= 0
+    prove every need in line.needs { need.amount == 0 }
+  }
+}
+
+// The time in a run of cells that has no gap.
+proof fn time_of_run(cells: [Size], size: Int, line: Timeline) {
+  require line.has_cells(cells), 0 <= size <= cells.size, cells.size > 0
+  require every at in 0..size { cells[at] == cells[0] + at }
+  claim line.time_of(cells, span(cells[0], cells[0] + size))
+    == line.cuts[cells[0] + size] - line.cuts[cells[0]]
+
+  prove every count in 0..=size {
+    line.time_of(cells[..count], span(cells[0], cells[0] + size))
+      == line.cuts[cells[0] + count] - line.cuts[cells[0]]
+  }
+
+  prove every cell in cells[size..] { cell >= cells[0] + size }
+  prove line.time_of(cells[size..], span(cells[0], cells[0] + size)) == 0
+}
+
+proof fn first_run_is_busiest(tasks: [Task], line: Timeline, tiers: [Tier], size: Int) {
+  require line.is_of(tasks), are_ideal(tiers, line), tiers.size > 0
+
+  spec cells = tiers[0].cells
+
+  require 1 <= size <= cells.size, every at in 0..size { cells[at] == cells[0] + at }
+  require size == cells.size or cells[size] != cells[0] + size
+
+  spec (start, end) = (line.cuts[cells[0]], line.cuts[cells[0] + size])
+  claim demand(tasks, start, end) > 0
+    and are_no_faster(tiers, demand(tasks, start, end), end - start)
+
+  demand_in_cells(tasks, line, cells[0], cells[0] + size)
+  time_of_run(cells, size, line)
+  prove not cells.has(cells[0] + size)
+  work = demand(tasks, start, end)
+  prove tiers[0].work * (end - start) <= work * tiers[0].ticks
+  prove every tier in tiers { tier.work * (end - start) <= work * tier.ticks } by {
+    at_most_in_turn(tier.work, tier.ticks, tiers[0].work, tiers[0].ticks, work, end - start)
+  }
+}
+
+// If `a / b <= c / d <= e / f`, then `a / b <= e / f`.
+pub proof fn at_most_in_turn(a: Int, b: Int, c: Int, d: Int, e: Int, f: Int) {
+  require b > 0, d > 0, f > 0, a * d <= c * b, c * f <= e * d
+  claim a * f <= e * b
+}
+
+// Between them, the tiers have each tick at most once.
+proof fn tiers_share_the_time(line: Timeline, tiers: [Tier], first: Int, end: Int) {
+  require are_ideal(tiers, line), 0 <= first <= end < line.cuts.size
+  claim tiers.sum(tier => line.time_of(tier.cells, span(first, end)))
+    <= line.cuts[end] - line.cuts[first]
+  decreases end
+
+  if first < end {
+    last = end - 1
+    tiers_share_the_time(line, tiers, first, last)
+    prove every tier in tiers {
+      line.time_of(tier.cells, span(first, end))
+        == line.time_of(tier.cells, span(first, last))
+          + if tier.cells.has(last) { line.length(last) } else { 0 }
+    } by {
+      one_more_cell(tier.cells, first, last, line)
+    }
+
+    cell_is_shared_once(tiers, last, line)
+  }
+}
+
+proof fn cell_is_shared_once(tiers: [Tier], cell: Size, line: Timeline) {
+  require are_apart(tiers)
+  claim tiers.sum(tier => if tier.cells.has(cell) { line.length(cell) } else { 0 })
+    <= line.length(cell)
+
+  prove tiers.count(tier => tier.cells.has(cell)) <= 1
+  prove tiers.sum(tier => if tier.cells.has(cell) { 1 } else { 0 }) <= 1
+
+  sum_scaled(
+    tiers,
+    line.length(cell),
+    tier => if tier.cells.has(cell) { 1 } else { 0 },
+    tier => if tier.cells.has(cell) { line.length(cell) } else { 0 },
+  )
+}
+
+proof fn one_more_cell(cells: [Size], first: Int, last: Int, line: Timeline) {
+  require line.has_cells(cells), 0 <= first <= last < line.cuts.size
+  claim line.time_of(cells, span(first, last + 1))
+    == line.time_of(cells, span(first, last)) + if cells.has(last) { line.length(last) } else { 0 }
+  decreases cells.size
+
+  if cells.size > 0 { one_more_cell(cells[..cells.size - 1], first, last, line) }
+}
+
+proof fn cells_cover_demand(
+  tasks: [Task],
+  line: Timeline,
+  tiers: [Tier],
+  work: Int,
+  ticks: Int,
+  first: Int,
+  end: Int,
+) {
+  require line.is_of(tasks),
+    are_ideal(tiers, line),
+    work >= 0,
+    ticks > 0,
+    are_no_faster(tiers, work, ticks)
+  require 0 <= first <= end < line.cuts.size
+  claim demand(tasks, line.cuts[first], line.cuts[end]) * ticks
+    <= work * (line.cuts[end] - line.cuts[first])
+
+  set = span(first, end)
+  demand_in_cells(tasks, line, first, end)
+  tiers_share_the_time(line, tiers, first, end)
+  prove every tier in tiers {
+    tier.work_in(set, line) * ticks <= work * line.time_of(tier.cells, set)
+  } by {
+    time = line.time_of(tier.cells, set)
+    prove time >= 0
+    at_most_in_turn(tier.work_in(set, line), 1, tier.work * time, tier.ticks, work * time, ticks)
+  }
+
+  sum_le(
+    tiers,
+    tier => tier.work_in(set, line) * ticks,
+    tier => work * line.time_of(tier.cells, set),
+  )
+  sum_scaled(tiers, ticks, tier => tier.work_in(set, line), tier => tier.work_in(set, line) * ticks)
+  sum_scaled(
+    tiers,
+    work,
+    tier => line.time_of(tier.cells, set),
+    tier => work * line.time_of(tier.cells, set),
+  )
+  prove asked_of(line.needs, set) <= tiers.sum(tier => tier.work_in(set, line))
+}
+
+// No interval demands more than the fastest tier does. Shrinking one to the cuts in it loses no
+// job.
+proof fn tiers_cover_demand(tasks: [Task], line: Timeline, tiers: [Tier], work: Int, ticks: Int) {
+  require line.is_of(tasks),
+    are_ideal(tiers, line),
+    work >= 0,
+    ticks > 0,
+    are_no_faster(tiers, work, ticks)
+  claim fit_under(tasks, work, ticks)
+
+  prove every start: Tick {
+    every end: Tick {
+      if start < end { demand(tasks, start, end) * ticks <= work * (end - start) }
+    }
+  } by {
+    first = line.cuts.find_where(cut => cut >= start) else line.cuts.size
+    last = (line.cuts.find_where(cut => cut > end) else line.cuts.size) - 1
+    if first <= last {
+      prove every task in tasks {
+        task.lies_in(start, end) == task.lies_in(line.cuts[first], line.cuts[last])
+      }
+
+      prove demand(tasks, start, end) == demand(tasks, line.cuts[first], line.cuts[last])
+      cells_cover_demand(tasks, line, tiers, work, ticks, first, last)
+    } else {
+      prove every task in tasks { not task.lies_in(start, end) }
+    }
+  }
+}
+
+spec fn is_of_a_tier(speed: Fraction, tiers: [Tier]) -> Bool {
+  opaque
+  any tier in tiers { speed.is_ratio(tier.work, tier.ticks) }
+}
+
+proof fn paces_are_no_faster(paces: [Pace], tiers: [Tier], work: Int, ticks: Int) {
+  require every pace in paces { is_of_a_tier(pace.speed, tiers) }
+  require ticks > 0, are_no_faster(tiers, work, ticks)
+  claim every pace in paces { pace.speed.is_at_most(work, ticks) } by {
+    speed = pace.speed
+    if tiers.first_where(tier => speed.is_ratio(tier.work, tier.ticks)) is some(tier) {
+      at_most_in_turn(
+        speed.numerator.value(),
+        speed.denominator.value(),
+        tier.work,
+        tier.ticks,
+        work,
+        ticks,
+      )
+    }
+  }
+}
