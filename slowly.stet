@@ -101,7 +101,7 @@ pub fn Queue.new(take levels: Levels, now: Tick = 0) -> Queue {
 
 // Adds a job, replans all that's unfinished, and returns the job's id. A refusal changes nothing.
 pub fn Queue.submit(edit self, job: Job) -> JobId fails Refusal {
-  claim if (old self).has_room_for([job]) { succeeds }
+  claim succeeds == (old self).has_room_for([job])
   claim if fails refusal {
     identical(self, old self) and @is_right_to_refuse([job], refusal)
   }
@@ -116,6 +116,10 @@ pub fn Queue.submit(edit self, job: Job) -> JobId fails Refusal {
       and @plan.tasks == (old self).unfinished() + [task]
   }
 
+  claim if succeeds { (old self).is_planned_gently([job], @plan) }
+  claim never panics except [out_of_ids]
+  claim terminates
+
   @submit_all([job])[0]
 }
 
@@ -123,7 +127,7 @@ pub fn Queue.submit(edit self, job: Job) -> JobId fails Refusal {
 pub fn Queue.submit_all(edit self, jobs: [Job]) -> List<JobId> fails Refusal {
   spec kept = (old self).unfinished()
 
-  claim if (old self).has_room_for(jobs) { succeeds }
+  claim succeeds == (old self).has_room_for(jobs)
   claim if fails refusal {
     identical(self, old self) and @is_right_to_refuse(jobs, refusal)
   }
@@ -145,6 +149,11 @@ pub fn Queue.submit_all(edit self, jobs: [Job]) -> List<JobId> fails Refusal {
       }
   }
 
+  claim if succeeds { (old self).is_planned_gently(jobs, @plan) }
+  claim never panics except [out_of_ids]
+  claim terminates
+
+  next_id = @next_id.checked_add(jobs.size) else out_of_ids()
   var tasks = @unfinished(), ids = List<JobId>()
   var total = tasks.sum(task => task.work)
   for at, job in jobs {
@@ -180,11 +189,11 @@ pub fn Queue.submit_all(edit self, jobs: [Job]) -> List<JobId> fails Refusal {
     fail :overload(overload)
   }
 
-  prove every id in @next_id..@next_id + jobs.size { work_done(@released, id) == whole(0) } by {
+  prove every id in @next_id..next_id { work_done(@released, id) == whole(0) } by {
     never_ran(@released, id)
   }
 
-  @next_id += jobs.size
+  @next_id = next_id
   @accepted = proof_only(@accepted + jobs)
   ids
 }
@@ -202,6 +211,15 @@ pub fn Queue.advance_to(edit self, tick: Tick) -> List<Run> {
 
   // The worker does one thing at a time, and only between the two ticks.
   claim go_forward(result) and every run in result { run.lies_in(old @now, tick) }
+
+  claim every speed: Speed {
+    if (old @plan).stays_under(speed) {
+      @plan.stays_under(speed) and every run in result { run.speed <= speed }
+    }
+  }
+
+  claim never panics
+  claim terminates
 
   runs = @plan.run_until(tick)
   proof one_after_another(@released, runs, @now, tick)
@@ -221,6 +239,14 @@ pub fn Queue.advance_to(edit self, tick: Tick) -> List<Run> {
 pub fn Queue.upcoming(self) -> List<Run> {
   claim go_forward(result) and do_the_difference(result, @plan.tasks, [])
   claim every run in result { @allows(run) and run.lies_in(@now, Int.max_value()) }
+  claim every speed: Speed {
+    if @plan.stays_under(speed) {
+      every run in result { run.speed <= speed }
+    }
+  }
+
+  claim never panics
+  claim terminates
 
   var rehearsal = copy @plan
   rehearsal.run_until(Int.max_value())
@@ -229,6 +255,8 @@ pub fn Queue.upcoming(self) -> List<Run> {
 // Works out the ideal speeds for the unfinished work, before any rounding to levels.
 pub fn Queue.profile(self) -> Profile {
   claim has_lowest_peak(result, @unfinished())
+  claim never panics
+  claim terminates
 
   profile.profile_of(@unfinished())
 }
@@ -237,6 +265,7 @@ pub fn Queue.profile(self) -> Profile {
 pub fn Queue.remaining(self, id: JobId) -> Int? {
   claim (result is not none) == (0 <= id < @next_id)
   claim if result is some(work) { work == work_of(@plan.tasks, id) }
+  claim never panics
 
   if not (0 <= id < @next_id) { return none }
 
@@ -244,6 +273,8 @@ pub fn Queue.remaining(self, id: JobId) -> Int? {
   at = @plan.tasks.partition_point(task => task.id < id)
   if @plan.tasks.get(at) is some(task) and task.id == id { task.work } else { 0 }
 }
+
+fn out_of_ids() -> never { panic("a queue takes fewer than 2^63 jobs in its life") }
 
 fn Queue.unfinished(self) -> List<Task> {
   // Replanning neither loses nor repeats work.
@@ -265,13 +296,22 @@ fn Queue.unfinished(self) -> List<Task> {
 spec fn Queue.has_room_for(self, jobs: [Job]) -> Bool {
   jobs.all(job => job.work > 0 and max(job.release, @now) < job.deadline)
     and @total_with(jobs) <= Int.max_value()
-    and every start: Tick {
-      every end: Tick {
-        if start < end {
-          @demand_with(jobs, start, end) <= @levels.top() * (end - start)
-        }
-      }
+    and @could_keep_to(@levels.top(), jobs)
+}
+
+spec fn Queue.could_keep_to(self, speed: Int, jobs: [Job]) -> Bool {
+  every start: Tick {
+    every end: Tick {
+      if start < end { @demand_with(jobs, start, end) <= speed * (end - start) }
     }
+  }
+}
+
+// Says that the plan uses no level above the lowest one that's enough for every interval.
+spec fn Queue.is_planned_gently(self, jobs: [Job], plan: Plan) -> Bool {
+  every speed in @levels.speeds {
+    if @could_keep_to(speed, jobs) { plan.stays_under(speed) }
+  }
 }
 
 spec fn Queue.is_right_to_refuse(self, jobs: [Job], refusal: Refusal) -> Bool {

@@ -3,15 +3,15 @@
 part proofs/plan
 
 import ./blend { Blend, do_exactly, moments_are_in_order, one_blend_is_closest, only_one_job_gains }
-import ./busiest { find_tiers }
+import ./busiest { Tier, find_tiers }
 import ./fraction { Fraction }
 import ./levels { Levels, Speed }
-import ./profile { Interval, busiest_interval, is_true_of }
-import ./quotas { whole_quotas }
+import ./profile { Interval, are_no_faster, at_most_in_turn, busiest_interval, is_true_of }
+import ./quotas { keep_to, stay_under, whole_quotas }
 import ./ratio { whole }
 import ./runs { Run, do_the_same, go_forward, join, whole_works_add_up, work_done }
 import ./sharing { Amount, Share, given, room_is_enough, share_out }
-import ./timeline { JobId, Task, Tick, Timeline, Work, work_of }
+import ./timeline { JobId, Task, Tick, Timeline, Work, demand, fit_under, work_of }
 
 // The task at position `task` gets the units `from..to` of a blend's work.
 data Turn { task: Size, blend: Blend, from: Work, to: Work } where from < to <= blend.work
@@ -43,9 +43,27 @@ pub fn Plan.new(take tasks: List<Task>, levels: Levels) -> Plan fails Overload {
       and interval.work > top_speed * (interval.end - interval.start)
   }
 
+  claim succeeds == fit_under(old tasks, levels.top(), 1)
+
+  // No level is used if a lower one is enough for every interval.
+  claim every speed in levels.speeds {
+    if succeeds and fit_under(old tasks, speed, 1) { result.stays_under(speed) }
+  }
+
+  claim never panics
+  claim terminates
+
   line = Timeline(tasks)
   tiers = find_tiers(line)
-  if busiest_interval(tasks, line, tiers) is some(interval) {
+  busiest = busiest_interval(tasks, line, tiers)
+  prove every speed: Speed {
+    fit_under(tasks, speed, 1) == covers(speed, busiest)
+      and if covers(speed, busiest) { stay_under(tiers, speed) }
+  } by {
+    busiest_decides(tasks, tiers, busiest, speed)
+  }
+
+  if busiest is some(interval) {
     if interval.work > i128(levels.top()) * (interval.end - interval.start) {
       fail Overload { interval, top_speed: levels.top() }
     }
@@ -68,6 +86,7 @@ pub fn Plan.new(take tasks: List<Task>, levels: Levels) -> Plan fails Overload {
     }
 
     cell = share.cell
+    prove 0 < quotas[cell] <= levels.top() * line.length(cell)
     blend = Blend(levels, line.cuts[cell], line.cuts[cell + 1], Int(quotas[cell]))
     turns.push_back(Turn { task: share.need, blend, from: Int(share.from), to: Int(share.to) })
   }
@@ -77,6 +96,12 @@ pub fn Plan.new(take tasks: List<Task>, levels: Levels) -> Plan fails Overload {
   } by {
     if sharing.shares[i].cell == sharing.shares[j].cell {
       one_blend_is_closest(turns.items()[i].blend, turns.items()[j].blend, levels)
+    }
+  }
+
+  prove every speed in levels.speeds {
+    if keep_to(quotas, speed, line) {
+      every turn in turns.items() { turn.blend.fast <= speed }
     }
   }
 
@@ -95,6 +120,12 @@ pub fn Plan.run_until(edit self, tick: Tick) -> List<Run> {
     }
   }
 
+  claim every speed: Speed {
+    if (old self).stays_under(speed) {
+      @stays_under(speed) and every run in result { run.speed <= speed }
+    }
+  }
+
   // The work that's counted as done is just what the runs do.
   claim do_the_difference(result, old @tasks, @tasks)
 
@@ -108,6 +139,7 @@ pub fn Plan.run_until(edit self, tick: Tick) -> List<Run> {
 
   var runs = List<Run>()
   while @next_turn(tick) is some(turn) {
+    decreases @tasks.sum(task => task.work)
     invariant go_forward(runs) and do_the_difference(runs, old @tasks, @tasks)
     invariant if runs.last() is some(last) {
       @starts_from(last.end.numerator.value(), last.end.denominator.value())
@@ -123,6 +155,12 @@ pub fn Plan.run_until(edit self, tick: Tick) -> List<Run> {
     invariant every levels: Levels {
       if (old self).uses_only(levels) {
         @uses_only(levels) and every run in runs { levels.speeds.has(run.speed) }
+      }
+    }
+
+    invariant every speed: Speed {
+      if (old self).stays_under(speed) {
+        @stays_under(speed) and every run in runs { run.speed <= speed }
       }
     }
 
@@ -174,6 +212,10 @@ fn Plan.next_turn(edit self, tick: Tick) -> Turn? {
     @starts_from(tick, 1) and @turns == old @turns
   }
 
+  claim every speed: Speed {
+    if (old self).stays_under(speed) { @stays_under(speed) }
+  }
+
   turn = try @turns.first()
   reached = min(turn.to, turn.blend.work_by(tick))
   if reached <= turn.from {
@@ -218,6 +260,10 @@ spec fn Turn.is_for(self, share: Share, line: Timeline, quotas: [Amount]) -> Boo
 
 pub spec fn Plan.uses_only(self, levels: Levels) -> Bool {
   every turn in @turns.items() { turn.blend.uses_only(levels) }
+}
+
+pub spec fn Plan.stays_under(self, speed: Int) -> Bool {
+  every turn in @turns.items() { turn.blend.fast <= speed }
 }
 
 // Says that nothing is planned before the moment `time / per`.

@@ -1,6 +1,40 @@
-// Why the runs of one turn come after those of the turns before it.
+// Why a plan is refused or made, and why its runs follow each other and add up.
 
 part of plan
+
+spec fn covers(speed: Int, busiest: Interval?) -> Bool {
+  interval = busiest else return true
+  interval.work <= speed * (interval.end - interval.start)
+}
+
+// A speed that's enough for the busiest interval is enough for every interval and every tier.
+proof fn busiest_decides(tasks: [Task], tiers: [Tier], busiest: Interval?, speed: Speed) {
+  require if busiest is some(interval) {
+    is_true_of(interval, tasks)
+      and fit_under(tasks, interval.work, interval.end - interval.start)
+      and are_no_faster(tiers, interval.work, interval.end - interval.start)
+  } else {
+    tiers.is_empty() and tasks.all(task => task.work == 0)
+  }
+
+  claim fit_under(tasks, speed, 1) == covers(speed, busiest)
+  claim if covers(speed, busiest) { stay_under(tiers, speed) }
+
+  if busiest is some(interval) and covers(speed, busiest) {
+    ticks = interval.end - interval.start
+    prove every tier in tiers { tier.work <= speed * tier.ticks } by {
+      at_most_in_turn(tier.work, tier.ticks, interval.work, ticks, speed, 1)
+    }
+
+    prove every start: Tick {
+      every end: Tick {
+        if start < end { demand(tasks, start, end) <= speed * (end - start) }
+      }
+    } by {
+      at_most_in_turn(demand(tasks, start, end), end - start, interval.work, ticks, speed, 1)
+    }
+  }
+}
 
 proof fn later_turns_wait(turn: Turn, later: [Turn], time: Int, per: Int) {
   require per > 0, every next in later { turn.precedes(next) }
