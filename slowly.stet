@@ -73,9 +73,6 @@ pub type Queue {
   // No two jobs have the same id, and no id is ever given again.
   claim ids_rise(@plan.tasks) and @next_id == @accepted.size
   claim every task in @plan.tasks { 0 <= task.id < @next_id }
-  claim every method {
-    (old @accepted).is_prefix_of(@accepted) and @levels == old @levels
-  }
   // However often the plan changes, a job keeps the window that it was submitted with.
   claim every task in @plan.tasks { keeps_window(task, @accepted[task.id], @now) }
   // What the worker was told to do for a job, and what's left of it, make up exactly its work.
@@ -84,6 +81,13 @@ pub type Queue {
   }
   claim every run in @released { @allows(run) and run.lies_in(0, @now) }
   claim go_forward(@released)
+  // The past stays as it was.
+  claim every method {
+    (old @accepted).is_prefix_of(@accepted)
+      and (old @released).is_prefix_of(@released)
+      and @now >= old @now
+      and @levels == old @levels
+  }
 
 pub fn Queue.new(take levels: Levels, now: Tick = 0) -> Queue {
   claim result.levels == old levels and result.now == now
@@ -296,13 +300,16 @@ fn Queue.unfinished(self) -> List<Task> {
 spec fn Queue.has_room_for(self, jobs: [Job]) -> Bool {
   jobs.all(job => job.work > 0 and max(job.release, @now) < job.deadline)
     and @total_with(jobs) <= Int.max_value()
-    and @could_keep_to(@levels.top(), jobs)
+    and @could_keep_to(@levels.top(), 1, jobs)
 }
 
-spec fn Queue.could_keep_to(self, speed: Int, jobs: [Job]) -> Bool {
+// Says that with the jobs, no interval needs more than the speed `work / ticks`.
+spec fn Queue.could_keep_to(self, work: Int, ticks: Int, jobs: [Job]) -> Bool {
   every start: Tick {
     every end: Tick {
-      if start < end { @demand_with(jobs, start, end) <= speed * (end - start) }
+      if start < end {
+        @demand_with(jobs, start, end) * ticks <= work * (end - start)
+      }
     }
   }
 }
@@ -310,7 +317,7 @@ spec fn Queue.could_keep_to(self, speed: Int, jobs: [Job]) -> Bool {
 // Says that the plan uses no level above the lowest one that's enough for every interval.
 spec fn Queue.is_planned_gently(self, jobs: [Job], plan: Plan) -> Bool {
   every speed in @levels.speeds {
-    if @could_keep_to(speed, jobs) { plan.stays_under(speed) }
+    if @could_keep_to(speed, 1, jobs) { plan.stays_under(speed) }
   }
 }
 
@@ -319,6 +326,7 @@ spec fn Queue.is_right_to_refuse(self, jobs: [Job], refusal: Refusal) -> Bool {
     :overload(Overload { interval, top_speed }) => top_speed == @levels.top()
       and interval.work == @demand_with(jobs, interval.start, interval.end)
       and interval.work > top_speed * (interval.end - interval.start)
+      and @could_keep_to(interval.work, interval.end - interval.start, jobs)
       and every id: JobId {
         interval.jobs.has(id) == @is_to_blame(jobs, id, interval.start, interval.end)
       }

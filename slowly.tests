@@ -52,6 +52,23 @@ test "the top speed may be met exactly, and one unit more is refused with its in
   expect queue.submit(Job { work: 12, release: 4, deadline: 8 }) == 2
 }
 
+test "of several overloaded intervals, the one with the most demand per tick is named" {
+  var queue = Queue(Levels([1]))
+  jobs = [0, 4, 8].map(release => Job { work: 3 + min(release, 1), release, deadline: release + 2 })
+  expect queue.submit_all(jobs) fails :overload(Overload {
+    interval: Interval { start: 4, end: 6, work: 4, jobs: [1] },
+    top_speed: 1,
+  })
+}
+
+test "a job's runs aren't joined across idle time" {
+  var queue = Queue(Levels([2]))
+  _ = queue.submit(Job { work: 7, release: 0, deadline: 8 })
+  _ = queue.submit(Job { work: 1, release: 4, deadline: 8 })
+  expect described(queue.advance_to(8))
+    == ["job 0 at 2: 0..2", "job 0 at 2: 4..11/2", "job 1 at 2: 11/2..6"]
+}
+
 test "a batch is refused as a whole" {
   var queue = Queue(Levels([1]))
   job = Job { work: 2, release: 0, deadline: 3 }
@@ -177,6 +194,13 @@ fn Ledger.wait(edit self, ticks: Int) {
     expect reached.compare(run.start) <= 0 and run.start.compare(run.end) < 0
     expect run.start.compare(Fraction(@jobs[run.job].release)) >= 0
     expect run.end.compare(Fraction(min(@jobs[run.job].deadline, until))) <= 0
+    for job in @jobs {
+      // A job that's more urgent, or as urgent and older, is either done or not yet released.
+      if job.work > 0 and (job.deadline, job.id) < (@jobs[run.job].deadline, run.job) {
+        expect done.get(job.id) == Fraction(job.work) or run.end.compare(Fraction(job.release)) <= 0
+      }
+    }
+
     reached = run.end
     done[run.job] = run.work().add(done.get(run.job) else Fraction(0))
   }

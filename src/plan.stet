@@ -41,6 +41,7 @@ pub fn Plan.new(take tasks: List<Task>, levels: Levels) -> Plan fails Overload {
     top_speed == levels.top()
       and is_true_of(interval, old tasks)
       and interval.work > top_speed * (interval.end - interval.start)
+      and fit_under(old tasks, interval.work, interval.end - interval.start)
   }
 
   claim succeeds == fit_under(old tasks, levels.top(), 1)
