@@ -45,7 +45,6 @@ pub fn blame(needs: [Need], capacities: [Amount]) -> List<Bool> {
   // Blame only spreads backward in time, since a need that took another's cell ends no later.
   var short_from = List.filled(count, count)
   for at, need in needs {
-    invariant short_from.size == count
     invariant every i in 0..at {
       trial.unmet[i] == 0 or short_from[needs[i].end - 1] <= needs[i].first
     }
@@ -64,7 +63,6 @@ pub fn blame(needs: [Need], capacities: [Amount]) -> List<Bool> {
 
   var used_from = List.filled(count, count)
   for at, share in trial.shares {
-    invariant used_from.size == count
     invariant every earlier in trial.shares[..at] {
       used_from[earlier.cell] <= needs[earlier.need].first
     }
@@ -81,7 +79,6 @@ pub fn blame(needs: [Need], capacities: [Amount]) -> List<Bool> {
   spec var until = count  // The end of the run of cells that's being blamed.
   for cell in reverse 0..count {
     invariant is_blamed.size == count and cell <= until <= count and blamed_from >= 0
-    invariant every earlier in 0..cell { not is_blamed[earlier] }
     invariant if blamed_from < cell {
       trial.crowds(blamed_from, until, needs, capacities)
         and every later in cell..until { is_blamed[later] }
@@ -89,10 +86,6 @@ pub fn blame(needs: [Need], capacities: [Amount]) -> List<Bool> {
 
     invariant if blamed_from < count or is_blamed.has(true) {
       trial.unmet.any(amount => amount > 0)
-    }
-
-    invariant every later in cell..count {
-      if is_blamed[later] { taken(trial.shares, later) == capacities[later] }
     }
 
     invariant every at, need in needs {
@@ -110,12 +103,8 @@ pub fn blame(needs: [Need], capacities: [Amount]) -> List<Bool> {
     spec until = if blamed_from <= cell { until } else { cell + 1 }
     blamed_from = min(blamed_from, short_from[cell])
     if blamed_from <= cell {
+      // The run is used up by needs that end inside it, so only their starts can widen it.
       prove trial.crowds(blamed_from, until, needs, capacities)
-      prove every share in trial.shares {
-        if share.cell == cell { needs[share.need].end <= until }
-      }
-
-      prove trial.crowds(min(blamed_from, used_from[cell]), until, needs, capacities)
       is_blamed[cell] = true
       blamed_from = min(blamed_from, used_from[cell])
     }

@@ -74,7 +74,7 @@ pub fn find_tiers(line: Timeline) -> List<Tier> {
 
   prove every set: CellSet { set_aside[0].asked(set) == asked_of(line.needs, set) }
   while set_aside.pop() is some(region) {
-    decreases set_aside.sum(other => max(2 * other.cells.size - 1, 1))
+    decreases set_aside.sum(other => other.rounds())
     invariant every other in set_aside { other.is_on(line) }
     invariant fastest_leads(tiers, set_aside, line)
     invariant every tier in tiers { tier.is_on(line) and tier.work > 0 }
@@ -100,6 +100,9 @@ pub fn find_tiers(line: Timeline) -> List<Tier> {
       (busy, rest) = region.split(is_busy)
       proof split_loses_nothing(region, region.picked(is_busy), busy, rest, line)
       proof busy_part_leads(tiers, set_aside, region, region.picked(is_busy), busy, rest, line)
+
+      // Both parts are smaller, so the search ends.
+      prove busy.rounds() + rest.rounds() < region.rounds()
       set_aside.push(rest)
       set_aside.push(busy)
     } else {
@@ -158,6 +161,8 @@ fn Region.split(self, is_busy: [Bool]) -> (Region, Region) {
     invariant busy_before.size == at + 1 and busy.needs.is_empty() and rest.needs.is_empty()
     invariant busy.cells == @cells[..at].filter(done => picked.has(done))
     invariant rest.cells == @cells[..at].filter(done => not picked.has(done))
+
+    // The counts say where each cell went, which is how the needs find their windows below.
     invariant are_sorted_out(@cells[..at], picked, busy_before, busy.cells, rest.cells)
 
     if is_busy[at] { busy.cells.push(cell) } else { rest.cells.push(cell) }
@@ -166,8 +171,6 @@ fn Region.split(self, is_busy: [Bool]) -> (Region, Region) {
 
   spec (busy_cells, rest_cells) = (busy.cells, rest.cells)
   for at, need in @needs {
-    invariant busy.cells == busy_cells and rest.cells == rest_cells
-    invariant are_within(busy.needs, busy.cells.size) and are_within(rest.needs, rest.cells.size)
     invariant if @is_unbroken() { busy.is_unbroken() }
     invariant busy.work() + rest.work() == @needs[..at].sum(done => done.amount)
     invariant every set: CellSet {

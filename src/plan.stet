@@ -153,17 +153,6 @@ pub fn Plan.run_until(edit self, tick: Tick) -> List<Run> {
     }
 
     invariant every run in runs { is_in_own_window(run, old @tasks) }
-    invariant every levels: Levels {
-      if (old self).uses_only(levels) {
-        @uses_only(levels) and every run in runs { levels.speeds.has(run.speed) }
-      }
-    }
-
-    invariant every speed: Speed {
-      if (old self).stays_under(speed) {
-        @stays_under(speed) and every run in runs { run.speed <= speed }
-      }
-    }
 
     more = turn.blend.runs(@tasks[turn.task].id, turn.from, turn.to)
     spec task = (old @tasks)[turn.task]

@@ -115,11 +115,7 @@ fn paces_of(line: Timeline, tiers: [Tier]) -> List<Pace> {
     invariant every pace in paces { is_of_a_tier(pace.speed, tiers) }
 
     speed = Fraction(tier.work, tier.ticks)
-    prove is_of_a_tier(speed, tiers)
     for at, cell in tier.cells {
-      invariant every pace in paces { is_of_a_tier(pace.speed, tiers) }
-      invariant at == 0 or paces.size > 0
-
       if at > 0 and tier.cells[at - 1] == cell - 1 {
         paces[paces.size - 1].end = line.cuts[cell + 1]
       } else {

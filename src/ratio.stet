@@ -19,8 +19,6 @@ pub spec fn Ratio.times(self, other: Ratio) -> Ratio {
 pub proof fn equals_in_turn(a: Ratio, b: Ratio, c: Ratio) {
   require a.equals(b), b.equals(c)
   claim a.equals(c)
-
-  prove a.top * c.bottom * b.bottom == c.top * a.bottom * b.bottom
 }
 
 pub proof fn equal_sums(a: Ratio, b: Ratio, c: Ratio, d: Ratio) {

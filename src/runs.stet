@@ -41,17 +41,16 @@ pub fn join(edit runs: List<Run>, take more: List<Run>) {
   claim do_the_same(runs, all)
 
   for at, run in take more {
-    invariant if go_forward(all) { go_forward(runs) }
     invariant every run in runs { is_made_from(run, all) }
-    invariant (runs.size == 0) == (old runs.size + at == 0)
     invariant if runs.last() is some(joined) { joined.end == all[old runs.size + at - 1].end }
+
+    // Joining changes no job's work.
     invariant do_the_same(runs, all[..old runs.size + at])
 
     spec (before, parts) = (runs, all[..old runs.size + at])
     spec part = run
     push_or_extend(edit runs, run)
     proof one_more_run(before, parts, part, runs)
-    prove all[..old runs.size + at + 1] == parts + [part]
   }
 }
 
@@ -67,7 +66,6 @@ fn push_or_extend(edit runs: List<Run>, take run: Run) {
     proof in_turn(last.start, last.end, run.end)
     proof extending_keeps_work(runs[..runs.size - 1], last, run)
     runs[runs.size - 1].end = run.end
-    prove runs == (old runs)[..runs.size - 1] + [runs[runs.size - 1]]
   } else {
     runs.push(run)
   }

@@ -127,8 +127,6 @@ pub fn share_out(needs: [Need], capacities: [Amount]) -> Sharing {
   var open = Heap<(Size, Size)>()
   var shares = List<Share>(), unmet: List<Amount> = needs.map(need => need.amount)
   for cell, capacity in capacities {
-    invariant unmet.size == needs.size and in_order(shares)
-    invariant every at in 0..needs.size { given(shares, at) + unmet[at] == needs[at].amount }
     invariant every pair in open.items() { is_open(pair, needs, cell) }
     invariant is_heap(open.items(), (a, b) => a < b)
     invariant latest_first(waiting, needs)
@@ -136,14 +134,11 @@ pub fn share_out(needs: [Need], capacities: [Amount]) -> Sharing {
       waiting.has(at) or need.end <= cell or unmet[at] == 0 or open.items().has((need.end, at))
     }
 
-    invariant every share in shares { share.fits(needs, capacities) and share.cell < cell }
-    invariant every earlier in 0..cell { taken(shares, earlier) <= capacities[earlier] }
     invariant nobody_is_passed(cell, shares, unmet, needs, capacities)
 
     while waiting.last() is some(need) and needs[need].first <= cell {
       decreases waiting.size
       invariant every pair in open.items() { is_open(pair, needs, cell) }
-      invariant is_heap(open.items(), (a, b) => a < b)
       invariant latest_first(waiting, needs)
       invariant every at, other in needs {
         waiting.has(at) or other.end <= cell or unmet[at] == 0 or open.items().has((other.end, at))
@@ -153,7 +148,6 @@ pub fn share_out(needs: [Need], capacities: [Amount]) -> Sharing {
       _ = waiting.pop()
     }
 
-    prove every at in waiting { needs[at].first > cell }
     var used: Amount = 0
     while used < capacity and open.peek() is some((end, need)) {
       decreases (capacity - used, open.size)
@@ -164,7 +158,6 @@ pub fn share_out(needs: [Need], capacities: [Amount]) -> Sharing {
         share.cell < cell or (share.cell == cell and share.to <= used)
       }
 
-      invariant is_heap(open.items(), (a, b) => a < b)
       invariant every at, other in needs {
         waiting.has(at) or other.end <= cell or unmet[at] == 0 or open.items().has((other.end, at))
       }
@@ -176,6 +169,7 @@ pub fn share_out(needs: [Need], capacities: [Amount]) -> Sharing {
         share.cell < cell or every pair in open.items() { needs[share.need].end <= pair.0 }
       }
 
+      // No open need is more urgent than this one.
       prove is_minimum((end, need), open.items(), (a, b) => a < b)
       if end <= cell or unmet[need] == 0 {
         open.pop((a, b) => a < b)

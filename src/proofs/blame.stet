@@ -33,7 +33,6 @@ proof fn blame_is_right(
   claim (excess(blamed, needs, capacities) > 0) == is_blamed.has(true)
 
   unmet_is_excess(trial, needs, capacities, blamed)
-  prove excess(blamed, needs, capacities) == trial.unmet.sum()
   prove every other: CellSet { excess(other, needs, capacities) <= trial.unmet.sum() } by {
     excess_is_unmet(trial, needs, capacities, other)
   }

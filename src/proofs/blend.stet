@@ -38,32 +38,12 @@ proof fn run_keeps_to(blend: Blend, run: Run, from: Int, to: Int, a: Int, b: Int
   require b > 0, d > 0, run.start.is_ratio(a, b), run.end.is_ratio(c, d)
   require blend.has_reached(from, a, b), blend.has_not_passed(to, c, d), a * d < c * b
   claim blend.keeps_to(run, from, to) and run.start.is_before(run.end)
-
-  any_terms(blend, from, a, b, run.start.numerator.value(), run.start.denominator.value())
-  any_terms(blend, to, c, d, run.end.numerator.value(), run.end.denominator.value())
-}
-
-proof fn any_terms(blend: Blend, done: Int, a: Int, b: Int, c: Int, d: Int) {
-  require b > 0, d > 0, c * b == a * d
-  claim if blend.has_reached(done, a, b) { blend.has_reached(done, c, d) }
-  claim if blend.has_not_passed(done, a, b) { blend.has_not_passed(done, c, d) }
-
-  prove (blend.fast * (a - blend.start * b) - done * b) * d
-    == (blend.fast * (c - blend.start * d) - done * d) * b
-  prove (blend.slow * (blend.end * b - a) - (blend.work - done) * b) * d
-    == (blend.slow * (blend.end * d - c) - (blend.work - done) * d) * b
 }
 
 // Work that isn't yet done at `a / b`, and is done at `c / d`, puts those moments in order.
 pub proof fn moments_are_in_order(blend: Blend, done: Int, a: Int, b: Int, c: Int, d: Int) {
   require b > 0, d > 0, blend.has_not_passed(done, a, b), blend.has_reached(done, c, d)
   claim a * d <= c * b
-
-  if blend.fast * (a - blend.start * b) <= done * b {
-    prove blend.fast * (a * d) <= blend.fast * (c * b)
-  } else {
-    prove blend.slow * (a * d) <= blend.slow * (c * b)
-  }
 }
 
 pub proof fn one_blend_is_closest(a: Blend, b: Blend, levels: Levels) {
@@ -78,11 +58,5 @@ pub proof fn only_one_job_gains(runs: [Run], job: JobId, work: Int, other: JobId
   require do_exactly(runs, work), every run in runs { run.job == job }
   claim work_done(runs, other).equals(whole(if other == job { work } else { 0 }))
 
-  prove work_done(runs[..0], other) == whole(0)
   prove work_done(runs[..1], other) == if other == job { runs[0].exact_work() } else { whole(0) }
-
-  if runs.size == 2 {
-    prove work_done(runs, other)
-      == if other == job { runs[0].exact_work().plus(runs[1].exact_work()) } else { whole(0) }
-  }
 }

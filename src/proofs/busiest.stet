@@ -4,6 +4,15 @@ part of busiest
 
 spec fn Region.work(self) -> Int { @needs.sum(need => need.amount) }
 
+// The most rounds that a region and its parts can take.
+spec fn Region.rounds(self) -> Int {
+  opaque
+
+  claim result >= 1
+
+  max(2 * @cells.size - 1, 1)
+}
+
 spec fn Region.is_on(self, line: Timeline) -> Bool {
   line.has_cells(@cells) and are_within(@needs, @cells.size) and @work() <= Int.max_value()
 }
@@ -197,7 +206,5 @@ proof fn split_loses_nothing(
 proof fn speed_is_enough(region: Region, busiest: CellSet, tier: Tier, line: Timeline) {
   require tier.cells == region.cells, region.is_busiest(busiest, tier.work, tier.ticks, line)
   require region.overload(busiest, tier.work, tier.ticks, line) <= 0
-  claim every set: CellSet { region.asked(set) <= tier.work_in(set, line) } by {
-    prove region.overload(set, tier.work, tier.ticks, line) <= 0
-  }
+  claim every set: CellSet { region.asked(set) <= tier.work_in(set, line) }
 }

@@ -42,8 +42,6 @@ proof fn whole_region(region: Region, line: Timeline) {
   spec all = span(0, line.cuts.size)
   claim region.asked(all) == region.work() and line.time_of(region.cells, all) == region.ticks(line)
   claim (region.ticks(line) > 0) == (region.cells.size > 0)
-
-  if region.cells.size > 0 { ticks_fit(line, region.cells) }
 }
 
 proof fn faster_is_enough(
@@ -62,7 +60,6 @@ proof fn faster_is_enough(
 
   prove every set: CellSet { region.overload(set, more_work, its_ticks, line) <= 0 } by {
     (asked, time) = (region.asked(set), line.time_of(region.cells, set))
-    prove time >= 0 and region.overload(set, work, ticks, line) <= 0
     prove asked * its_ticks * ticks <= more_work * time * ticks
   }
 }
@@ -108,7 +105,6 @@ proof fn split_at_average(
     and busy.ticks(line) == line.time_of(region.cells, picked)
   prove ticks == busy.ticks(line) + rest.ticks(line) and busy.work() <= work
   prove work >= 0 and ticks >= 0 and busy.ticks(line) >= 0
-  prove busy.work() * ticks > work * busy.ticks(line)
   prove busy.work() > 0
   prove busy.needs.size > 0 and busy.needs[0].end <= busy.cells.size
   prove every set: CellSet { rest.overload(set, work, ticks, line) <= 0 } by {
@@ -182,7 +178,6 @@ proof fn first_tier_leads(
   whole_region(region, line)
   if tiers.first() is some(first) {
     prove region.keeps_to(first.work, first.ticks, line)
-    prove region.overload(span(0, line.cuts.size), first.work, first.ticks, line) <= 0
   } else {
     start = tier.cells[0]
     prove every end in start..line.cuts.size {
@@ -190,11 +185,7 @@ proof fn first_tier_leads(
         or tier.work * line.time_of(tier.cells, span(start, end))
           <= asked_of(line.needs, span(start, end)) * tier.ticks
     } by {
-      if not tier.cells.has(end) {
-        gap_parts_the_needs(region, end, line)
-        prove region.overload(span(end, line.cuts.size), tier.work, tier.ticks, line) <= 0
-        prove region.asked(span(start, end)) <= asked_of(line.needs, span(start, end))
-      }
+      if not tier.cells.has(end) { gap_parts_the_needs(region, end, line) }
     }
   }
 }

@@ -8,14 +8,6 @@ proof fn demand_in_cells(tasks: [Task], line: Timeline, first: Int, end: Int) {
 
   prove every at, task in tasks {
     task.lies_in(line.cuts[first], line.cuts[end]) == line.needs[at].lies_in(span(first, end))
-  } by {
-    need = line.needs[at]
-    prove need.lies_in(span(first, end)) == (first <= need.first and need.end - 1 < end)
-  }
-
-  prove every count in 0..=tasks.size {
-    demand(tasks[..count], line.cuts[first], line.cuts[end])
-      == asked_of(line.needs[..count], span(first, end))
   }
 }
 
@@ -23,10 +15,7 @@ proof fn no_tier_means_no_work(tasks: [Task], line: Timeline, tiers: [Tier]) {
   require line.is_of(tasks), are_fast_enough(tiers, line)
   claim if tiers.is_empty() { tasks.all(task => task.work == 0) }
 
-  if tiers.is_empty() {
-    prove asked_of(line.needs, span(0, line.cuts.size)) <= 0
-    prove every need in line.needs { need.amount == 0 }
-  }
+  if tiers.is_empty() { prove asked_of(line.needs, span(0, line.cuts.size)) <= 0 }
 }
 
 // The time in a run of cells that has no gap.
@@ -60,11 +49,6 @@ proof fn first_run_is_busiest(tasks: [Task], line: Timeline, tiers: [Tier], size
   demand_in_cells(tasks, line, cells[0], cells[0] + size)
   time_of_run(cells, size, line)
   prove not cells.has(cells[0] + size)
-  work = demand(tasks, start, end)
-  prove tiers[0].work * (end - start) <= work * tiers[0].ticks
-  prove every tier in tiers { tier.work * (end - start) <= work * tier.ticks } by {
-    at_most_in_turn(tier.work, tier.ticks, tiers[0].work, tiers[0].ticks, work, end - start)
-  }
 }
 
 // If `a / b <= c / d <= e / f`, then `a / b <= e / f`.
@@ -99,16 +83,6 @@ proof fn cell_is_shared_once(tiers: [Tier], cell: Size, line: Timeline) {
   require are_apart(tiers)
   claim tiers.sum(tier => if tier.cells.has(cell) { line.length(cell) } else { 0 })
     <= line.length(cell)
-
-  prove tiers.count(tier => tier.cells.has(cell)) <= 1
-  prove tiers.sum(tier => if tier.cells.has(cell) { 1 } else { 0 }) <= 1
-
-  sum_scaled(
-    tiers,
-    line.length(cell),
-    tier => if tier.cells.has(cell) { 1 } else { 0 },
-    tier => if tier.cells.has(cell) { line.length(cell) } else { 0 },
-  )
 }
 
 proof fn one_more_cell(cells: [Size], first: Int, last: Int, line: Timeline) {
@@ -141,13 +115,6 @@ proof fn cells_cover_demand(
   set = span(first, end)
   demand_in_cells(tasks, line, first, end)
   tiers_share_the_time(line, tiers, first, end)
-  prove every tier in tiers {
-    tier.work_in(set, line) * ticks <= work * line.time_of(tier.cells, set)
-  } by {
-    time = line.time_of(tier.cells, set)
-    prove time >= 0
-    at_most_in_turn(tier.work_in(set, line), 1, tier.work * time, tier.ticks, work * time, ticks)
-  }
 
   sum_le(
     tiers,
@@ -155,12 +122,6 @@ proof fn cells_cover_demand(
     tier => work * line.time_of(tier.cells, set),
   )
   sum_scaled(tiers, ticks, tier => tier.work_in(set, line), tier => tier.work_in(set, line) * ticks)
-  sum_scaled(
-    tiers,
-    work,
-    tier => line.time_of(tier.cells, set),
-    tier => work * line.time_of(tier.cells, set),
-  )
   prove asked_of(line.needs, set) <= tiers.sum(tier => tier.work_in(set, line))
 }
 
@@ -202,17 +163,5 @@ spec fn is_of_a_tier(speed: Fraction, tiers: [Tier]) -> Bool {
 proof fn paces_are_no_faster(paces: [Pace], tiers: [Tier], work: Int, ticks: Int) {
   require every pace in paces { is_of_a_tier(pace.speed, tiers) }
   require ticks > 0, are_no_faster(tiers, work, ticks)
-  claim every pace in paces { pace.speed.is_at_most(work, ticks) } by {
-    speed = pace.speed
-    if tiers.first_where(tier => speed.is_ratio(tier.work, tier.ticks)) is some(tier) {
-      at_most_in_turn(
-        speed.numerator.value(),
-        speed.denominator.value(),
-        tier.work,
-        tier.ticks,
-        work,
-        ticks,
-      )
-    }
-  }
+  claim every pace in paces { pace.speed.is_at_most(work, ticks) }
 }

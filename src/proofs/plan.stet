@@ -46,9 +46,6 @@ proof fn later_turns_wait(turn: Turn, later: [Turn], time: Int, per: Int) {
 
   if turn.blend.has_not_passed(turn.to, time, per) {
     moments_are_in_order(turn.blend, turn.to, time, per, turn.blend.end, 1)
-    prove every next in later { next.blend.has_not_passed(next.from, time, per) } by {
-      cases turn.blend == next.blend
-    }
   }
 }
 

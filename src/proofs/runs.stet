@@ -18,20 +18,7 @@ proof fn extending_keeps_work(earlier: [Run], last: Run, next: Run) {
   regroup(before, last.exact_work(), next.exact_work())
   prove every job: JobId {
     work_done(earlier + [both], job).equals(work_done(earlier + [last] + [next], job))
-  } by {
-    work_of_one_more(earlier, both, job)
-    work_of_one_more(earlier, last, job)
-    work_of_one_more(earlier + [last], next, job)
   }
-}
-
-proof fn work_of_one_more(runs: [Run], run: Run, job: JobId) {
-  claim work_done(runs + [run], job)
-    == if run.job == job {
-      work_done(runs, job).plus(run.exact_work())
-    } else {
-      work_done(runs, job)
-    }
 }
 
 proof fn one_more_run(joined: [Run], parts: [Run], run: Run, after: [Run]) {
@@ -39,8 +26,6 @@ proof fn one_more_run(joined: [Run], parts: [Run], run: Run, after: [Run]) {
   claim do_the_same(after, parts + [run])
 
   prove every job: JobId { work_done(after, job).equals(work_done(parts + [run], job)) } by {
-    work_of_one_more(joined, run, job)
-    work_of_one_more(parts, run, job)
     equal_sums(work_done(joined, job), work_done(parts, job), run.exact_work(), run.exact_work())
     equals_in_turn(
       work_done(after, job),
@@ -57,8 +42,6 @@ proof fn work_of_both(a: [Run], b: [Run], job: JobId) {
   if b.last() is some(last) {
     rest = b[..b.size - 1]
     work_of_both(a, rest, job)
-    work_of_one_more(a + rest, last, job)
-    prove a + b == a + rest + [last]
     regroup(work_done(a, job), work_done(rest, job), last.exact_work())
   }
 }
@@ -77,7 +60,6 @@ pub proof fn whole_works_add_up(
   claim work_done(both, job).equals(whole(a_work + b_work))
 
   work_of_both(a, b, job)
-  equal_sums(work_done(a, job), whole(a_work), work_done(b, job), whole(b_work))
   equals_in_turn(work_done(both, job), work_done(a + b, job), whole(a_work + b_work))
 }
 

@@ -78,6 +78,7 @@ proof fn crowd_has_room(
   ) is some(share) {
     crowd_has_room(sharing, needs, capacities, at, needs[share.need].first)
   } else {
+    // No need from outside used these cells, so what's unmet is more than they hold.
     prove sharing.fills(span(first, end), needs, capacities)
     unmet_is_excess(sharing, needs, capacities, span(first, end))
     held_by_span(capacities, first, end)
@@ -156,11 +157,5 @@ proof fn count_by_cell(
   spec spare = held_by(capacities[..count], set) - taken_inside(sharing.shares, set, count)
   claim spare >= 0 and if sharing.fills(set, needs, capacities) { spare == 0 }
 
-  if count > 0 {
-    count_by_cell(sharing, needs, capacities, set, count - 1)
-    prove capacities[..count][..count - 1] == capacities[..count - 1]
-    prove taken_inside(sharing.shares, set, count)
-      == taken_inside(sharing.shares, set, count - 1)
-        + if set.has(count - 1) { taken(sharing.shares, count - 1) } else { 0 }
-  }
+  if count > 0 { count_by_cell(sharing, needs, capacities, set, count - 1) }
 }
