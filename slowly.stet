@@ -18,9 +18,6 @@ import ./src/runs as worker_runs {
   go_forward, never_ran, one_after_another, whole_works_add_up, work_done,
 }
 import ./src/timeline { Task, demand, ids_rise, work_of }
-import ./src/ratio
-
-pub type Ratio = ratio.Ratio
 
 pub type BadLevels = speed_levels.BadLevels
 pub type Fraction = fraction.Fraction

@@ -16,7 +16,7 @@ Fraction is Shown {
   }
 }
 
-pub spec fn Fraction.value(self) -> Ratio {
+internal spec fn Fraction.value(self) -> Ratio {
   Ratio { top: @numerator.value(), bottom: @denominator.value() }
 }
 

@@ -101,7 +101,7 @@ pub spec fn work_done(runs: [Run], job: JobId) -> Ratio {
   if last.job == job { earlier.plus(last.exact_work()) } else { earlier }
 }
 
-pub spec fn Run.exact_work(self) -> Ratio { Ratio { top: @scaled_work(), bottom: @scale() } }
+internal spec fn Run.exact_work(self) -> Ratio { Ratio { top: @scaled_work(), bottom: @scale() } }
 
 // A run's work is `scaled_work() / scale()`.
 pub spec fn Run.scaled_work(self) -> Int {
