@@ -267,6 +267,7 @@ pub fn Queue.remaining(self, id: JobId) -> Int? {
   claim (result is not none) == (0 <= id < @next_id)
   claim if result is some(work) { work == work_of(@plan.tasks, id) }
   claim never panics
+  claim terminates
 
   if not (0 <= id < @next_id) { return none }
 

@@ -106,20 +106,9 @@ pub fn find_tiers(line: Timeline) -> List<Tier> {
       set_aside.push(rest)
       set_aside.push(busy)
     } else {
-      proof speed_is_enough(
-        region,
-        region.picked(is_busy),
-        Tier { cells: region.cells, work, ticks },
-        line,
-      )
-      proof first_tier_leads(
-        tiers,
-        set_aside,
-        region,
-        region.picked(is_busy),
-        Tier { cells: region.cells, work, ticks },
-        line,
-      )
+      spec tier = Tier { cells: region.cells, work, ticks }
+      proof speed_is_enough(region, region.picked(is_busy), tier, line)
+      proof first_tier_leads(tiers, set_aside, region, region.picked(is_busy), tier, line)
       tiers.push(Tier { cells: region.cells, work, ticks })
     }
   }
