@@ -71,23 +71,42 @@ Every submission replans all unfinished jobs, so use `submit_all` for a batch. I
 
 ## What's proved
 
-These hold for every call that returns.
-- An accepted job is planned exactly its work, inside its own window, and no two jobs are planned
-  the same part of the worker's capacity. Replanning neither loses nor repeats work.
-- No job has work left when the clock reaches its deadline.
-- Every released run starts and ends in its job's window, and is at one of the queue's levels.
-- Each piece of the plan becomes runs whose speed times duration is exactly its work.
-- A refusal changes nothing. An overload's interval lists just the jobs that lie in it, and their
-  work is more than the top speed can do there.
-- No schedule at all can stay below the demand per tick of an interval that's reported as the
-  busiest or as an overload. So no peak could be lower, and no overload could have been avoided.
+For any jobs, and however often the queue replans:
+- **Work.** The runs that were released for a job, at speed times duration, and what `remaining`
+  says is left, add up to exactly its work. None is left when the clock reaches its deadline.
+- **Windows.** Every run lies in the window that its job was submitted with.
+- **One worker.** The released runs go forward in time and never overlap, each at one of the queue's
+  levels. Those from `advance_to` lie between the old tick and the new one. The runs that `upcoming`
+  shows keep these rules too, and do all the work that's left.
+- **Ids** count up from 0, and no two jobs get the same one.
+- **Accepting.** A batch of any size is accepted if, and only if, each job has work and time, the
+  unfinished work fits in an Int, and no interval needs more than the top speed.
+- **Refusing.** A refusal changes nothing, and its reason is true. An overload names an interval
+  with the greatest demand per tick, and lists just the jobs that lie in it. No schedule at all
+  could have done them under the top speed.
+- **The lowest peak.** A profile's peak is the demand per tick of its busiest interval, so no
+  schedule at all can stay below it. No interval demands more, and no pace is faster. From one
+  accepted submission to the next, no run is above the lowest level that covered the peak then.
+- **No crash or hang.** `submit`, `submit_all`, `advance_to`, `upcoming`, `profile` and `remaining`
+  end without a panic, unless the clock is given a tick that's negative or in the past, or the
+  queue uses up its 2^63 ids.
+- **Fractions.** `add`, `sub`, `mul` and `compare`, and a run's `ticks()` and `work()`, are exact.
 
-**Checked on every planning,** with a panic if it fails: no ideal speed is above the reported peak,
-and the speeds that were found, once rounded, leave no job short.
+The proofs assume that memory doesn't run out, and that std and `big` do what they say. They set no
+limit on how long a call takes. Most of the reasoning is in src/proofs/.
 
-**Only tested,** mostly against a slow model and a caller's ledger:
-- Those checks never fail, and only a clock that is negative or goes back makes the queue panic.
-- The ideal speeds are those that trying every interval gives, and a fresh plan uses the least
-  energy that the levels allow, taking power as the cube of speed.
-- The released runs, after neighbors are joined, never overlap, and add up to each job's work.
-- Advancing in steps does what `upcoming` showed. Ids, `remaining` and `Fraction`'s arithmetic.
+**Checked at run time,** with a panic: the clock is never negative and never goes back, a
+`Fraction`'s denominator is above 0, and the common factor that `add`, `sub` and `mul` take out
+leaves no remainder.
+
+**Only tested:**
+- A profile's `paces` are those that trying every interval gives. Of these, the proofs only say that
+  none is above the peak.
+- A fresh plan uses the least energy that the levels allow, taking power as the cube of speed.
+- The most urgent job runs first, the faster of two levels comes first, and ties between jobs or
+  intervals go as NOTES.md says.
+- Advancing in steps does what `upcoming` showed.
+- A `Fraction` is in lowest terms, its `to_float` and its text are right, as is a refusal's text.
+
+The paces and the energy are compared with slow models, on small jobs and on numbers of up to 56
+bits. A caller's ledger follows whole sessions, and test/large_batches.stet runs 100,000 jobs.
