@@ -8,7 +8,8 @@ pub spec fn CellSet.has(self, cell: Int) -> Bool { @cells.has(cell) }
 pub spec fn span(first: Int, end: Int) -> CellSet {
   opaque
 
-  claim every cell: Int { result.has(cell) == (first <= cell < end) }
+  claim every cell in first..end { result.has(cell) }
+  claim every cell in result.cells { first <= cell < end }
 
   prove every cell in first..end { range_list(first, end)[cell - first] == cell }
 

@@ -49,14 +49,7 @@ pub fn Timeline.new(tasks: [Task]) -> Timeline {
   claim result.is_of(tasks)
     and result.needs.sum(need => need.amount) == tasks.sum(task => task.work)
 
-  var cuts = List<Tick>()
-  for task in tasks {
-    cuts.push(task.release)
-    cuts.push(task.deadline)
-  }
-
-  cuts.sort_by_int(tick => tick)
-  cuts.dedup()
+  cuts = cuts_of(tasks)
   needs = tasks.map(task => Need {
     first: position(cuts, task.release),
     end: position(cuts, task.deadline),
@@ -106,6 +99,34 @@ spec fn stands_for(need: Need, task: Task, cuts: [Tick]) -> Bool {
   need.amount == task.work
     and cuts.get(need.first) == task.release
     and cuts.get(need.end) == task.deadline
+}
+
+// Returns every release and deadline, once and in order.
+fn cuts_of(tasks: [Task]) -> List<Tick> {
+  claim rise(result) and are_cut_by(tasks, result)
+  claim never panics
+  claim terminates
+
+  var cuts = List<Tick>()
+  for at, task in tasks {
+    // This and the step below make the proof quick, which matters since each importer repeats it.
+    invariant are_cut_by(tasks[..at], cuts)
+
+    cuts.push(task.release)
+    cuts.push(task.deadline)
+  }
+
+  spec unsorted = cuts
+  cuts.sort_by_int(tick => tick)
+
+  // Sorting loses no tick.
+  prove every tick in unsorted { cuts.has(tick) }
+  cuts.dedup()
+  cuts
+}
+
+spec fn are_cut_by(tasks: [Task], cuts: [Tick]) -> Bool {
+  every task in tasks { cuts.has(task.release) and cuts.has(task.deadline) }
 }
 
 fn position(cuts: [Tick], tick: Tick) -> Size {

@@ -57,32 +57,38 @@ pub proof fn at_most_in_turn(a: Int, b: Int, c: Int, d: Int, e: Int, f: Int) {
   claim a * f <= e * b
 }
 
+spec fn time_in_all(tiers: [Tier], first: Int, end: Int, line: Timeline) -> Int {
+  tiers.sum(tier => line.time_of(tier.cells, span(first, end)))
+}
+
 // Between them, the tiers have each tick at most once.
 proof fn tiers_share_the_time(line: Timeline, tiers: [Tier], first: Int, end: Int) {
-  require are_ideal(tiers, line), 0 <= first <= end < line.cuts.size
-  claim tiers.sum(tier => line.time_of(tier.cells, span(first, end)))
-    <= line.cuts[end] - line.cuts[first]
+  require (every tier in tiers { line.has_cells(tier.cells) }), are_apart(tiers)
+  require 0 <= first <= end < line.cuts.size
+  claim time_in_all(tiers, first, end, line) <= line.cuts[end] - line.cuts[first]
   decreases end
 
   if first < end {
     last = end - 1
     tiers_share_the_time(line, tiers, first, last)
-    prove every tier in tiers {
-      line.time_of(tier.cells, span(first, end))
-        == line.time_of(tier.cells, span(first, last))
-          + if tier.cells.has(last) { line.length(last) } else { 0 }
-    } by {
-      one_more_cell(tier.cells, first, last, line)
-    }
+    one_more_cell_in_all(tiers, first, last, line)
 
-    cell_is_shared_once(tiers, last, line)
+    // The last cell is in one tier, or in none.
+    prove tiers.count(tier => tier.cells.has(last)) <= 1
   }
 }
 
-proof fn cell_is_shared_once(tiers: [Tier], cell: Size, line: Timeline) {
-  require are_apart(tiers)
-  claim tiers.sum(tier => if tier.cells.has(cell) { line.length(cell) } else { 0 })
-    <= line.length(cell)
+proof fn one_more_cell_in_all(tiers: [Tier], first: Int, last: Int, line: Timeline) {
+  require (every tier in tiers { line.has_cells(tier.cells) }), 0 <= first <= last < line.cuts.size
+  claim time_in_all(tiers, first, last + 1, line)
+    == time_in_all(tiers, first, last, line)
+      + line.length(last) * tiers.count(tier => tier.cells.has(last))
+  decreases tiers.size
+
+  if tiers.last() is some(tier) {
+    one_more_cell_in_all(tiers[..tiers.size - 1], first, last, line)
+    one_more_cell(tier.cells, first, last, line)
+  }
 }
 
 proof fn one_more_cell(cells: [Size], first: Int, last: Int, line: Timeline) {
@@ -115,14 +121,34 @@ proof fn cells_cover_demand(
   set = span(first, end)
   demand_in_cells(tasks, line, first, end)
   tiers_share_the_time(line, tiers, first, end)
-
-  sum_le(
-    tiers,
-    tier => tier.work_in(set, line) * ticks,
-    tier => work * line.time_of(tier.cells, set),
-  )
-  sum_scaled(tiers, ticks, tier => tier.work_in(set, line), tier => tier.work_in(set, line) * ticks)
+  slower_tiers_do_less(tiers, first, end, work, ticks, line)
   prove asked_of(line.needs, set) <= tiers.sum(tier => tier.work_in(set, line))
+}
+
+proof fn slower_tiers_do_less(
+  tiers: [Tier],
+  first: Int,
+  end: Int,
+  work: Int,
+  ticks: Int,
+  line: Timeline,
+) {
+  require ticks > 0, are_no_faster(tiers, work, ticks)
+
+  spec set = span(first, end)
+  claim tiers.sum(tier => tier.work_in(set, line)) * ticks
+    <= work * time_in_all(tiers, first, end, line)
+
+  decreases tiers.size
+
+  if tiers.last() is some(last) {
+    slower_tiers_do_less(tiers[..tiers.size - 1], first, end, work, ticks, line)
+
+    // Rounding down only lowers a tier's work.
+    time = line.time_of(last.cells, set)
+    prove time >= 0 and last.work_in(set, line) * last.ticks <= last.work * time
+    at_most_in_turn(last.work_in(set, line), 1, last.work * time, last.ticks, work * time, ticks)
+  }
 }
 
 // No interval demands more than the fastest tier does. Shrinking one to the cuts in it loses no

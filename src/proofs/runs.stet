@@ -75,6 +75,12 @@ pub proof fn one_after_another(earlier: [Run], later: [Run], since: Tick, until:
   claim go_forward(earlier + later), every run in earlier + later { run.lies_in(0, until) }
 
   if earlier.last() is some(last) and later.first() is some(next) {
-    prove not next.start.is_before(last.end)
+    meet_at(last.end, next.start, since)
   }
+}
+
+proof fn meet_at(end: Fraction, start: Fraction, tick: Int) {
+  require end.numerator.value() <= tick * end.denominator.value()
+  require tick * start.denominator.value() <= start.numerator.value()
+  claim not start.is_before(end)
 }
