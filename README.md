@@ -110,3 +110,6 @@ leaves no remainder.
 
 The paces and the energy are compared with slow models, on small jobs and on numbers of up to 56
 bits. A caller's ledger follows whole sessions, and test/large_batches.stet runs 100,000 jobs.
+
+A project that imports the package repeats many of its proofs. After changing one, run
+slow/importer.sh, which the tests leave out, to see that they still pass there.
