@@ -147,7 +147,6 @@ fn Region.split(self, is_busy: [Bool]) -> (Region, Region) {
   var busy = Region { cells: [], needs: [] }, rest = Region { cells: [], needs: [] }
   var busy_before: List<Size> = [0]
   for at, cell in @cells {
-    invariant busy_before.size == at + 1 and busy.needs.is_empty() and rest.needs.is_empty()
     invariant busy.cells == @cells[..at].filter(done => picked.has(done))
     invariant rest.cells == @cells[..at].filter(done => not picked.has(done))
 

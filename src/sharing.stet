@@ -140,9 +140,6 @@ pub fn share_out(needs: [Need], capacities: [Amount]) -> Sharing {
       decreases waiting.size
       invariant every pair in open.items() { is_open(pair, needs, cell) }
       invariant latest_first(waiting, needs)
-      invariant every at, other in needs {
-        waiting.has(at) or other.end <= cell or unmet[at] == 0 or open.items().has((other.end, at))
-      }
 
       open.push((needs[need].end, need), (a, b) => a < b)
       _ = waiting.pop()

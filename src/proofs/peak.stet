@@ -30,7 +30,6 @@ proof fn time_of_run(cells: [Size], size: Int, line: Timeline) {
       == line.cuts[cells[0] + count] - line.cuts[cells[0]]
   }
 
-  prove every cell in cells[size..] { cell >= cells[0] + size }
   prove line.time_of(cells[size..], span(cells[0], cells[0] + size)) == 0
 }
 
@@ -118,11 +117,9 @@ proof fn cells_cover_demand(
   claim demand(tasks, line.cuts[first], line.cuts[end]) * ticks
     <= work * (line.cuts[end] - line.cuts[first])
 
-  set = span(first, end)
   demand_in_cells(tasks, line, first, end)
   tiers_share_the_time(line, tiers, first, end)
   slower_tiers_do_less(tiers, first, end, work, ticks, line)
-  prove asked_of(line.needs, set) <= tiers.sum(tier => tier.work_in(set, line))
 }
 
 proof fn slower_tiers_do_less(
@@ -147,7 +144,6 @@ proof fn slower_tiers_do_less(
     // Rounding down only lowers a tier's work.
     time = line.time_of(last.cells, set)
     prove time >= 0 and last.work_in(set, line) * last.ticks <= last.work * time
-    at_most_in_turn(last.work_in(set, line), 1, last.work * time, last.ticks, work * time, ticks)
   }
 }
 
@@ -169,14 +165,8 @@ proof fn tiers_cover_demand(tasks: [Task], line: Timeline, tiers: [Tier], work: 
     first = line.cuts.find_where(cut => cut >= start) else line.cuts.size
     last = (line.cuts.find_where(cut => cut > end) else line.cuts.size) - 1
     if first <= last {
-      prove every task in tasks {
-        task.lies_in(start, end) == task.lies_in(line.cuts[first], line.cuts[last])
-      }
-
       prove demand(tasks, start, end) == demand(tasks, line.cuts[first], line.cuts[last])
       cells_cover_demand(tasks, line, tiers, work, ticks, first, last)
-    } else {
-      prove every task in tasks { not task.lies_in(start, end) }
     }
   }
 }

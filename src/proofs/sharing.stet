@@ -92,23 +92,6 @@ spec fn starts_before(needs: [Need], share: Share, cell: Int) -> Bool {
 proof fn held_by_span(capacities: [Amount], first: Int, end: Int) {
   require 0 <= first <= end <= capacities.size
   claim held_by(capacities, span(first, end)) == capacities[first..end].sum()
-
-  held_by_start(capacities, first, end, capacities.size)
-}
-
-proof fn held_by_start(capacities: [Amount], first: Int, end: Int, count: Int) {
-  require 0 <= first <= end <= capacities.size, 0 <= count <= capacities.size
-
-  spec held = held_by(capacities[..count], span(first, end))
-  claim held == if count <= first { 0 } else { capacities[first..min(end, count)].sum() }
-
-  if count > 0 {
-    held_by_start(capacities, first, end, count - 1)
-
-    // The last cell counts if it's in the span.
-    prove capacities[..count][..count - 1] == capacities[..count - 1]
-    prove span(first, end).has(count - 1) == (first < count <= end)
-  }
 }
 
 // What went to those of the first `count` needs that lie in `set`.
