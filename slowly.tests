@@ -28,6 +28,16 @@ test "an arrival changes the plan from now on" {
   expect queue.remaining(photo) == 0 and queue.remaining(backup) == 6
 }
 
+test "an empty batch leaves the plan as it was announced" {
+  var queue = Queue(Levels([2]))
+  _ = queue.submit(Job { work: 7, release: 0, deadline: 8 })
+  _ = queue.submit(Job { work: 1, release: 4, deadline: 8 })
+  _ = queue.advance_to(2)
+  announced = described(queue.upcoming())
+  expect queue.submit_all([]).is_empty()
+  expect described(queue.advance_to(8)) == announced
+}
+
 test "replanning doesn't start a job before its release" {
   var queue = Queue(Levels([1, 2]))
   _ = queue.submit(Job { work: 4, release: 6, deadline: 8 })
