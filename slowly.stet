@@ -133,6 +133,9 @@ pub fn Queue.submit_all(edit self, jobs: [Job]) -> List<JobId> fails Refusal {
     identical(self, old self) and @is_right_to_refuse(jobs, refusal)
   }
 
+  // Only a job's arrival can change what the worker was told to expect.
+  claim if @accepted == old @accepted { identical(self, old self) }
+
   // Ids count up, and only the jobs that are accepted use them.
   claim if succeeds {
     result == range_list(old @next_id, @next_id)
