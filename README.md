@@ -50,7 +50,7 @@ demo/main.stet follows a pump through a day. Build it with `stet build demo/main
 |-|-|
 | `Queue(Levels(speeds), now)` | Makes an empty queue. `now` is 0 if you leave it out. |
 | `submit(job)` | Adds a job, replans and returns its id, or fails with a `Refusal`. |
-| `submit_all(jobs)` | Adds all of the jobs or none, and replans once. |
+| `submit_all(jobs)` | Adds all of the jobs or none, and replans once. An empty batch changes nothing. |
 | `advance_to(tick)` | Releases the `Run`s from `now` until `tick`, and counts them as done. Going back in time panics. |
 | `upcoming()` | Shows all the planned runs, without releasing them. |
 | `profile()` | Gives the ideal `paces` before rounding to levels, their `peak()`, and the `busiest` interval. |
@@ -79,8 +79,9 @@ For any jobs, and however often the queue replans:
   levels. Those from `advance_to` lie between the old tick and the new one. The runs that `upcoming`
   shows keep these rules too, and do all the work that's left.
 - **Ids** count up from 0, and no two jobs get the same one.
-- **Accepting.** A batch of any size is accepted if, and only if, each job has work and time, the
-  unfinished work fits in an Int, and no interval needs more than the top speed.
+- **Accepting.** One or more jobs are accepted if, and only if, each has work and time, the
+  unfinished work fits in an Int, and no interval needs more than the top speed. An empty batch is
+  always accepted, and changes nothing.
 - **Refusing.** A refusal changes nothing, and its reason is true. An overload names an interval
   with the greatest demand per tick, and lists just the jobs that lie in it. No schedule at all
   could have done them under the top speed.

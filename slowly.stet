@@ -124,11 +124,12 @@ pub fn Queue.submit(edit self, job: Job) -> JobId fails Refusal {
   @submit_all([job])[0]
 }
 
-// Adds all of the jobs or none, and returns their ids in the same order. It replans only once.
+// Adds all of the jobs or none, and returns their ids in the same order. It replans only once,
+// and an empty batch changes nothing.
 pub fn Queue.submit_all(edit self, jobs: [Job]) -> List<JobId> fails Refusal {
   spec kept = (old self).unfinished()
 
-  claim succeeds == (old self).has_room_for(jobs)
+  claim succeeds == (jobs.is_empty() or (old self).has_room_for(jobs))
   claim if fails refusal {
     identical(self, old self) and @is_right_to_refuse(jobs, refusal)
   }
@@ -144,7 +145,7 @@ pub fn Queue.submit_all(edit self, jobs: [Job]) -> List<JobId> fails Refusal {
       and @now == old @now
   }
 
-  claim if succeeds {
+  claim if succeeds and not jobs.is_empty() {
     result.size == jobs.size
       and @plan.tasks.size == kept.size + jobs.size
       and @plan.tasks[..kept.size] == kept
@@ -153,9 +154,11 @@ pub fn Queue.submit_all(edit self, jobs: [Job]) -> List<JobId> fails Refusal {
       }
   }
 
-  claim if succeeds { (old self).is_planned_gently(jobs, @plan) }
+  claim if succeeds and not jobs.is_empty() { (old self).is_planned_gently(jobs, @plan) }
   claim never panics except [out_of_ids]
   claim terminates
+
+  if jobs.is_empty() { return [] }
 
   next_id = @next_id.checked_add(jobs.size) else out_of_ids()
   var tasks = @unfinished(), ids = List<JobId>()
