@@ -3,6 +3,11 @@ expect Levels([]) fails :no_positive_speed
 expect Levels([0]) fails :no_positive_speed
 expect Levels([3, -1]) fails :negative_speed(-1)
 
+test "a speed that's given twice is one level" {
+  expect Levels([4, 0, 1, 4]).speeds == [0, 1, 4]
+  expect Levels([2, 2]) == Levels([2])
+}
+
 test "the neighbors are the closest levels on each side" {
   levels = Levels([4, 2, 1, 2])
   expect neighbors(levels, 1, 10) == (0, 1)
