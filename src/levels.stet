@@ -6,7 +6,7 @@ pub type Speed = Int where it >= 0
 pub type Levels { pub readonly speeds: List<Speed> }
   claim @speeds.size >= 2 and @speeds[0] == 0
   claim every j in 0..@speeds.size {
-    every i in 0..j { @speeds[i] <= @speeds[j] }
+    every i in 0..j { @speeds[i] < @speeds[j] }
   }
 
 pub type BadLevels = no_positive_speed | negative_speed(Int)
