@@ -40,7 +40,13 @@ pub fn Levels.new(permitted: [Int]) -> Levels fails BadLevels {
   }
 
   if speeds.size == 1 { fail :no_positive_speed }
+  spec unsorted = speeds
+  prove every speed in permitted { unsorted.any(level => level == speed) }
   speeds.sort()
+  prove every speed in unsorted { speeds.has(speed) }
+  speeds.dedup()
+  prove every speed in unsorted { speeds.has(speed) }
+  prove speeds[0] == 0 by { prove speeds.has(0) }
   Levels { speeds }
 }
 
