@@ -78,6 +78,8 @@ For any jobs, and however often the queue replans:
 - **One worker.** The released runs go forward in time and never overlap, each at one of the queue's
   levels. Those from `advance_to` lie between the old tick and the new one. The runs that `upcoming`
   shows keep these rules too, and do all the work that's left.
+- **Levels** are 0 and the speeds that you gave, once each and in rising order. They're refused only
+  if a speed is negative or none is above 0, and the reason is true.
 - **Ids** count up from 0, and no two jobs get the same one.
 - **Accepting.** One or more jobs are accepted if, and only if, each has work and time, the
   unfinished work fits in an Int, and no interval needs more than the top speed. An empty batch is

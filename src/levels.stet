@@ -23,6 +23,13 @@ BadLevels is Shown {
 // The speeds may come in any order, and may repeat.
 pub fn Levels.new(permitted: [Int]) -> Levels fails BadLevels {
   claim succeeds == (permitted.all(speed => speed >= 0) and permitted.any(speed => speed > 0))
+  claim if fails problem {
+    match problem {
+      :no_positive_speed => permitted.all(speed => speed <= 0)
+      :negative_speed(speed) => speed < 0 and permitted.has(speed)
+    }
+  }
+
   claim if succeeds {
     every speed in result.speeds { speed == 0 or permitted.has(speed) }
   }
