@@ -19,3 +19,19 @@ test "results may outgrow 128 bits" {
   expect "{cube}" == "1/1{"0".repeat(54)}"
   expect Fraction(1).add(cube).sub(cube) == Fraction(1)
 }
+
+// Both parts are exact as floats, so dividing them rounds just once.
+test "to_float gives the nearest float" (numerator: i32, denominator: Denominator) {
+  expect Fraction(numerator, denominator).to_float() == F64(numerator) / F64(denominator)
+}
+
+test "to_float is none only if the value is too large, however long its parts are" {
+  var huge = Fraction(1), tiny = Fraction(1)
+  for _ in 0..20 {
+    huge = huge.mul(Fraction(Int.max_value()))
+    tiny = tiny.mul(Fraction(1, Int.max_value()))
+  }
+
+  expect huge.to_float() is none
+  expect tiny.to_float() == 0.0 and Fraction(-3, 4).add(tiny).to_float() == -0.75
+}
