@@ -105,7 +105,10 @@ leaves no remainder.
 **Only tested:**
 - A profile's `paces` are those that trying every interval gives. Of these, the proofs only say that
   none is above the peak.
-- A fresh plan uses the least energy that the levels allow, taking power as the cube of speed.
+- A plan, fresh or partly done, uses the least energy that the levels allow for the work that's
+  left, taking power as the cube of speed. So it's only tested that the runs follow the paces: the
+  proofs would let every job run at the level that covers the peak.
+- Between arrivals, the peak stays within the bound that NOTES.md gives.
 - The most urgent job runs first, the faster of two levels comes first, and ties between jobs or
   intervals go as NOTES.md says.
 - Advancing in steps does what `upcoming` showed.

@@ -38,6 +38,20 @@ test "an empty batch leaves the plan as it was announced" {
   expect described(queue.advance_to(8)) == announced
 }
 
+// NOTES.md asks the owner about this.
+test "work is done in whole units, so the peak can rise with no arrival" {
+  var queue = Queue(Levels([1]))
+  _ = queue.submit_all([
+    Job { work: 1, release: 0, deadline: 3000 },
+    Job { work: 1, release: 1, deadline: 1001 },
+    Job { work: 1, release: 1000, deadline: 3000 },
+  ])
+
+  expect queue.profile().peak() == Fraction(1, 1000)
+  expect described(queue.advance_to(1000)) == ["job 0 at 1: 0..1"]
+  expect queue.profile().peak() == Fraction(1)
+}
+
 test "replanning doesn't start a job before its release" {
   var queue = Queue(Levels([1, 2]))
   _ = queue.submit(Job { work: 4, release: 6, deadline: 8 })
@@ -173,7 +187,7 @@ type Pause = Int where 0 <= it <= 5
 type Step = submit(Sketch) | wait(Pause)
 
 // What a caller can know from the queue's answers alone: each job, with the work that it has left.
-type Ledger { queue: Queue, jobs: List<Task> = [] }
+type Ledger { queue: Queue, jobs: List<Task> = [], peak_at_arrival: Fraction = Fraction(0) }
 
 fn Ledger.submit(edit self, sketch: Sketch) {
   release = @queue.now + sketch.start
@@ -194,6 +208,7 @@ fn Ledger.submit(edit self, sketch: Sketch) {
 
   expect id == task.id
   @jobs.push(task)
+  @peak_at_arrival = @queue.profile().peak()
 }
 
 fn Ledger.wait(edit self, ticks: Int) {
@@ -242,6 +257,21 @@ fn Ledger.check_peak(self) {
   expect @queue.profile().peak() == Fraction(peak.0, peak.1)
 }
 
+// The plan stays the gentlest for what's left, even when it's partly done.
+fn Ledger.check_gentleness(self) {
+  (known, ideal) = (@known(), @queue.profile())
+  speeds = @queue.levels.speeds.map(speed => Int(speed))
+  expect ideal.paces == model.ideal_paces(known)
+  expect model.energy_of(@queue.upcoming()) == model.least_energy(known, speeds)
+
+  // The peak is at most what it was at the last arrival, rounded up to a whole number.
+  for speed in 0..=@queue.levels.top() {
+    if @peak_at_arrival.compare(Fraction(speed)) <= 0 {
+      expect ideal.peak().compare(Fraction(speed)) <= 0
+    }
+  }
+}
+
 test "the rules hold through any arrivals and pauses" (steps: List<Step>) {
   var ledger = Ledger { queue: Queue(Levels([2, 3, 7, 12])) }
   for step in steps {
@@ -251,6 +281,7 @@ test "the rules hold through any arrivals and pauses" (steps: List<Step>) {
     }
 
     ledger.check_peak()
+    ledger.check_gentleness()
   }
 
   ledger.wait(model.horizon)
@@ -267,6 +298,7 @@ test "the rules hold through a long run that replans on every tick" {
 
     ledger.wait(1)
     ledger.check_peak()
+    ledger.check_gentleness()
   }
 
   ledger.wait(model.horizon)

@@ -2,6 +2,8 @@
 
 import random
 import ./fraction { Fraction }
+import ./profile { Pace }
+import ./runs { Run }
 import ./timeline { Task }
 
 pub const horizon = 24
@@ -91,6 +93,48 @@ pub fn ideal_stretches(tasks: [Task]) -> List<Stretch> {
   }
 
   stretches
+}
+
+pub fn ideal_paces(tasks: [Task]) -> List<Pace> {
+  var paces = List<Pace>()
+  for stretch in ideal_stretches(tasks) {
+    speed = stretch.speed else continue
+    if paces.last() is some(last) and last.end == stretch.start and last.speed == speed {
+      paces[paces.size - 1].end = stretch.end
+    } else {
+      paces.push(Pace { start: stretch.start, end: stretch.end, speed })
+    }
+  }
+
+  paces
+}
+
+pub fn energy_of(runs: [Run]) -> Fraction {
+  var energy = Fraction(0)
+  for run in runs { energy = energy.add(run.ticks().mul(power(run.speed))) }
+  energy
+}
+
+pub fn least_energy(tasks: [Task], speeds: [Int]) -> Fraction {
+  var least = Fraction(0)
+  for stretch in ideal_stretches(tasks) {
+    ideal = stretch.speed else continue
+    least = least.add(least_power(speeds, ideal).mul(Fraction(stretch.end - stretch.start)))
+  }
+
+  least
+}
+
+fn power(speed: Int) -> Fraction { Fraction(i128(speed) * speed).mul(Fraction(speed)) }
+
+// If power is the cube of speed, the cheapest way to average `ideal` is on the straight line
+// between the levels on each side of it.
+pub fn least_power(speeds: [Int], ideal: Fraction) -> Fraction {
+  slow = speeds.filter(speed => Fraction(speed).compare(ideal) <= 0).max() else panic("0 is there")
+  if Fraction(slow) == ideal { return power(slow) }
+  fast = speeds.filter(speed => speed > slow).min() else panic("the top is above any demand")
+  slope = power(fast).sub(power(slow)).mul(Fraction(1, fast - slow))
+  power(slow).add(ideal.sub(Fraction(slow)).mul(slope))
 }
 
 // Returns a number of up to `most_bits` bits, with each length as likely as any other.

@@ -1,6 +1,6 @@
 import random
 import ./fraction { Fraction }
-import ./model { Sketch }
+import ./model { Sketch, least_power }
 
 type Level = Int where 1 <= it <= 60
 
@@ -66,26 +66,5 @@ test "the least energy is used, however large the numbers" {
 
   speeds = List.filled_by(6, _ => model.any_magnitude(edit rng)) + [0, Int.max_value()].list()
   var plan = Plan(tasks, Levels(speeds))
-  var energy = Fraction(0), least = Fraction(0)
-  for run in plan.run_until(Int.max_value()) {
-    energy = energy.add(run.ticks().mul(power(run.speed)))
-  }
-
-  for stretch in model.ideal_stretches(tasks) {
-    ideal = stretch.speed else continue
-    least = least.add(least_power(speeds, ideal).mul(Fraction(stretch.end - stretch.start)))
-  }
-
-  expect energy == least
-}
-
-fn power(speed: Int) -> Fraction { Fraction(i128(speed) * speed).mul(Fraction(speed)) }
-
-// If power is the cube of speed, the cheapest way to average `ideal` is on the straight line
-// between the levels on each side of it.
-fn least_power(speeds: [Int], ideal: Fraction) -> Fraction {
-  slow = speeds.filter(speed => Fraction(speed).compare(ideal) <= 0).max() else panic("0 is there")
-  fast = speeds.filter(speed => speed > slow).min() else panic("the top is above any demand")
-  slope = power(fast).sub(power(slow)).mul(Fraction(1, fast - slow))
-  power(slow).add(ideal.sub(Fraction(slow)).mul(slope))
+  expect model.energy_of(plan.run_until(Int.max_value())) == model.least_energy(tasks, speeds)
 }

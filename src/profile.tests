@@ -36,16 +36,7 @@ test "the paces are the model's, however large the numbers" {
     model.nearly_tied_tasks(edit rng)
   }
 
-  var paces = List<Pace>()
-  for stretch in model.ideal_stretches(tasks) {
-    speed = stretch.speed else continue
-    if paces.last() is some(last) and last.end == stretch.start and last.speed == speed {
-      paces[paces.size - 1].end = stretch.end
-    } else {
-      paces.push(Pace { start: stretch.start, end: stretch.end, speed })
-    }
-  }
-
+  paces = model.ideal_paces(tasks)
   var fastest = paces[0]
   for pace in paces {
     if pace.speed.compare(fastest.speed) > 0 { fastest = pace }
