@@ -76,8 +76,8 @@ For any jobs, and however often the queue replans:
   says is left, add up to exactly its work. None is left when the clock reaches its deadline.
 - **Windows.** Every run lies in the window that its job was submitted with.
 - **One worker.** The released runs go forward in time and never overlap, each at one of the queue's
-  levels. Those from `advance_to` lie between the old tick and the new one. The runs that `upcoming`
-  shows keep these rules too, and do all the work that's left.
+  levels above 0. Those from `advance_to` lie between the old tick and the new one. The runs that
+  `upcoming` shows keep these rules too, and do all the work that's left.
 - **Levels** are 0 and the speeds that you gave, once each and in rising order. They're refused only
   if a speed is negative or none is above 0, and the reason is true.
 - **Ids** count up from 0, and no two jobs get the same one.

@@ -219,6 +219,9 @@ pub fn Queue.advance_to(edit self, tick: Tick) -> List<Run> {
   // The worker does one thing at a time, and only between the two ticks.
   claim go_forward(result) and every run in result { run.lies_in(old @now, tick) }
 
+  // Idle time is never given as a run.
+  claim every run in result { run.speed > 0 }
+
   claim every speed: Speed {
     if (old @plan).stays_under(speed) {
       @plan.stays_under(speed) and every run in result { run.speed <= speed }
@@ -246,6 +249,7 @@ pub fn Queue.advance_to(edit self, tick: Tick) -> List<Run> {
 pub fn Queue.upcoming(self) -> List<Run> {
   claim go_forward(result) and do_the_difference(result, @plan.tasks, [])
   claim every run in result { @allows(run) and run.lies_in(@now, Int.max_value()) }
+  claim every run in result { run.speed > 0 }
   claim every speed: Speed {
     if @plan.stays_under(speed) {
       every run in result { run.speed <= speed }

@@ -41,7 +41,7 @@ pub fn Blend.runs(self, job: JobId, from: Work, to: Work) -> List<Run> {
   require from < to <= @work
   claim do_exactly(result, to - from)
   claim every run in result {
-    run.job == job and (run.speed == @fast or run.speed == @slow)
+    run.job == job and run.speed > 0 and (run.speed == @fast or run.speed == @slow)
   }
 
   claim every run in result {

@@ -115,6 +115,7 @@ pub fn Plan.run_until(edit self, tick: Tick) -> List<Run> {
   claim @tasks.sum(task => task.work) <= (old @tasks).sum(task => task.work)
   claim every task in @tasks { task.work == 0 or tick < task.deadline }
   claim every run in result { is_in_own_window(run, old @tasks) }
+  claim every run in result { run.speed > 0 }
   claim every levels: Levels {
     if (old self).uses_only(levels) {
       @uses_only(levels) and every run in result { levels.speeds.has(run.speed) }
