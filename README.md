@@ -67,7 +67,8 @@ A `Refusal` is one of:
 - `:too_much_work`, if all the unfinished work together wouldn't fit in an Int.
 
 Every submission replans all unfinished jobs, so use `submit_all` for a batch. In bench/main.stet,
-100,000 jobs are planned in about 0.2 s, and an arrival in a busy stream takes about 30 µs.
+100,000 jobs are planned in about 0.2 s, and an arrival takes about 30 µs with some 100 jobs
+waiting. Queueing 10,000 jobs one at a time takes nearly a minute.
 
 ## What's proved
 
@@ -100,7 +101,8 @@ limit on how long a call takes. Most of the reasoning is in src/proofs/.
 
 **Checked at run time,** with a panic: the clock is never negative and never goes back, a
 `Fraction`'s denominator is above 0, and the common factor that `add`, `sub` and `mul` take out
-leaves no remainder.
+leaves no remainder. A caller's `must not panic` doesn't accept the queue's calls, so use
+`must only panic explicitly`.
 
 **Only tested:**
 - A profile's `paces` are those that trying every interval gives. Of these, the proofs only say that
