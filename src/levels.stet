@@ -50,8 +50,9 @@ pub fn Levels.new(permitted: [Int]) -> Levels fails BadLevels {
   spec unsorted = speeds
   prove every speed in permitted { unsorted.any(level => level == speed) }
   speeds.sort()
-  prove every speed in unsorted { speeds.has(speed) }
   speeds.dedup()
+
+  // No speed was lost, so 0 is still the first.
   prove every speed in unsorted { speeds.has(speed) }
   prove speeds[0] == 0 by { prove speeds.has(0) }
   Levels { speeds }

@@ -148,6 +148,8 @@ pub fn share_out(needs: [Need], capacities: [Amount]) -> Sharing {
     var used: Amount = 0
     while used < capacity and open.peek() is some((end, need)) {
       decreases (capacity - used, open.size)
+
+      // No unit is lost or given twice.
       invariant every at in 0..needs.size { given(shares, at) + unmet[at] == needs[at].amount }
       invariant every share in shares { share.fits(needs, capacities) }
       invariant every pair in open.items() { is_open(pair, needs, cell) }
