@@ -233,6 +233,12 @@ pub fn Queue.advance_to(edit self, tick: Tick) -> List<Run> {
 
   runs = @plan.run_until(tick)
   proof one_after_another(@released, runs, @now, tick)
+
+  // Without this step, the search reaches its limit in a project that imports the package.
+  prove every run in runs { @allows(run) } by {
+    window_is_the_jobs(run, old @plan.tasks, @accepted, @now)
+  }
+
   prove every id, job in @accepted {
     work_done(@released + runs, id).equals(whole(job.work - work_of(@plan.tasks, id)))
   } by {
@@ -386,4 +392,15 @@ spec fn is_task_for(task: Task, job: Job, id: JobId, now: Tick) -> Bool {
     and task.work == job.work
     and task.release == max(job.release, now)
     and task.deadline == job.deadline
+}
+
+proof fn window_is_the_jobs(run: Run, tasks: [Task], jobs: [Job], now: Tick) {
+  require is_in_own_window(run, tasks)
+  require every task in tasks {
+    0 <= task.id < jobs.size and keeps_window(task, jobs[task.id], now)
+  }
+
+  claim jobs.get(run.job) is some(job)
+    and run.start.is_between(job.release, job.deadline)
+    and run.end.is_between(job.release, job.deadline)
 }

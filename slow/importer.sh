@@ -15,5 +15,8 @@ stet add "$package" local/slowly
 awk '/^```stet/ { inside = 1; next } /^```/ { inside = 0 } inside' "$package/README.md" >src/main.stet
 stet prove
 
+# A plain `stet prove` repeats only the claims that the program relies on. This repeats them all.
+stet prove deps
+
 sed 's|^import slowly|import local/slowly|' "$package/demo/main.stet" >src/main.stet
 stet prove
