@@ -67,7 +67,7 @@ A `Refusal` is one of:
 - `:too_much_work`, if all the unfinished work together wouldn't fit in an Int.
 
 Every submission replans all unfinished jobs, so use `submit_all` for a batch. In bench/main.stet,
-100,000 jobs are planned in about 0.2 s, and an arrival takes about 30 µs with some 100 jobs
+100,000 jobs are planned in about 0.2 s, and an arrival takes about 30 µs with up to 200 jobs
 waiting. Queueing 10,000 jobs one at a time takes nearly a minute.
 
 ## What's proved
@@ -90,7 +90,7 @@ For any jobs, and however often the queue replans:
   could have done them under the top speed.
 - **The lowest peak.** A profile's peak is the demand per tick of its busiest interval, so no
   schedule at all can stay below it. No interval demands more, and no pace is faster. From one
-  accepted submission to the next, no run is above the lowest level that covered the peak then.
+  accepted job to the next, no run is above the lowest level that covered the peak then.
 - **No crash or hang.** `submit`, `submit_all`, `advance_to`, `upcoming`, `profile` and `remaining`
   end without a panic, unless the clock is given a tick that's negative or in the past, or the
   queue uses up its 2^63 ids.
