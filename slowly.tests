@@ -38,7 +38,6 @@ test "an empty batch leaves the plan as it was announced" {
   expect described(queue.advance_to(8)) == announced
 }
 
-// NOTES.md asks the owner about this.
 test "work is done in whole units, so the peak can rise with no arrival" {
   var queue = Queue(Levels([1]))
   _ = queue.submit_all([
