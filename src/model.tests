@@ -1,6 +1,7 @@
 // The spec's method, done slowly: a tick at a time on small jobs, and a stretch at a time on any.
 
 import random
+import ./calendar { Booking }
 import ./fraction { Fraction }
 import ./profile { Pace }
 import ./runs { Run }
@@ -22,6 +23,24 @@ pub fn tasks_of(sketches: [Sketch]) -> List<Task> {
   }
 
   tasks
+}
+
+type OutageStart = Int where 0 <= it <= 20
+type OutageLength = Int where 1 <= it <= 4
+
+pub data Outage { start: OutageStart, length: OutageLength }
+
+pub fn bookings_of(outages: [Outage]) -> List<Booking> {
+  booked(outages.map(outage => (Int(outage.start), outage.start + outage.length)))
+}
+
+// Returns a booking for each start and end.
+pub fn booked(spans: [(Int, Int)]) -> List<Booking> {
+  List.filled_by(spans.size, id => Booking { id, start: spans[id].0, end: spans[id].1 })
+}
+
+pub fn is_working(bookings: [Booking], tick: Int) -> Bool {
+  bookings.all(booking => tick < booking.start or tick >= booking.end)
 }
 
 // Returns the ideal speed in each tick up to the horizon.

@@ -1,0 +1,92 @@
+// Says when the worker can work. Planning is done in working time, on a clock that stops during
+// downtime, and a Calendar converts between that and real time.
+
+import ./timeline { Task, Tick }
+
+pub type BookingId = Int
+
+// The worker is down from `start` until `end`.
+pub data Booking { id: BookingId, start: Tick, end: Tick } where start < end
+
+// The worker can work from `start` until `end`, after `delay` ticks of downtime in all.
+pub data Shift { start: Tick, end: Tick, delay: Tick } where delay <= start <= end
+
+// These return a shift's ends in working time.
+pub fn Shift.working_start(self) -> Tick { @start - @delay }
+pub fn Shift.working_end(self) -> Tick { @end - @delay }
+
+pub spec fn is_down(bookings: [Booking], tick: Int) -> Bool {
+  any booking in bookings { booking.start <= tick < booking.end }
+}
+
+// The number of ticks before `tick` that no booking covers.
+pub spec fn worked_by(bookings: [Booking], tick: Int) -> Int {
+  if tick <= 0 { return 0 }
+  worked_by(bookings, tick - 1) + if is_down(bookings, tick - 1) { 0 } else { 1 }
+}
+
+pub spec fn uptime(bookings: [Booking], start: Int, end: Int) -> Int {
+  worked_by(bookings, end) - worked_by(bookings, start)
+}
+
+pub spec fn have_time(tasks: [Task], bookings: [Booking]) -> Bool {
+  every task in tasks { uptime(bookings, task.release, task.deadline) > 0 }
+}
+
+// Says that `squeezed` are the same tasks, with their windows in working time.
+pub spec fn are_squeezed(squeezed: [Task], tasks: [Task], bookings: [Booking]) -> Bool {
+  squeezed.size == tasks.size and every at, task in tasks {
+    squeezed[at].work == task.work
+      and squeezed[at].release == worked_by(bookings, task.release)
+      and squeezed[at].deadline == worked_by(bookings, task.deadline)
+  }
+}
+
+// The shifts are in order of time. The last one ends at the last tick, and only it can be empty.
+pub type Calendar {
+  pub readonly shifts: List<Shift>,
+  pub readonly bookings: ProofOnly<List<Booking>>,
+}
+
+// The bookings may come in any order, and may touch or overlap.
+pub fn Calendar.new(bookings: [Booking]) -> Calendar {
+  claim result.bookings == bookings
+
+  var shifts = List<Shift>(), start: Tick = 0, delay: Tick = 0
+  for booking in bookings.sorted_by(booking => booking.start) {
+    if start < booking.start { shifts.push(Shift { start, end: booking.start, delay }) }
+    if start < booking.end {
+      delay += booking.end - max(booking.start, start)
+      start = booking.end
+    }
+  }
+
+  shifts.push(Shift { start, end: Int.max_value(), delay })
+  Calendar { shifts, bookings: proof_only(bookings) }
+}
+
+// Returns the number of working ticks before `tick`.
+pub fn Calendar.working_time(self, tick: Tick) -> Tick {
+  claim result == worked_by(@bookings, tick)
+
+  next = @shifts[@shifts.partition_point(shift => shift.end < tick)]
+  max(tick, next.start) - next.delay
+}
+
+pub fn Calendar.working_ticks(self, start: Tick, end: Tick) -> Int {
+  claim result == uptime(@bookings, start, end)
+
+  @working_time(end) - @working_time(start)
+}
+
+// Returns the tasks with their windows in working time.
+pub fn Calendar.squeeze(self, tasks: [Task]) -> List<Task> {
+  proved require have_time(tasks, @bookings)
+  claim are_squeezed(result, tasks, @bookings)
+
+  tasks.map(task => Task {
+    ..task,
+    release: @working_time(task.release),
+    deadline: @working_time(task.deadline),
+  })
+}
