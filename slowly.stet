@@ -9,6 +9,7 @@
 
 pub module
 
+import ./src/calendar { Calendar }
 import ./src/fraction
 import ./src/levels as speed_levels
 import ./src/plan { Plan, do_the_difference, is_in_own_window, only_work_fell }
@@ -271,11 +272,11 @@ pub fn Queue.upcoming(self) -> List<Run> {
 
 // Works out the ideal speeds for the unfinished work, before any rounding to levels.
 pub fn Queue.profile(self) -> Profile {
-  claim has_lowest_peak(result, @unfinished())
+  claim has_lowest_peak(result, @unfinished(), [])
   claim never panics
   claim terminates
 
-  profile.profile_of(@unfinished())
+  profile.profile_of(@unfinished(), Calendar([]))
 }
 
 // Returns the work that a job has left, which is 0 once it's done, or none if no job had that id.

@@ -63,9 +63,9 @@ test "the top speed may be met exactly, and one unit more is refused with its in
   var queue = Queue(Levels([4]))
   _ = queue.submit(Job { work: 1, release: 0, deadline: 20 })
   _ = queue.submit(Job { work: 12, release: 2, deadline: 6 })
-  interval = Interval { start: 2, end: 8, work: 25, jobs: [1, 2] }
+  interval = Interval { start: 2, end: 8, working_ticks: 6, work: 25, jobs: [1, 2] }
   expect queue.submit(Job { work: 13, release: 4, deadline: 8 }) fails :overload(Overload {
-    interval: Interval { start: 2, end: 8, work: 25, jobs: [1, 2] },
+    interval: Interval { start: 2, end: 8, working_ticks: 6, work: 25, jobs: [1, 2] },
     top_speed: 4,
   })
 
@@ -79,7 +79,7 @@ test "of several overloaded intervals, the one with the most demand per tick is 
   var queue = Queue(Levels([1]))
   jobs = [0, 4, 8].map(release => Job { work: 3 + min(release, 1), release, deadline: release + 2 })
   expect queue.submit_all(jobs) fails :overload(Overload {
-    interval: Interval { start: 4, end: 6, work: 4, jobs: [1] },
+    interval: Interval { start: 4, end: 6, working_ticks: 2, work: 4, jobs: [1] },
     top_speed: 1,
   })
 }

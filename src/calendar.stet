@@ -1,7 +1,7 @@
 // Says when the worker can work. Planning is done in working time, on a clock that stops during
 // downtime, and a Calendar converts between that and real time.
 
-import ./timeline { Task, Tick }
+import ./timeline { Task, Tick, demand }
 
 pub type BookingId = Int
 
@@ -15,6 +15,11 @@ pub data Shift { start: Tick, end: Tick, delay: Tick } where delay <= start <= e
 pub fn Shift.working_start(self) -> Tick { @start - @delay }
 pub fn Shift.working_end(self) -> Tick { @end - @delay }
 
+// Returns the tick of the shift whose working time is nearest to `time`.
+pub fn Shift.nearest_tick(self, time: Tick) -> Tick {
+  time.clamp(@working_start(), @working_end()) + @delay
+}
+
 pub spec fn is_down(bookings: [Booking], tick: Int) -> Bool {
   any booking in bookings { booking.start <= tick < booking.end }
 }
@@ -27,6 +32,17 @@ pub spec fn worked_by(bookings: [Booking], tick: Int) -> Int {
 
 pub spec fn uptime(bookings: [Booking], start: Int, end: Int) -> Int {
   worked_by(bookings, end) - worked_by(bookings, start)
+}
+
+// Says that no interval demands more than the speed `work / ticks` in its working ticks.
+pub spec fn fit_under(tasks: [Task], bookings: [Booking], work: Int, ticks: Int) -> Bool {
+  every start: Tick {
+    every end: Tick {
+      if start < end {
+        demand(tasks, start, end) * ticks <= work * uptime(bookings, start, end)
+      }
+    }
+  }
 }
 
 pub spec fn have_time(tasks: [Task], bookings: [Booking]) -> Bool {
@@ -77,6 +93,12 @@ pub fn Calendar.working_ticks(self, start: Tick, end: Tick) -> Int {
   claim result == uptime(@bookings, start, end)
 
   @working_time(end) - @working_time(start)
+}
+
+// Returns the shifts that have some of the working time `start..end`.
+pub fn Calendar.shifts_during(self, start: Tick, end: Tick) -> [Shift] {
+  later = @shifts[@shifts.partition_point(shift => shift.working_end() <= start)..]
+  later[..later.partition_point(shift => shift.working_start() < end)]
 }
 
 // Returns the tasks with their windows in working time.

@@ -3,7 +3,7 @@
 import random
 import ./calendar { Booking }
 import ./fraction { Fraction }
-import ./profile { Pace }
+import ./profile { Interval, Pace }
 import ./runs { Run }
 import ./timeline { Task }
 
@@ -44,8 +44,9 @@ pub fn is_working(bookings: [Booking], tick: Int) -> Bool {
 }
 
 // Returns the ideal speed in each tick up to the horizon.
-pub fn ideal_speeds(tasks: [Task]) -> List<Fraction> {
-  var speeds = List.filled(horizon, Fraction(0)), is_free = List.filled(horizon, true)
+pub fn ideal_speeds(tasks: [Task], bookings: [Booking] = []) -> List<Fraction> {
+  var speeds = List.filled(horizon, Fraction(0))
+  var is_free = List.filled_by(horizon, tick => is_working(bookings, tick))
   var left = copy tasks
   while not left.is_empty() {
     var best = (0, 0), best_work = 0, best_ticks = 1
@@ -74,23 +75,34 @@ pub fn ideal_speeds(tasks: [Task]) -> List<Fraction> {
   speeds
 }
 
-// The time between one release or deadline and the next. Its speed is none if it's idle.
-pub data Stretch { start: Int, end: Int, speed: Fraction? }
+// The time between one edge of a window or a booking and the next. Its speed is none if the worker
+// is idle or down.
+pub data Stretch { start: Int, end: Int, is_working: Bool, speed: Fraction? = none }
 
-// Returns the ideal speeds for jobs of any size, by trying every pair of releases and deadlines.
-pub fn ideal_stretches(tasks: [Task]) -> List<Stretch> {
-  edges = Set.of(tasks.flat_map(task => [task.release, task.deadline].list())).keys().sorted()
-  var stretches = List<Stretch>(), left = copy tasks
+fn Stretch.is_free(self) -> Bool { @is_working and @speed is none }
+
+fn stretches_of(tasks: [Task], bookings: [Booking]) -> List<Stretch> {
+  var ticks = Set.of(tasks.flat_map(task => [task.release, task.deadline].list()))
+  for booking in bookings { ticks.extend([booking.start, booking.end]) }
+  edges = ticks.keys().sorted()
+  var stretches = List<Stretch>()
   for at in 1..edges.size {
-    stretches.push(Stretch { start: edges[at - 1], end: edges[at], speed: none })
+    start = edges[at - 1]
+    stretches.push(Stretch { start, end: edges[at], is_working: is_working(bookings, start) })
   }
 
+  stretches
+}
+
+// Returns the ideal speeds for jobs of any size, by trying every pair of edges.
+pub fn ideal_stretches(tasks: [Task], bookings: [Booking]) -> List<Stretch> {
+  var stretches = stretches_of(tasks, bookings), left = copy tasks
   while not left.is_empty() {
     var best = (0, 0), best_work = 0, best_ticks = 1
     for first in 0..stretches.size {
       var ticks = 0
       for last in stretches[first..] {
-        if last.speed is none { ticks += last.end - last.start }
+        if last.is_free() { ticks += last.end - last.start }
         (start, end) = (stretches[first].start, last.end)
         work = work_inside(left, start, end)
         if (i128(work) * best_ticks, end - start) > (i128(best_work) * ticks, best.1 - best.0)
@@ -103,7 +115,7 @@ pub fn ideal_stretches(tasks: [Task]) -> List<Stretch> {
     }
 
     for edit stretch in stretches {
-      if stretch.speed is none and best.0 <= stretch.start < best.1 {
+      if stretch.is_free() and best.0 <= stretch.start < best.1 {
         stretch.speed = Fraction(best_work, best_ticks)
       }
     }
@@ -114,9 +126,9 @@ pub fn ideal_stretches(tasks: [Task]) -> List<Stretch> {
   stretches
 }
 
-pub fn ideal_paces(tasks: [Task]) -> List<Pace> {
+pub fn ideal_paces(tasks: [Task], bookings: [Booking] = []) -> List<Pace> {
   var paces = List<Pace>()
-  for stretch in ideal_stretches(tasks) {
+  for stretch in ideal_stretches(tasks, bookings) {
     speed = stretch.speed else continue
     if paces.last() is some(last) and last.end == stretch.start and last.speed == speed {
       paces[paces.size - 1].end = stretch.end
@@ -128,15 +140,43 @@ pub fn ideal_paces(tasks: [Task]) -> List<Pace> {
   paces
 }
 
+// Tries every interval from a release to a deadline. A tie goes to the earliest, and then to the
+// longest.
+pub fn busiest(tasks: [Task], bookings: [Booking]) -> Interval? {
+  stretches = stretches_of(tasks, bookings)
+  var best: Interval? = none
+  for start in Set.of(tasks.map(task => task.release)).keys().sorted() {
+    for end in Set.of(tasks.map(task => task.deadline)).keys().sorted().reversed() {
+      inside = tasks.filter(task => start <= task.release and task.deadline <= end)
+      if inside.all(task => task.release > start) or inside.all(task => task.deadline < end) {
+        continue
+      }
+
+      working = stretches.filter(stretch => stretch.is_working and start <= stretch.start < end)
+      interval = Interval {
+        start,
+        end,
+        working_ticks: working.sum(stretch => stretch.end - stretch.start),
+        work: inside.sum(task => task.work),
+        jobs: inside.map(task => task.id),
+      }
+
+      if interval.speed().compare(best?.speed() else Fraction(0)) > 0 { best = interval }
+    }
+  }
+
+  best
+}
+
 pub fn energy_of(runs: [Run]) -> Fraction {
   var energy = Fraction(0)
   for run in runs { energy = energy.add(run.ticks().mul(power(run.speed))) }
   energy
 }
 
-pub fn least_energy(tasks: [Task], speeds: [Int]) -> Fraction {
+pub fn least_energy(tasks: [Task], speeds: [Int], bookings: [Booking] = []) -> Fraction {
   var least = Fraction(0)
-  for stretch in ideal_stretches(tasks) {
+  for stretch in ideal_stretches(tasks, bookings) {
     ideal = stretch.speed else continue
     least = least.add(least_power(speeds, ideal).mul(Fraction(stretch.end - stretch.start)))
   }
@@ -181,6 +221,27 @@ pub fn nearly_tied_tasks(edit rng: random.Rng) -> List<Task> {
       release: start * time_scale + rng.below(2),
       deadline: (start + length) * time_scale + rng.below(2),
     }
+  })
+}
+
+// Returns bookings of any size, at or near the tasks' releases and deadlines, that leave each task
+// a working tick.
+pub fn bookings_among(tasks: [Task], edit rng: random.Rng) -> List<Booking> {
+  var bookings = List<Booking>()
+  for id, task in tasks {
+    edge = if rng.below(2) == 0 { task.release } else { task.deadline }
+    start = max(edge + 1 - any_magnitude(edit rng), 0)
+    bookings.push(Booking { id, start, end: start + any_magnitude(edit rng) })
+    if not tasks.all(other => has_time(other, bookings)) { _ = bookings.pop() }
+  }
+
+  bookings
+}
+
+// A window's first working tick is at its release, or at the end of a booking.
+pub fn has_time(task: Task, bookings: [Booking]) -> Bool {
+  is_working(bookings, task.release) or bookings.any(booking => {
+    task.release < booking.end < task.deadline and is_working(bookings, booking.end)
   })
 }
 

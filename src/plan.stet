@@ -4,6 +4,7 @@ part proofs/plan
 
 import ./blend { Blend, do_exactly, moments_are_in_order, one_blend_is_closest, only_one_job_gains }
 import ./busiest { Tier, find_tiers }
+import ./calendar { Booking, Calendar, fit_under, uptime }
 import ./fraction { Fraction }
 import ./levels { Levels, Speed }
 import ./profile { Interval, are_no_faster, at_most_in_turn, busiest_interval, is_true_of }
@@ -11,7 +12,7 @@ import ./quotas { keep_to, stay_under, whole_quotas }
 import ./ratio { whole }
 import ./runs { Run, do_the_same, go_forward, join, whole_works_add_up, work_done }
 import ./sharing { Amount, Share, given, room_is_enough, share_out }
-import ./timeline { JobId, Task, Tick, Timeline, Work, demand, fit_under, work_of }
+import ./timeline { JobId, Task, Tick, Timeline, Work, demand, work_of }
 
 // The task at position `task` gets the units `from..to` of a blend's work.
 data Turn { task: Size, blend: Blend, from: Work, to: Work } where from < to <= blend.work
@@ -39,16 +40,16 @@ pub fn Plan.new(take tasks: List<Task>, levels: Levels) -> Plan fails Overload {
 
   claim if fails Overload { interval, top_speed } {
     top_speed == levels.top()
-      and is_true_of(interval, old tasks)
-      and interval.work > top_speed * (interval.end - interval.start)
-      and fit_under(old tasks, interval.work, interval.end - interval.start)
+      and is_true_of(interval, old tasks, [])
+      and interval.work > top_speed * interval.working_ticks
+      and fit_under(old tasks, [], interval.work, interval.working_ticks)
   }
 
-  claim succeeds == fit_under(old tasks, levels.top(), 1)
+  claim succeeds == fit_under(old tasks, [], levels.top(), 1)
 
   // No level is used if a lower one is enough for every interval.
   claim every speed in levels.speeds {
-    if succeeds and fit_under(old tasks, speed, 1) { result.stays_under(speed) }
+    if succeeds and fit_under(old tasks, [], speed, 1) { result.stays_under(speed) }
   }
 
   claim never panics
@@ -56,16 +57,16 @@ pub fn Plan.new(take tasks: List<Task>, levels: Levels) -> Plan fails Overload {
 
   line = Timeline(tasks)
   tiers = find_tiers(line)
-  busiest = busiest_interval(tasks, line, tiers)
+  busiest = busiest_interval(tasks, Calendar([]), line, tiers)
   prove every speed: Speed {
-    fit_under(tasks, speed, 1) == covers(speed, busiest)
+    fit_under(tasks, [], speed, 1) == covers(speed, busiest)
       and if covers(speed, busiest) { stay_under(tiers, speed) }
   } by {
-    busiest_decides(tasks, tiers, busiest, speed)
+    busiest_decides(tasks, [], tiers, busiest, speed)
   }
 
   if busiest is some(interval) {
-    if interval.work > i128(levels.top()) * (interval.end - interval.start) {
+    if interval.work > i128(levels.top()) * interval.working_ticks {
       fail Overload { interval, top_speed: levels.top() }
     }
   }

@@ -20,15 +20,6 @@ pub spec fn demand(tasks: [Task], start: Int, end: Int) -> Int {
   tasks.sum(task => if task.lies_in(start, end) { task.work } else { 0 })
 }
 
-// Says that no interval demands more than the speed `work / ticks`.
-pub spec fn fit_under(tasks: [Task], work: Int, ticks: Int) -> Bool {
-  every start: Tick {
-    every end: Tick {
-      if start < end { demand(tasks, start, end) * ticks <= work * (end - start) }
-    }
-  }
-}
-
 pub spec fn work_of(tasks: [Task], id: JobId) -> Int {
   tasks.sum(task => if task.id == id { task.work } else { 0 })
 }

@@ -2,17 +2,28 @@
 
 part of profile
 
-proof fn demand_in_cells(tasks: [Task], line: Timeline, first: Int, end: Int) {
-  require line.is_of(tasks), 0 <= first <= end < line.cuts.size
-  claim demand(tasks, line.cuts[first], line.cuts[end]) == asked_of(line.needs, span(first, end))
+// The work that can only be done in the working time `from..to`.
+spec fn working_demand(tasks: [Task], bookings: [Booking], from: Int, to: Int) -> Int {
+  tasks.sum(task => if works_in(task, bookings, from, to) { task.work } else { 0 })
+}
+
+spec fn works_in(task: Task, bookings: [Booking], from: Int, to: Int) -> Bool {
+  from <= worked_by(bookings, task.release) and worked_by(bookings, task.deadline) <= to
+}
+
+proof fn demand_in_cells(tasks: [Task], bookings: [Booking], line: Timeline, first: Int, end: Int) {
+  require is_line_of(line, tasks, bookings), 0 <= first <= end < line.cuts.size
+
+  spec (from, to) = (line.cuts[first], line.cuts[end])
+  claim working_demand(tasks, bookings, from, to) == asked_of(line.needs, span(first, end))
 
   prove every at, task in tasks {
-    task.lies_in(line.cuts[first], line.cuts[end]) == line.needs[at].lies_in(span(first, end))
+    works_in(task, bookings, from, to) == line.needs[at].lies_in(span(first, end))
   }
 }
 
-proof fn no_tier_means_no_work(tasks: [Task], line: Timeline, tiers: [Tier]) {
-  require line.is_of(tasks), are_fast_enough(tiers, line)
+proof fn no_tier_means_no_work(tasks: [Task], bookings: [Booking], line: Timeline, tiers: [Tier]) {
+  require is_line_of(line, tasks, bookings), are_fast_enough(tiers, line)
   claim if tiers.is_empty() { tasks.all(task => task.work == 0) }
 
   if tiers.is_empty() { prove asked_of(line.needs, span(0, line.cuts.size)) <= 0 }
@@ -33,8 +44,14 @@ proof fn time_of_run(cells: [Size], size: Int, line: Timeline) {
   prove line.time_of(cells[size..], span(cells[0], cells[0] + size)) == 0
 }
 
-proof fn first_run_is_busiest(tasks: [Task], line: Timeline, tiers: [Tier], size: Int) {
-  require line.is_of(tasks), are_ideal(tiers, line), tiers.size > 0
+proof fn first_run_is_busiest(
+  tasks: [Task],
+  bookings: [Booking],
+  line: Timeline,
+  tiers: [Tier],
+  size: Int,
+) {
+  require is_line_of(line, tasks, bookings), are_ideal(tiers, line), tiers.size > 0
 
   spec cells = tiers[0].cells
 
@@ -42,10 +59,10 @@ proof fn first_run_is_busiest(tasks: [Task], line: Timeline, tiers: [Tier], size
   require size == cells.size or cells[size] != cells[0] + size
 
   spec (start, end) = (line.cuts[cells[0]], line.cuts[cells[0] + size])
-  claim demand(tasks, start, end) > 0
-    and are_no_faster(tiers, demand(tasks, start, end), end - start)
+  spec work = working_demand(tasks, bookings, start, end)
+  claim work > 0 and are_no_faster(tiers, work, end - start)
 
-  demand_in_cells(tasks, line, cells[0], cells[0] + size)
+  demand_in_cells(tasks, bookings, line, cells[0], cells[0] + size)
   time_of_run(cells, size, line)
   prove not cells.has(cells[0] + size)
 }
@@ -101,6 +118,7 @@ proof fn one_more_cell(cells: [Size], first: Int, last: Int, line: Timeline) {
 
 proof fn cells_cover_demand(
   tasks: [Task],
+  bookings: [Booking],
   line: Timeline,
   tiers: [Tier],
   work: Int,
@@ -108,16 +126,16 @@ proof fn cells_cover_demand(
   first: Int,
   end: Int,
 ) {
-  require line.is_of(tasks),
+  require is_line_of(line, tasks, bookings),
     are_ideal(tiers, line),
     work >= 0,
     ticks > 0,
     are_no_faster(tiers, work, ticks)
   require 0 <= first <= end < line.cuts.size
-  claim demand(tasks, line.cuts[first], line.cuts[end]) * ticks
+  claim working_demand(tasks, bookings, line.cuts[first], line.cuts[end]) * ticks
     <= work * (line.cuts[end] - line.cuts[first])
 
-  demand_in_cells(tasks, line, first, end)
+  demand_in_cells(tasks, bookings, line, first, end)
   tiers_share_the_time(line, tiers, first, end)
   slower_tiers_do_less(tiers, first, end, work, ticks, line)
 }
@@ -149,13 +167,20 @@ proof fn slower_tiers_do_less(
 
 // No interval demands more than the fastest tier does. Shrinking one to the cuts in it loses no
 // job.
-proof fn tiers_cover_demand(tasks: [Task], line: Timeline, tiers: [Tier], work: Int, ticks: Int) {
-  require line.is_of(tasks),
+proof fn tiers_cover_demand(
+  tasks: [Task],
+  bookings: [Booking],
+  line: Timeline,
+  tiers: [Tier],
+  work: Int,
+  ticks: Int,
+) {
+  require is_line_of(line, tasks, bookings),
     are_ideal(tiers, line),
     work >= 0,
     ticks > 0,
     are_no_faster(tiers, work, ticks)
-  claim fit_under(tasks, work, ticks)
+  claim fit_under(tasks, bookings, work, ticks)
 
   prove every start: Tick {
     every end: Tick {
@@ -166,7 +191,7 @@ proof fn tiers_cover_demand(tasks: [Task], line: Timeline, tiers: [Tier], work: 
     last = (line.cuts.find_where(cut => cut > end) else line.cuts.size) - 1
     if first <= last {
       prove demand(tasks, start, end) == demand(tasks, line.cuts[first], line.cuts[last])
-      cells_cover_demand(tasks, line, tiers, work, ticks, first, last)
+      cells_cover_demand(tasks, bookings, line, tiers, work, ticks, first, last)
     }
   }
 }

@@ -4,34 +4,49 @@ part of plan
 
 spec fn covers(speed: Int, busiest: Interval?) -> Bool {
   interval = busiest else return true
-  interval.work <= speed * (interval.end - interval.start)
+  interval.work <= speed * interval.working_ticks
 }
 
 // A speed that's enough for the busiest interval is enough for every interval and every tier.
-proof fn busiest_decides(tasks: [Task], tiers: [Tier], busiest: Interval?, speed: Speed) {
+proof fn busiest_decides(
+  tasks: [Task],
+  bookings: [Booking],
+  tiers: [Tier],
+  busiest: Interval?,
+  speed: Speed,
+) {
   require if busiest is some(interval) {
-    is_true_of(interval, tasks)
-      and fit_under(tasks, interval.work, interval.end - interval.start)
-      and are_no_faster(tiers, interval.work, interval.end - interval.start)
+    is_true_of(interval, tasks, bookings)
+      and fit_under(tasks, bookings, interval.work, interval.working_ticks)
+      and are_no_faster(tiers, interval.work, interval.working_ticks)
   } else {
     tiers.is_empty() and tasks.all(task => task.work == 0)
   }
 
-  claim fit_under(tasks, speed, 1) == covers(speed, busiest)
+  claim fit_under(tasks, bookings, speed, 1) == covers(speed, busiest)
   claim if covers(speed, busiest) { stay_under(tiers, speed) }
 
   if busiest is some(interval) and covers(speed, busiest) {
-    ticks = interval.end - interval.start
+    ticks = interval.working_ticks
     prove every tier in tiers { tier.work <= speed * tier.ticks } by {
       at_most_in_turn(tier.work, tier.ticks, interval.work, ticks, speed, 1)
     }
 
     prove every start: Tick {
       every end: Tick {
-        if start < end { demand(tasks, start, end) <= speed * (end - start) }
+        if start < end {
+          demand(tasks, start, end) <= speed * uptime(bookings, start, end)
+        }
       }
     } by {
-      at_most_in_turn(demand(tasks, start, end), end - start, interval.work, ticks, speed, 1)
+      at_most_in_turn(
+        demand(tasks, start, end),
+        uptime(bookings, start, end),
+        interval.work,
+        ticks,
+        speed,
+        1,
+      )
     }
   }
 }

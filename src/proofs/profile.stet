@@ -11,13 +11,14 @@ pub spec data Piece { task: Int, start: Int, end: Int, work: Int }
 // speed is at least the interval's demand per tick.
 pub proof fn no_schedule_is_slower(
   tasks: [Task],
+  bookings: [Booking],
   interval: Interval,
   schedule: [Piece],
   denominator: Int,
   limit: Int,
   per: Int,
 ) {
-  require is_true_of(interval, tasks), denominator > 0, limit >= 0, per > 0
+  require is_true_of(interval, tasks, bookings), denominator > 0, limit >= 0, per > 0
   require serves(schedule, tasks, denominator), is_one_worker(schedule, limit, per)
   claim interval.work * per <= limit * (interval.end - interval.start)
 
