@@ -72,7 +72,7 @@ pub fn Plan.new(take tasks: List<Task>, levels: Levels) -> Plan fails Overload {
   }
 
   quotas = whole_quotas(line, tiers)
-  sharing = share_out(line.needs, quotas)
+  sharing = share_out(line.needs, quotas, task => tasks[task].deadline)
   proof room_is_enough(sharing, line.needs, quotas)  // So no job is left short.
 
   var turns = Deque<Turn>()

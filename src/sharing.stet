@@ -111,7 +111,13 @@ pub spec fn Sharing.is_by_deadline(self, needs: [Need], capacities: [Amount]) ->
     }
 }
 
-pub fn share_out(needs: [Need], capacities: [Amount]) -> Sharing {
+// Of needs with the same end, the one with the lowest rank comes first, and then the one that's
+// listed first. `rank_of` is given a need's position.
+pub fn share_out<Rank: Ordered + Plain>(
+  needs: [Need],
+  capacities: [Amount],
+  rank_of: pure fn(Size) -> Rank,
+) -> Sharing {
   claim result.unmet.size == needs.size
   claim every at, need in needs { given(result.shares, at) + result.unmet[at] == need.amount }
   claim every share in result.shares { share.fits(needs, capacities) }
@@ -123,53 +129,59 @@ pub fn share_out(needs: [Need], capacities: [Amount]) -> Sharing {
   var waiting = List<Size>.filled_by(needs.size, need => need)
   waiting.sort_by_int(need => -needs[need].first)
 
-  // A pair is a need's end and its position, so a tie goes to the need that's listed first.
-  var open = Heap<(Size, Size)>()
+  // An entry is a need's end, its rank and its position.
+  var open = Heap<(Size, Rank, Size)>()
   var shares = List<Share>(), unmet: List<Amount> = needs.map(need => need.amount)
   for cell, capacity in capacities {
-    invariant every pair in open.items() { is_open(pair, needs, cell) }
+    invariant every entry in open.items() { is_open(entry.0, entry.2, needs, cell) }
     invariant is_heap(open.items(), (a, b) => a < b)
     invariant latest_first(waiting, needs)
     invariant every at, need in needs {
-      waiting.has(at) or need.end <= cell or unmet[at] == 0 or open.items().has((need.end, at))
+      waiting.has(at)
+        or need.end <= cell
+        or unmet[at] == 0
+        or open.items().has((need.end, rank_of(at), at))
     }
 
     invariant nobody_is_passed(cell, shares, unmet, needs, capacities)
 
     while waiting.last() is some(need) and needs[need].first <= cell {
       decreases waiting.size
-      invariant every pair in open.items() { is_open(pair, needs, cell) }
+      invariant every entry in open.items() { is_open(entry.0, entry.2, needs, cell) }
       invariant latest_first(waiting, needs)
 
-      open.push((needs[need].end, need), (a, b) => a < b)
+      open.push((needs[need].end, rank_of(need), need), (a, b) => a < b)
       _ = waiting.pop()
     }
 
     var used: Amount = 0
-    while used < capacity and open.peek() is some((end, need)) {
+    while used < capacity and open.peek() is some((end, rank, need)) {
       decreases (capacity - used, open.size)
 
       // No unit is lost or given twice.
       invariant every at in 0..needs.size { given(shares, at) + unmet[at] == needs[at].amount }
       invariant every share in shares { share.fits(needs, capacities) }
-      invariant every pair in open.items() { is_open(pair, needs, cell) }
+      invariant every entry in open.items() { is_open(entry.0, entry.2, needs, cell) }
       invariant every share in shares {
         share.cell < cell or (share.cell == cell and share.to <= used)
       }
 
       invariant every at, other in needs {
-        waiting.has(at) or other.end <= cell or unmet[at] == 0 or open.items().has((other.end, at))
+        waiting.has(at)
+          or other.end <= cell
+          or unmet[at] == 0
+          or open.items().has((other.end, rank_of(at), at))
       }
 
       invariant taken(shares, cell) == used and used <= capacity
       invariant every earlier in 0..cell { taken(shares, earlier) <= capacities[earlier] }
       invariant nobody_is_passed(cell, shares, unmet, needs, capacities)
       invariant every share in shares {
-        share.cell < cell or every pair in open.items() { needs[share.need].end <= pair.0 }
+        share.cell < cell or every entry in open.items() { needs[share.need].end <= entry.0 }
       }
 
       // No open need is more urgent than this one.
-      prove is_minimum((end, need), open.items(), (a, b) => a < b)
+      prove is_minimum((end, rank, need), open.items(), (a, b) => a < b)
       if end <= cell or unmet[need] == 0 {
         open.pop((a, b) => a < b)
         continue
@@ -185,8 +197,7 @@ pub fn share_out(needs: [Need], capacities: [Amount]) -> Sharing {
   Sharing { shares, unmet }
 }
 
-spec fn is_open(pair: (Size, Size), needs: [Need], cell: Int) -> Bool {
-  (end, need) = pair
+spec fn is_open(end: Size, need: Size, needs: [Need], cell: Int) -> Bool {
   need < needs.size and needs[need].first <= cell and needs[need].end == end
 }
 
