@@ -186,7 +186,7 @@ pub fn Queue.submit_all(edit self, jobs: [Job]) -> List<JobId> fails Refusal {
     ids.push(id)
   }
 
-  @plan = Plan(tasks, @levels) catch overload {
+  @plan = Plan(tasks, @levels, Calendar([])) catch overload {
     spec (start, end) = (overload.interval.start, overload.interval.end)
     prove overload.interval.work == @demand_with(jobs, start, end)
     prove every id in overload.interval.jobs { @is_to_blame(jobs, id, start, end) }

@@ -24,6 +24,10 @@ pub fn Blend.new(levels: Levels, start: Tick, end: Tick, work: Work) -> Blend {
   Blend { start, end, work, slow, fast }
 }
 
+pub fn Blend.delayed(self, ticks: Tick) -> Blend {
+  Blend { ..self, start: @start + ticks, end: @end + ticks }
+}
+
 // Returns how much of the work is done when the clock reaches `tick`.
 pub fn Blend.work_by(self, tick: Tick) -> Work {
   claim result <= @work

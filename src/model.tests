@@ -168,6 +168,12 @@ pub fn busiest(tasks: [Task], bookings: [Booking]) -> Interval? {
   best
 }
 
+pub fn avoids(run: Run, bookings: [Booking]) -> Bool {
+  bookings.all(booking => {
+    run.end.compare(Fraction(booking.start)) <= 0 or run.start.compare(Fraction(booking.end)) >= 0
+  })
+}
+
 pub fn energy_of(runs: [Run]) -> Fraction {
   var energy = Fraction(0)
   for run in runs { energy = energy.add(run.ticks().mul(power(run.speed))) }

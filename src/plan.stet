@@ -4,7 +4,7 @@ part proofs/plan
 
 import ./blend { Blend, do_exactly, moments_are_in_order, one_blend_is_closest, only_one_job_gains }
 import ./busiest { Tier, find_tiers }
-import ./calendar { Booking, Calendar, fit_under, uptime }
+import ./calendar { Booking, Calendar, are_squeezed, fit_under, have_time, uptime }
 import ./fraction { Fraction }
 import ./levels { Levels, Speed }
 import ./profile { Interval, are_no_faster, at_most_in_turn, busiest_interval, is_true_of }
@@ -31,7 +31,10 @@ pub data Overload { interval: Interval, top_speed: Speed }
 
 pub fn Plan.empty() -> Plan { Plan { tasks: [], turns: Deque() } }
 
-pub fn Plan.new(take tasks: List<Task>, levels: Levels) -> Plan fails Overload {
+pub fn Plan.new(take tasks: List<Task>, levels: Levels, calendar: Calendar) -> Plan fails Overload {
+  spec bookings = calendar.bookings
+
+  proved require have_time(tasks, bookings)
   proved require tasks.sum(task => task.work) <= Int.max_value()
   claim if succeeds { result.tasks == old tasks and result.uses_only(levels) }
   claim every now: Tick {
@@ -40,29 +43,30 @@ pub fn Plan.new(take tasks: List<Task>, levels: Levels) -> Plan fails Overload {
 
   claim if fails Overload { interval, top_speed } {
     top_speed == levels.top()
-      and is_true_of(interval, old tasks, [])
+      and is_true_of(interval, old tasks, bookings)
       and interval.work > top_speed * interval.working_ticks
-      and fit_under(old tasks, [], interval.work, interval.working_ticks)
+      and fit_under(old tasks, bookings, interval.work, interval.working_ticks)
   }
 
-  claim succeeds == fit_under(old tasks, [], levels.top(), 1)
+  claim succeeds == fit_under(old tasks, bookings, levels.top(), 1)
 
   // No level is used if a lower one is enough for every interval.
   claim every speed in levels.speeds {
-    if succeeds and fit_under(old tasks, [], speed, 1) { result.stays_under(speed) }
+    if succeeds and fit_under(old tasks, bookings, speed, 1) { result.stays_under(speed) }
   }
 
   claim never panics
   claim terminates
 
-  line = Timeline(tasks)
+  squeezed = calendar.squeeze(tasks)
+  line = Timeline(squeezed)
   tiers = find_tiers(line)
-  busiest = busiest_interval(tasks, Calendar([]), line, tiers)
+  busiest = busiest_interval(tasks, calendar, line, tiers)
   prove every speed: Speed {
-    fit_under(tasks, [], speed, 1) == covers(speed, busiest)
+    fit_under(tasks, bookings, speed, 1) == covers(speed, busiest)
       and if covers(speed, busiest) { stay_under(tiers, speed) }
   } by {
-    busiest_decides(tasks, [], tiers, busiest, speed)
+    busiest_decides(tasks, bookings, tiers, busiest, speed)
   }
 
   if busiest is some(interval) {
@@ -72,6 +76,8 @@ pub fn Plan.new(take tasks: List<Task>, levels: Levels) -> Plan fails Overload {
   }
 
   quotas = whole_quotas(line, tiers)
+
+  // Deadlines with only downtime between them are equal in working time, so the real ones decide.
   sharing = share_out(line.needs, quotas, task => tasks[task].deadline)
   proof room_is_enough(sharing, line.needs, quotas)  // So no job is left short.
 
@@ -104,6 +110,22 @@ pub fn Plan.new(take tasks: List<Task>, levels: Levels) -> Plan fails Overload {
   prove every speed in levels.speeds {
     if keep_to(quotas, speed, line) {
       every turn in turns.items() { turn.blend.fast <= speed }
+    }
+  }
+
+  Plan { tasks: squeezed, turns }.in_real_time(tasks, calendar)
+}
+
+// Moves a plan from working time to real time, and cuts its turns where the worker is down. Both
+// parts of a turn keep its whole blend, so the second carries on at the level that the first
+// reached.
+fn Plan.in_real_time(take self, take tasks: List<Task>, calendar: Calendar) -> Plan {
+  proved require are_squeezed(@tasks, tasks, calendar.bookings)
+
+  var turns = Deque<Turn>()
+  for shift in calendar.shifts {
+    while @next_turn(shift.working_end()) is some(turn) {
+      turns.push_back(Turn { ..turn, blend: turn.blend.delayed(shift.delay) })
     }
   }
 

@@ -1,6 +1,6 @@
 import random
 import ./fraction { Fraction }
-import ./model { Sketch, least_power }
+import ./model { Outage, Sketch, booked, least_power }
 
 type Level = Int where 1 <= it <= 60
 
@@ -10,7 +10,7 @@ test "a job isn't cut where nothing changes for it" {
     Task { id: 8, work: 4, release: 1, deadline: 4 },
   ]
 
-  var plan = Plan(tasks, Levels([2]))
+  var plan = Plan(tasks, Levels([2]), Calendar([]))
   expect plan.run_until(4) == [
     Run { job: 7, speed: 2, start: Fraction(0), end: Fraction(2) },
     Run { job: 8, speed: 2, start: Fraction(2), end: Fraction(4) },
@@ -23,7 +23,7 @@ test "jobs are refused just when the model's peak is above the top" (
 ) {
   tasks = model.tasks_of(sketches)
   fits = model.ideal_speeds(tasks).all(speed => speed.compare(Fraction(top)) <= 0)
-  _ = Plan(tasks, Levels([top])) catch Overload(overload) {
+  _ = Plan(tasks, Levels([top]), Calendar([])) catch Overload(overload) {
     Interval { start, end, work, .. } = overload.interval
     expect not fits and work == model.work_inside(tasks, start, end) and work > top * (end - start)
     return
@@ -38,7 +38,7 @@ test "each job gets its work in its window, for the least energy that the levels
 ) {
   tasks = model.tasks_of(sketches)
   speeds = lower.map(level => Int(level)) + [0, 20 * tasks.size + 1].list()
-  var plan = Plan(tasks, Levels(speeds))
+  var plan = Plan(tasks, Levels(speeds), Calendar([]))
   var done = List.filled(tasks.size, Fraction(0)), energy = Fraction(0), reached = Fraction(0)
   for run in plan.run_until(model.horizon) {
     expect speeds.has(run.speed) and run.start.compare(reached) >= 0
@@ -65,6 +65,57 @@ test "the least energy is used, however large the numbers" {
   }
 
   speeds = List.filled_by(6, _ => model.any_magnitude(edit rng)) + [0, Int.max_value()].list()
-  var plan = Plan(tasks, Levels(speeds))
+  var plan = Plan(tasks, Levels(speeds), Calendar([]))
   expect model.energy_of(plan.run_until(Int.max_value())) == model.least_energy(tasks, speeds)
+}
+
+test "the earlier of two deadlines in the same downtime runs first" {
+  tasks: List<Task> = [
+    Task { id: 0, work: 1, release: 0, deadline: 5 },
+    Task { id: 1, work: 1, release: 0, deadline: each(2, 3) },
+  ]
+
+  var plan = Plan(tasks, Levels([1]), Calendar(booked([(2, 5)])))
+  expect plan.run_until(5).map(run => run.job) == [1, 0]
+}
+
+test "a worker that has finished early doesn't start again after downtime" {
+  tasks: List<Task> = [Task { id: 0, work: 3, release: 0, deadline: 10 }]
+  var plan = Plan(tasks, Levels([2]), Calendar(booked([(1, 3), (5, 6)])))
+  expect plan.run_until(10) == [
+    Run { job: 0, speed: 2, start: Fraction(0), end: Fraction(1) },
+    Run { job: 0, speed: 2, start: Fraction(3), end: Fraction(7, 2) },
+  ]
+}
+
+test "around downtime, jobs are refused just when the model's peak is above the top" (
+  sketches: List<Sketch>,
+  outages: [Outage; 4],
+  top: Level,
+) {
+  bookings = model.bookings_of(outages)
+  tasks = model.tasks_of(sketches).filter(task => model.has_time(task, bookings))
+  fits = model.ideal_speeds(tasks, bookings).all(speed => speed.compare(Fraction(top)) <= 0)
+  _ = Plan(tasks, Levels([top]), Calendar(bookings)) catch Overload(overload) {
+    expect not fits and overload.interval == model.busiest(tasks, bookings)
+    return
+  }
+
+  expect fits
+}
+
+test "runs avoid downtime and use the least energy, however large the numbers" {
+  var rng = random.new(each(0..40))
+  tasks = if each(false, true) {
+    model.mixed_tasks(edit rng)
+  } else {
+    model.nearly_tied_tasks(edit rng)
+  }
+
+  bookings = model.bookings_among(tasks, edit rng)
+  speeds = List.filled_by(6, _ => model.any_magnitude(edit rng)) + [0, Int.max_value()].list()
+  var plan = Plan(tasks, Levels(speeds), Calendar(bookings))
+  runs = plan.run_until(Int.max_value())
+  expect runs.all(run => model.avoids(run, bookings))
+  expect model.energy_of(runs) == model.least_energy(tasks, speeds, bookings)
 }
