@@ -9,7 +9,9 @@
 
 pub module
 
-import ./src/calendar { Calendar }
+part src/booking
+
+import ./src/calendar as work_calendar { Calendar, uptime }
 import ./src/fraction
 import ./src/levels as speed_levels
 import ./src/plan { Plan, do_the_difference, is_in_own_window, only_work_fell }
@@ -21,6 +23,8 @@ import ./src/runs as worker_runs {
 import ./src/timeline { Task, demand, ids_rise, work_of }
 
 pub type BadLevels = speed_levels.BadLevels
+pub type Booking = work_calendar.Booking
+pub type BookingId = work_calendar.BookingId
 pub type Fraction = fraction.Fraction
 pub type Interval = profile.Interval
 pub type JobId = timeline.JobId
@@ -39,7 +43,7 @@ pub data Job { work: Int, release: Int, deadline: Int }
 pub type Refusal =
   | overload(Overload)  // No schedule could stay under the top speed.
   | no_work(Job)        // The work is 0 or less.
-  | no_time(Job)        // The deadline isn't after both the release and the present tick.
+  | no_time(Job)        // No working tick is left between the release and the deadline.
   | too_much_work       // The unfinished work of all jobs wouldn't fit in an Int.
 
 Refusal is Shown {
@@ -60,6 +64,8 @@ pub type Queue {
   pub readonly levels: Levels,
   pub readonly now: Tick,
   next_id: JobId,
+  next_booking_id: BookingId,
+  booked: List<Booking>,  // The bookings that were in force at the last replanning.
   plan: Plan,
   accepted: ProofOnly<List<Job>>,  // Every job as it was submitted, at the position of its id.
   released: ProofOnly<List<Run>>,  // Every run that `advance_to` has returned.
@@ -95,6 +101,8 @@ pub fn Queue.new(take levels: Levels, now: Tick = 0) -> Queue {
     levels,
     now,
     next_id: 0,
+    next_booking_id: 0,
+    booked: [],
     plan: Plan.empty(),
     accepted: proof_only([]),
     released: proof_only([]),
@@ -118,7 +126,7 @@ pub fn Queue.submit(edit self, job: Job) -> JobId fails Refusal {
       and @plan.tasks == (old self).unfinished() + [task]
   }
 
-  claim if succeeds { (old self).is_planned_gently([job], @plan) }
+  claim if succeeds { (old self).is_planned_gently([job], @bookings(), @plan) }
   claim never panics except [out_of_ids]
   claim terminates
 
@@ -135,7 +143,7 @@ pub fn Queue.submit_all(edit self, jobs: [Job]) -> List<JobId> fails Refusal {
     identical(self, old self) and @is_right_to_refuse(jobs, refusal)
   }
 
-  // Only a job's arrival can change what the worker was told to expect.
+  // A submission that adds no job can't change what the worker was told to expect.
   claim if @accepted == old @accepted { identical(self, old self) }
 
   // Ids count up, and only the jobs that are accepted use them.
@@ -155,13 +163,18 @@ pub fn Queue.submit_all(edit self, jobs: [Job]) -> List<JobId> fails Refusal {
       }
   }
 
-  claim if succeeds and not jobs.is_empty() { (old self).is_planned_gently(jobs, @plan) }
+  claim if succeeds and not jobs.is_empty() {
+    (old self).is_planned_gently(jobs, @bookings(), @plan)
+  }
+
   claim never panics except [out_of_ids]
   claim terminates
 
   if jobs.is_empty() { return [] }
 
   next_id = @next_id.checked_add(jobs.size) else out_of_ids()
+  bookings = @bookings()
+  calendar = Calendar(bookings)
   var tasks = @unfinished(), ids = List<JobId>()
   var total = tasks.sum(task => task.work)
   for at, job in jobs {
@@ -178,7 +191,10 @@ pub fn Queue.submit_all(edit self, jobs: [Job]) -> List<JobId> fails Refusal {
 
     release = max(job.release, @now)
     if job.work <= 0 { fail :no_work(job) }
-    if job.deadline <= release { fail :no_time(job) }
+    if job.deadline <= release or calendar.working_ticks(release, job.deadline) == 0 {
+      fail :no_time(job)
+    }
+
     total = total.checked_add(job.work) else fail :too_much_work
 
     id = @next_id + at
@@ -186,7 +202,7 @@ pub fn Queue.submit_all(edit self, jobs: [Job]) -> List<JobId> fails Refusal {
     ids.push(id)
   }
 
-  @plan = Plan(tasks, @levels, Calendar([])) catch overload {
+  @plan = Plan(tasks, @levels, calendar) catch overload {
     spec (start, end) = (overload.interval.start, overload.interval.end)
     prove overload.interval.work == @demand_with(jobs, start, end)
     prove every id in overload.interval.jobs { @is_to_blame(jobs, id, start, end) }
@@ -202,6 +218,7 @@ pub fn Queue.submit_all(edit self, jobs: [Job]) -> List<JobId> fails Refusal {
   }
 
   @next_id = next_id
+  @booked = bookings
   @accepted = proof_only(@accepted + jobs)
   ids
 }
@@ -252,7 +269,7 @@ pub fn Queue.advance_to(edit self, tick: Tick) -> List<Run> {
   runs
 }
 
-// Returns all that the worker will do from now on, if no more jobs arrive.
+// Returns all that the worker will do from now on, if the jobs and the bookings stay as they are.
 pub fn Queue.upcoming(self) -> List<Run> {
   claim go_forward(result) and do_the_difference(result, @plan.tasks, [])
   claim every run in result { @allows(run) and run.lies_in(@now, Int.max_value()) }
@@ -272,11 +289,11 @@ pub fn Queue.upcoming(self) -> List<Run> {
 
 // Works out the ideal speeds for the unfinished work, before any rounding to levels.
 pub fn Queue.profile(self) -> Profile {
-  claim has_lowest_peak(result, @unfinished(), [])
+  claim has_lowest_peak(result, @unfinished(), @bookings())
   claim never panics
   claim terminates
 
-  profile.profile_of(@unfinished(), Calendar([]))
+  profile.profile_of(@unfinished(), Calendar(@bookings()))
 }
 
 // Returns the work that a job has left, which is 0 once it's done, or none if no job had that id.
@@ -293,7 +310,9 @@ pub fn Queue.remaining(self, id: JobId) -> Int? {
   if @plan.tasks.get(at) is some(task) and task.id == id { task.work } else { 0 }
 }
 
-fn out_of_ids() -> never { panic("a queue takes fewer than 2^63 jobs in its life") }
+fn out_of_ids() -> never {
+  panic("a queue takes fewer than 2^63 jobs, and as many bookings")
+}
 
 fn Queue.unfinished(self) -> List<Task> {
   // Replanning neither loses nor repeats work.
@@ -313,42 +332,51 @@ fn Queue.unfinished(self) -> List<Task> {
 
 // Says that the jobs are valid, and that with them no interval needs more than the top speed.
 spec fn Queue.has_room_for(self, jobs: [Job]) -> Bool {
-  jobs.all(job => job.work > 0 and max(job.release, @now) < job.deadline)
+  jobs.all(job => job.work > 0 and uptime(@bookings(), max(job.release, @now), job.deadline) > 0)
     and @total_with(jobs) <= Int.max_value()
-    and @could_keep_to(@levels.top(), 1, jobs)
+    and @could_keep_to(@levels.top(), 1, jobs, @bookings())
 }
 
-// Says that with the jobs, no interval needs more than the speed `work / ticks`.
-spec fn Queue.could_keep_to(self, work: Int, ticks: Int, jobs: [Job]) -> Bool {
+// Says that with the jobs, and around the bookings, no interval needs more than the speed
+// `work / ticks`.
+spec fn Queue.could_keep_to(self, work: Int, ticks: Int, jobs: [Job], bookings: [Booking]) -> Bool {
   every start: Tick {
     every end: Tick {
       if start < end {
-        @demand_with(jobs, start, end) * ticks <= work * (end - start)
+        @demand_with(jobs, start, end) * ticks <= work * uptime(bookings, start, end)
       }
     }
   }
 }
 
 // Says that the plan uses no level above the lowest one that's enough for every interval.
-spec fn Queue.is_planned_gently(self, jobs: [Job], plan: Plan) -> Bool {
+spec fn Queue.is_planned_gently(self, jobs: [Job], bookings: [Booking], plan: Plan) -> Bool {
   every speed in @levels.speeds {
-    if @could_keep_to(speed, 1, jobs) { plan.stays_under(speed) }
+    if @could_keep_to(speed, 1, jobs, bookings) { plan.stays_under(speed) }
   }
 }
 
 spec fn Queue.is_right_to_refuse(self, jobs: [Job], refusal: Refusal) -> Bool {
   match refusal {
-    :overload(Overload { interval, top_speed }) => top_speed == @levels.top()
-      and interval.work == @demand_with(jobs, interval.start, interval.end)
-      and interval.work > top_speed * (interval.end - interval.start)
-      and @could_keep_to(interval.work, interval.end - interval.start, jobs)
-      and every id: JobId {
-        interval.jobs.has(id) == @is_to_blame(jobs, id, interval.start, interval.end)
-      }
+    :overload(overload) => @is_worst(overload, jobs, @bookings())
     :no_work(job) => jobs.has(job) and job.work <= 0
-    :no_time(job) => jobs.has(job) and (job.deadline <= job.release or job.deadline <= @now)
+    :no_time(job) =>
+      jobs.has(job) and uptime(@bookings(), max(job.release, @now), job.deadline) <= 0
     :too_much_work => @total_with(jobs) > Int.max_value()
   }
+}
+
+// Says that an overload is true, and that no other interval has more demand per working tick.
+spec fn Queue.is_worst(self, overload: Overload, jobs: [Job], bookings: [Booking]) -> Bool {
+  Overload { interval, top_speed } = overload
+  top_speed == @levels.top()
+    and interval.work == @demand_with(jobs, interval.start, interval.end)
+    and interval.working_ticks == uptime(bookings, interval.start, interval.end)
+    and interval.work > top_speed * interval.working_ticks
+    and @could_keep_to(interval.work, interval.working_ticks, jobs, bookings)
+    and every id: JobId {
+      interval.jobs.has(id) == @is_to_blame(jobs, id, interval.start, interval.end)
+    }
 }
 
 spec fn Queue.total_with(self, jobs: [Job]) -> Int {
