@@ -21,6 +21,12 @@ BookingRefusal is Shown {
   }
 }
 
+pub data UnknownBooking { id: BookingId }
+
+UnknownBooking is Shown {
+  fn text(self) -> LogLine { "no booking was given the id {@id}" }
+}
+
 // Books downtime, replans all that's unfinished, and returns the booking's id. A start in the past
 // counts as now. A refusal changes nothing.
 pub fn Queue.book(edit self, downtime: Downtime) -> BookingId fails BookingRefusal {
@@ -36,6 +42,18 @@ pub fn Queue.book_all(edit self, batch: [Downtime]) -> List<BookingId> fails Boo
   @plan_around(@bookings() + added)
   @next_booking_id += added.size
   added.map(booking => booking.id)
+}
+
+// Frees what's left of a booking, except where another covers it, and replans. If it's over or
+// already lifted, nothing changes.
+pub fn Queue.lift(edit self, id: BookingId) fails UnknownBooking {
+  if not (0 <= id < @next_booking_id) { fail UnknownBooking { id } }
+
+  bookings = @bookings()
+  if bookings.all(booking => booking.id != id) { return }
+  @plan_around(bookings.filter(booking => booking.id != id)) catch _ {
+    panic("work that fitted still fits with less downtime")
+  }
 }
 
 // Returns what's still to come of each booking that's neither over nor lifted, in order of id.

@@ -2,6 +2,7 @@
 
 import slowly {
   Booking, BookingRefusal, Downtime, Fraction, Interval, Job, Levels, Overload, Queue, Run,
+  UnknownBooking,
 }
 
 fn job(work: Int, release: Int, deadline: Int) -> Job { Job { work, release, deadline } }
@@ -138,10 +139,38 @@ test "an empty batch doesn't replan, but any booking does" {
   expect queue.book(down(50, 60)) == 1 and queue.upcoming() != announced
 }
 
+test "lifting a booking frees what no other covers" {
+  var queue = queue_with([job(12, 0, 10)])
+  expect queue.book(down(2, 6)) == 0 and queue.book(down(4, 8)) == 1
+  expect queue.profile().peak() == Fraction(3)
+  expect described(queue.upcoming()) == ["job 0 at 4: 0..2", "job 0 at 2: 8..10"]
+  _ = queue.advance_to(3)
+  expect queue.remaining(0) == 4
+
+  // The second time changes nothing.
+  for _ in 0..2 {
+    queue.lift(0)
+    expect queue.profile().peak() == Fraction(4, 3)
+    expect described(queue.upcoming()) == ["job 0 at 2: 3..4", "job 0 at 1: 8..10"]
+    expect queue.bookings() == [Booking { id: 1, start: 4, end: 8 }]
+  }
+
+  expect queue.lift(2) fails UnknownBooking { id: 2 }
+  expect queue.lift(-1) fails UnknownBooking { id: -1 }
+}
+
+test "lifting a booking that's over doesn't replan" {
+  var queue = partly_done()
+  announced = queue.upcoming()
+  queue.lift(0)
+  expect queue.upcoming() == announced
+}
+
 test "a booking's refusal says why" {
   interval = Interval { start: 0, end: 10, working_ticks: 2, work: 12, jobs: [0] }
   expect "{BookingRefusal.overload(Overload { interval, top_speed: 4 })}"
     == "ticks 0 to 10 need a speed of 6, and the top speed is 4"
   expect "{BookingRefusal.bad_end(down(1, 4))}" == "no time is left to book between ticks 1 and 4"
   expect "{BookingRefusal.no_time_for(1)}" == "job 1 would have no working tick"
+  expect "{UnknownBooking { id: 2 }}" == "no booking was given the id 2"
 }
