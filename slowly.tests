@@ -1,5 +1,5 @@
 import random
-import ./src/model { Sketch, any_magnitude }
+import ./src/model { Outage, Sketch, any_magnitude }
 
 fn described(runs: [Run]) -> List<Text> {
   runs.map(run => "job {run.job} at {run.speed}: {run.start}..{run.end}")
@@ -183,31 +183,115 @@ test "huge and tiny numbers may be mixed" {
 }
 
 type Pause = Int where 0 <= it <= 5
-type Step = submit(Sketch) | wait(Pause)
+type Offset = Int where -2 <= it <= 16
+type Length = Int where 0 <= it <= 5
+type Age = Int where 0 <= it <= 4
+type Step = submit(Sketch) | wait(Pause) | book(List<(Offset, Length)>) | lift(Age)
 
-// What a caller can know from the queue's answers alone: each job, with the work that it has left.
-type Ledger { queue: Queue, jobs: List<Task> = [], peak_at_arrival: Fraction = Fraction(0) }
+// What a caller can know from the queue's answers alone: each job, with the work that it has left,
+// and what's left of each booking.
+type Ledger {
+  queue: Queue,
+  jobs: List<Task> = [],
+  bookings: List<Booking> = [],
+  booking_count: Int = 0,
+  peak_at_replanning: Fraction = Fraction(0),
+}
+
+fn Ledger.check_unchanged(self, before: Queue) {
+  expect (@queue.levels, @queue.now, @queue.next_id, @queue.plan)
+    == (before.levels, before.now, before.next_id, before.plan)
+  expect (@queue.next_booking_id, @queue.booked) == (before.next_booking_id, before.booked)
+}
+
+fn Ledger.check_overload(self, overload: Overload, tasks: [Task], bookings: [Booking]) {
+  Overload { interval, top_speed } = overload
+  expect top_speed == @queue.levels.top()
+  expect tasks.all(task => model.has_time(task, bookings))
+  expect interval == model.busiest(tasks, bookings)
+  expect interval.work > top_speed * interval.working_ticks
+}
 
 fn Ledger.submit(edit self, sketch: Sketch) {
   release = @queue.now + sketch.start
   task = Task { id: @jobs.size, work: sketch.work, release, deadline: release + sketch.length }
-  known = @known() + [task]
+  job = Job { work: task.work, release, deadline: task.deadline }
   before = copy @queue
-  id = @queue.submit(Job { work: task.work, release, deadline: task.deadline }) catch refusal {
-    :overload(Overload { interval, top_speed }) = refusal else panic("the job is well formed")
-    expect top_speed == @queue.levels.top()
-    expect interval.work == model.work_inside(known, interval.start, interval.end)
-    expect interval.work > top_speed * (interval.end - interval.start)
-    expect interval.jobs.has(task.id)
-    expect (@queue.levels, @queue.now, @queue.next_id, @queue.plan)
-      == (before.levels, before.now, before.next_id, before.plan)
+  id = @queue.submit(job) catch refusal {
+    if refusal is :overload(overload) {
+      @check_overload(overload, @known() + [task], @bookings)
+      expect overload.interval.jobs.has(task.id)
+    } else {
+      expect refusal == :no_time(job) and not model.has_time(task, @bookings)
+    }
 
+    @check_unchanged(before)
     return
   }
 
   expect id == task.id
   @jobs.push(task)
-  @peak_at_arrival = @queue.profile().peak()
+  @peak_at_replanning = @queue.profile().peak()
+}
+
+// Each booking is given by its start, counted from now, and its length.
+fn Ledger.book(edit self, spans: [(Offset, Length)]) {
+  before = copy @queue
+  now = before.now
+  batch =
+    spans.map(((offset, length)) => Downtime { start: now + offset, end: now + offset + length })
+  if batch.first_where(downtime => downtime.end <= max(downtime.start, now)) is some(bad) {
+    _ = @queue.book_all(batch) catch refusal {
+      expect refusal == :bad_end(bad)
+      @check_unchanged(before)
+      return
+    }
+
+    panic("a bad end was accepted")
+  }
+
+  added = List.filled_by(batch.size, at => {
+    Booking { id: @booking_count + at, start: max(batch[at].start, now), end: batch[at].end }
+  })
+
+  wanted = @bookings + added
+  ids = @queue.book_all(batch) catch refusal {
+    if refusal is :overload(overload) {
+      @check_overload(overload, @known(), wanted)
+    } else {
+      stranded = @known().filter(task => not model.has_time(task, wanted))
+      expect refusal == :no_time_for(stranded[0].id)
+    }
+
+    @check_unchanged(before)
+    return
+  }
+
+  expect ids == added.map(booking => booking.id)
+  @booking_count += added.size
+  @set_bookings(wanted, before)
+}
+
+// An age of 1 is the latest booking.
+fn Ledger.lift(edit self, age: Age) {
+  before = copy @queue
+  id = @booking_count - age
+  if not (0 <= id < @booking_count) {
+    expect @queue.lift(id) fails UnknownBooking { .. }
+  } else {
+    @queue.lift(id)
+  }
+
+  @set_bookings(@bookings.filter(booking => booking.id != id), before)
+}
+
+fn Ledger.set_bookings(edit self, take bookings: List<Booking>, before: Queue) {
+  if bookings == @bookings {
+    @check_unchanged(before)
+  } else {
+    @bookings = bookings
+    @peak_at_replanning = @queue.profile().peak()
+  }
 }
 
 fn Ledger.wait(edit self, ticks: Int) {
@@ -218,6 +302,7 @@ fn Ledger.wait(edit self, ticks: Int) {
     expect reached.compare(run.start) <= 0 and run.start.compare(run.end) < 0
     expect run.start.compare(Fraction(@jobs[run.job].release)) >= 0
     expect run.end.compare(Fraction(min(@jobs[run.job].deadline, until))) <= 0
+    expect model.avoids(run, @bookings)
     for job in @jobs {
       // A job that's more urgent, or as urgent and older, is either done or not yet released.
       if job.work > 0 and (job.deadline, job.id) < (@jobs[run.job].deadline, run.job) {
@@ -235,6 +320,9 @@ fn Ledger.wait(edit self, ticks: Int) {
     expect left == 0 or until < job.deadline
     job.work = left
   }
+
+  @bookings.retain(booking => booking.end > until)
+  for edit booking in @bookings { booking.start = max(booking.start, until) }
 }
 
 fn Ledger.known(self) -> List<Task> {
@@ -247,9 +335,11 @@ fn Ledger.check_peak(self) {
   known = @known()
   var peak = (0, 1)
   for start in @queue.now..@queue.now + model.horizon {
+    var ticks = 0
     for end in start + 1..=@queue.now + model.horizon {
+      if model.is_working(@bookings, end - 1) { ticks += 1 }
       work = model.work_inside(known, start, end)
-      if work * peak.1 > peak.0 * (end - start) { peak = (work, end - start) }
+      if work * peak.1 > peak.0 * ticks { peak = (work, ticks) }
     }
   }
 
@@ -260,25 +350,29 @@ fn Ledger.check_peak(self) {
 fn Ledger.check_gentleness(self) {
   (known, ideal) = (@known(), @queue.profile())
   speeds = @queue.levels.speeds.map(speed => Int(speed))
-  expect ideal.paces == model.ideal_paces(known)
-  expect model.energy_of(@queue.upcoming()) == model.least_energy(known, speeds)
+  expect ideal.paces == model.ideal_paces(known, @bookings)
+  expect ideal.busiest == model.busiest(known, @bookings)
+  expect model.energy_of(@queue.upcoming()) == model.least_energy(known, speeds, @bookings)
 
-  // The peak is at most what it was at the last arrival, rounded up to a whole number.
+  // The peak is at most what it was at the last replanning, rounded up to a whole number.
   for speed in 0..=@queue.levels.top() {
-    if @peak_at_arrival.compare(Fraction(speed)) <= 0 {
+    if @peak_at_replanning.compare(Fraction(speed)) <= 0 {
       expect ideal.peak().compare(Fraction(speed)) <= 0
     }
   }
 }
 
-test "the rules hold through any arrivals and pauses" (steps: List<Step>) {
+test "the rules hold through any arrivals, bookings and pauses" (steps: List<Step>) {
   var ledger = Ledger { queue: Queue(Levels([2, 3, 7, 12])) }
   for step in steps {
     match step {
       :submit(sketch) => ledger.submit(sketch)
       :wait(ticks) => ledger.wait(ticks)
+      :book(spans) => ledger.book(spans)
+      :lift(age) => ledger.lift(age)
     }
 
+    expect ledger.queue.bookings() == ledger.bookings
     ledger.check_peak()
     ledger.check_gentleness()
   }
@@ -304,9 +398,35 @@ test "the rules hold through a long run that replans on every tick" {
   expect 300 < ledger.jobs.size < 600
 }
 
+test "the rules hold through a long run that books and lifts downtime" {
+  var ledger = Ledger { queue: Queue(Levels([2, 7, 12])) }, rng = random.new(each(0..4))
+  for _ in 0..600 {
+    match rng.below(6) {
+      0 | 1 => ledger.submit(Sketch {
+        start: rng.below(6),
+        length: 1 + rng.below(12),
+        work: 1 + rng.below(20),
+      })
+      2 => ledger.book(List.filled_by(1 + rng.below(2), _ => {
+        (Offset(rng.below(16) - 2), Length(1 + rng.below(4)))
+      }))
+      3 => ledger.lift(rng.below(5))
+      else => ledger.wait(rng.below(3))
+    }
+
+    expect ledger.queue.bookings() == ledger.bookings
+    ledger.check_peak()
+    ledger.check_gentleness()
+  }
+
+  ledger.wait(model.horizon)
+  expect ledger.jobs.size > 100 and ledger.booking_count > 25
+}
+
 test "advancing in steps does just what was announced" (
   sketches: List<Sketch>,
   pauses: List<Pause>,
+  outages: List<Outage>,
 ) {
   var queue = Queue(Levels([2, 3, 7, 20 * sketches.size]))
   _ = queue.submit_all(sketches.map(sketch => Job {
@@ -314,6 +434,17 @@ test "advancing in steps does just what was announced" (
     release: sketch.start,
     deadline: sketch.start + sketch.length,
   }))
+
+  if each(false, true) {
+    for outage in outages {
+      _ = queue.book(Downtime {
+        start: outage.start,
+        end: outage.start + outage.length,
+      }) catch :no_time_for(_) {
+        continue
+      }
+    }
+  }
 
   announced = queue.upcoming()
 

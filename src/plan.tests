@@ -104,6 +104,22 @@ test "around downtime, jobs are refused just when the model's peak is above the 
   expect fits
 }
 
+test "the worker only speeds up once a release or a deadline has passed" (
+  sketches: List<Sketch>,
+  outages: [Outage; 4],
+) {
+  bookings = model.bookings_of(outages)
+  tasks = model.tasks_of(sketches).filter(task => model.has_time(task, bookings))
+  edges = tasks.flat_map(task => [Fraction(task.release), Fraction(task.deadline)].list())
+  var plan = Plan(tasks, Levels([1, 3, 7, 20 * tasks.size]), Calendar(bookings))
+  runs = plan.run_until(model.horizon)
+  for at in 1..runs.size {
+    (last, next) = (runs[at - 1], runs[at])
+    expect next.speed <= last.speed
+      or edges.any(edge => last.end.compare(edge) <= 0 and edge.compare(next.start) <= 0)
+  }
+}
+
 test "runs avoid downtime and use the least energy, however large the numbers" {
   var rng = random.new(each(0..40))
   tasks = if each(false, true) {
