@@ -1,9 +1,10 @@
 // Times the queue on large batches, and on a long stream of arrivals.
 
 import random
-import slowly { Job, Levels, Queue }
+import slowly { Downtime, Job, Levels, Queue }
 
 const batch_size = 100_000
+const booking_count = 10_000
 const arrivals = 100_000
 
 fn new_queue() -> Queue { Queue(Levels(List.filled_by(62, power => 1 << power))) }
@@ -15,6 +16,24 @@ fn time_batch(shape: Str, jobs: [Job]) {
   planning = Clock.monotonic() - started
   runs = queue.advance_to(Int.max_value())
   Console.print("{jobs.size} {shape} jobs: planned in {planning.ms()} ms, {runs.size} runs")
+}
+
+fn time_bookings(edit rng: random.Rng) {
+  var queue = new_queue()
+  _ = queue.submit_all(List.filled_by(batch_size, _ => {
+    release = rng.below(100_000_000)
+    Job { work: 1 + rng.below(1_000_000), release, deadline: release + 50_000 + rng.below(50_000) }
+  }))
+
+  batch = List.filled_by(booking_count, _ => {
+    start = rng.below(100_000_000)
+    Downtime { start, end: start + 1 + rng.below(5000) }
+  })
+
+  started = Clock.monotonic()
+  _ = queue.book_all(batch)
+  planning = Clock.monotonic() - started
+  Console.print("{booking_count} bookings among {batch_size} jobs: planned in {planning.ms()} ms")
 }
 
 fn time_stream(edit rng: random.Rng) {
@@ -46,4 +65,5 @@ fn main() {
   }))
 
   time_stream(edit rng)
+  time_bookings(edit rng)
 }

@@ -1,9 +1,10 @@
 // Runs batches of the size that README.md speaks of, as a caller would.
 
 import random
-import slowly { Fraction, Job, Levels, Queue }
+import slowly { Downtime, Fraction, Job, Levels, Queue }
 
 const batch_size = 100_000
+const booking_count = 10_000
 
 data Mistake { what: Text }
 
@@ -13,14 +14,20 @@ fn check(is_right: Bool, what: Str) {
 
 fn new_queue() -> Queue { Queue(Levels(List.filled_by(62, power => 1 << power))) }
 
-// Runs a queue to its end, and checks the runs against the jobs that it was given.
-fn check_runs(edit queue: Queue, jobs: [Job]) {
+// Runs a queue to its end, and checks the runs against the jobs and the downtime that it was given.
+fn check_runs(edit queue: Queue, jobs: [Job], downtime: [Downtime] = []) {
+  var to_come = downtime.sorted_by(pause => -pause.start)
   var owed = jobs.map(job => Fraction(job.work)), reached = Fraction(queue.now)
   for run in queue.advance_to(Int.max_value()) {
     job = jobs[run.job]
     check(reached.compare(run.start) <= 0 and run.start.compare(run.end) < 0, "runs overlap")
     check(run.start.compare(Fraction(job.release)) >= 0, "a job ran early")
     check(run.end.compare(Fraction(job.deadline)) <= 0, "a job ran late")
+    while to_come.last() is some(pause) and run.end.compare(Fraction(pause.start)) > 0 {
+      check(run.start.compare(Fraction(pause.end)) >= 0, "a job ran in downtime")
+      _ = to_come.pop()
+    }
+
     reached = run.end
     owed[run.job] = owed[run.job].sub(run.work())
   }
@@ -78,8 +85,30 @@ fn check_full() {
   fail Mistake { what: "a full queue took one more unit" }
 }
 
+// A booking is too short to cover a window, but may cut into one, or overlap another booking.
+fn check_downtime() {
+  var rng = random.new(2), queue = new_queue()
+  jobs = List.filled_by(batch_size, _ => {
+    release = rng.below(100_000_000)
+    Job { work: 1 + rng.below(1_000_000), release, deadline: release + 50_000 + rng.below(50_000) }
+  })
+
+  downtime = List.filled_by(booking_count, _ => {
+    start = rng.below(100_000_000)
+    Downtime { start, end: start + 1 + rng.below(5000) }
+  })
+
+  _ = queue.submit_all(jobs)
+  ids = queue.book_all(downtime)
+  check(ids == List.filled_by(booking_count, id => id), "the bookings' ids don't count up")
+  queue.lift(0)
+  check(queue.bookings().map(booking => booking.id) == ids[1..], "the wrong bookings are listed")
+  check_runs(edit queue, jobs, downtime[1..])
+}
+
 fn main() {
   check_scattered()
   check_nested()
   check_full()
+  check_downtime()
 }
