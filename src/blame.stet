@@ -39,7 +39,7 @@ pub fn blame(needs: [Need], capacities: [Amount]) -> List<Bool> {
   claim never panics
   claim terminates
 
-  trial = share_out(needs, capacities, _ => ())
+  trial = share_out(needs, capacities, needs.map(_ => ()))
   count = capacities.size
 
   // Blame only spreads backward in time, since a need that took another's cell ends no later.

@@ -81,6 +81,12 @@ pub fn Calendar.new(bookings: [Booking]) -> Calendar {
   Calendar { shifts, bookings: proof_only(bookings) }
 }
 
+pub fn Calendar.has_downtime(self) -> Bool {
+  claim result or @bookings.is_empty()
+
+  @shifts[@shifts.size - 1].delay > 0
+}
+
 // Returns the number of working ticks before `tick`.
 pub fn Calendar.working_time(self, tick: Tick) -> Tick {
   claim result == worked_by(@bookings, tick)

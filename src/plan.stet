@@ -78,10 +78,11 @@ pub fn Plan.new(take tasks: List<Task>, levels: Levels, calendar: Calendar) -> P
   quotas = whole_quotas(line, tiers)
 
   // Deadlines with only downtime between them are equal in working time, so the real ones decide.
-  sharing = share_out(line.needs, quotas, task => tasks[task].deadline)
+  sharing = share_out(line.needs, quotas, tasks.map(task => task.deadline))
   proof room_is_enough(sharing, line.needs, quotas)  // So no job is left short.
 
   var turns = Deque<Turn>()
+  turns.reserve(sharing.shares.size)
   for at, share in sharing.shares {
     invariant turns.size == at
     invariant every i in 0..at {
@@ -121,6 +122,8 @@ pub fn Plan.new(take tasks: List<Task>, levels: Levels, calendar: Calendar) -> P
 // reached.
 fn Plan.in_real_time(take self, take tasks: List<Task>, calendar: Calendar) -> Plan {
   proved require are_squeezed(@tasks, tasks, calendar.bookings)
+
+  if not calendar.has_downtime() { return Plan { tasks, turns: take @turns } }
 
   var turns = Deque<Turn>()
   for shift in calendar.shifts {

@@ -159,10 +159,12 @@ fn paces_of(line: Timeline, tiers: [Tier]) -> List<Pace> {
 }
 
 // Moves paces from working time to real time, and cuts them where the worker is down.
-fn in_real_time(paces: [Pace], calendar: Calendar) -> List<Pace> {
+fn in_real_time(take paces: List<Pace>, calendar: Calendar) -> List<Pace> {
   claim every part in result {
-    any pace in paces { part.speed == pace.speed }
+    any pace in old paces { part.speed == pace.speed }
   }
+
+  if not calendar.has_downtime() { return paces }
 
   var parts = List<Pace>()
   for pace in paces {

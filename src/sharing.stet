@@ -112,12 +112,13 @@ pub spec fn Sharing.is_by_deadline(self, needs: [Need], capacities: [Amount]) ->
 }
 
 // Of needs with the same end, the one with the lowest rank comes first, and then the one that's
-// listed first. `rank_of` is given a need's position.
+// listed first.
 pub fn share_out<Rank: Ordered + Plain>(
   needs: [Need],
   capacities: [Amount],
-  rank_of: pure fn(Size) -> Rank,
+  ranks: [Rank],
 ) -> Sharing {
+  require ranks.size == needs.size
   claim result.unmet.size == needs.size
   claim every at, need in needs { given(result.shares, at) + result.unmet[at] == need.amount }
   claim every share in result.shares { share.fits(needs, capacities) }
@@ -132,6 +133,7 @@ pub fn share_out<Rank: Ordered + Plain>(
   // An entry is a need's end, its rank and its position.
   var open = Heap<(Size, Rank, Size)>()
   var shares = List<Share>(), unmet: List<Amount> = needs.map(need => need.amount)
+  shares.reserve(needs.size + capacities.size)
   for cell, capacity in capacities {
     invariant every entry in open.items() { is_open(entry.0, entry.2, needs, cell) }
     invariant is_heap(open.items(), (a, b) => a < b)
@@ -140,7 +142,7 @@ pub fn share_out<Rank: Ordered + Plain>(
       waiting.has(at)
         or need.end <= cell
         or unmet[at] == 0
-        or open.items().has((need.end, rank_of(at), at))
+        or open.items().has((need.end, ranks[at], at))
     }
 
     invariant nobody_is_passed(cell, shares, unmet, needs, capacities)
@@ -150,7 +152,7 @@ pub fn share_out<Rank: Ordered + Plain>(
       invariant every entry in open.items() { is_open(entry.0, entry.2, needs, cell) }
       invariant latest_first(waiting, needs)
 
-      open.push((needs[need].end, rank_of(need), need), (a, b) => a < b)
+      open.push((needs[need].end, ranks[need], need), (a, b) => a < b)
       _ = waiting.pop()
     }
 
@@ -170,7 +172,7 @@ pub fn share_out<Rank: Ordered + Plain>(
         waiting.has(at)
           or other.end <= cell
           or unmet[at] == 0
-          or open.items().has((other.end, rank_of(at), at))
+          or open.items().has((other.end, ranks[at], at))
       }
 
       invariant taken(shares, cell) == used and used <= capacity

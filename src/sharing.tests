@@ -3,7 +3,7 @@ type Small = Int where 0 <= it <= 6
 
 test "an urgent need interrupts a patient one" {
   needs = [Need { first: 0, end: 3, amount: 5 }, Need { first: 1, end: 2, amount: 1 }]
-  sharing = share_out(needs, [2, 2, 2], _ => ())
+  sharing = share_out(needs, [2, 2, 2], [0, 0])
   expect sharing.unmet == [0, 0]
   expect sharing.shares == [
     Share { cell: 0, need: 0, from: 0, to: 2 },
@@ -16,11 +16,11 @@ test "an urgent need interrupts a patient one" {
 test "a rank only settles a tie, and comes before the order of the list" {
   needs = [1, 1, 1, 2].map(end => Need { first: 0, end, amount: 1 })
   ranks = [5, 4, 4, 0]
-  expect share_out(needs, [4, 0], at => ranks[at]).shares.map(share => share.need) == [1, 2, 0, 3]
+  expect share_out(needs, [4, 0], ranks).shares.map(share => share.need) == [1, 2, 0, 3]
 }
 
 test "a need gets nothing after its end" {
-  expect share_out([Need { first: 0, end: 1, amount: 5 }], [2, 9], _ => ()).unmet == [3]
+  expect share_out([Need { first: 0, end: 1, amount: 5 }], [2, 9], [0]).unmet == [3]
 }
 
 test "all needs are met unless a run of cells is asked for more than it holds" (
@@ -37,5 +37,5 @@ test "all needs are met unless a run of cells is asked for more than it holds" (
     }
   }
 
-  expect share_out(needs, capacities, _ => ()).unmet.all(amount => amount == 0) == fits
+  expect share_out(needs, capacities, needs.map(_ => 0)).unmet.all(amount => amount == 0) == fits
 }
