@@ -1,6 +1,8 @@
 // Says when the worker can work. Planning is done in working time, on a clock that stops during
 // downtime, and a Calendar converts between that and real time.
 
+part proofs/calendar
+
 import ./timeline { Task, Tick, demand }
 
 pub type BookingId = Int
@@ -58,25 +60,69 @@ pub spec fn are_squeezed(squeezed: [Task], tasks: [Task], bookings: [Booking]) -
   }
 }
 
+spec fn is_clear(bookings: [Booking], start: Int, end: Int) -> Bool {
+  every booking in bookings { end <= booking.start or booking.end <= start }
+}
+
+pub spec fn Shift.is_among(self, bookings: [Booking]) -> Bool {
+  is_clear(bookings, @start, @end)
+    and worked_by(bookings, @start) == @start - @delay
+    and worked_by(bookings, @end) == @end - @delay
+}
+
+// The working time that the first `count` shifts reach.
+pub spec fn reach(shifts: [Shift], count: Int) -> Int {
+  if shifts.get(count - 1) is some(shift) { shift.end - shift.delay } else { 0 }
+}
+
+// Says that each shift carries on, in working time, from the one before.
+spec fn carry_on(shifts: [Shift]) -> Bool {
+  every at, shift in shifts {
+    shift.start - shift.delay == reach(shifts, at)
+      and (at == 0 or shifts[at - 1].delay <= shift.delay)
+  }
+}
+
 // The shifts are in order of time. The last one ends at the last tick, and only it can be empty.
 pub type Calendar {
   pub readonly shifts: List<Shift>,
   pub readonly bookings: ProofOnly<List<Booking>>,
 }
+  claim carry_on(@shifts) and every shift in @shifts { shift.is_among(@bookings) }
+  claim @shifts.last() is some(last)
+    and last.end == Int.max_value()
+    and (last.delay > 0 or @bookings.is_empty())
 
 // The bookings may come in any order, and may touch or overlap.
 pub fn Calendar.new(bookings: [Booking]) -> Calendar {
   claim result.bookings == bookings
+  claim never panics
+  claim terminates
 
   var shifts = List<Shift>(), start: Tick = 0, delay: Tick = 0
-  for booking in bookings.sorted_by(booking => booking.start) {
-    if start < booking.start { shifts.push(Shift { start, end: booking.start, delay }) }
+  by_start = bookings.sorted_by(booking => booking.start)
+  for at, booking in by_start {
+    invariant carry_on(shifts)
+      and every shift in shifts { shift.is_among(bookings) and shift.delay <= delay }
+    invariant start - delay == worked_by(bookings, start) == reach(shifts, shifts.size)
+    invariant every earlier in by_start[..at] { earlier.end <= start }
+    invariant delay <= start and (delay > 0 or start == 0)
+
+    if start < booking.start {
+      prove is_clear(by_start, start, booking.start)
+      proof clear_time_works(bookings, start, booking.start)
+      shifts.push(Shift { start, end: booking.start, delay })
+    }
+
     if start < booking.end {
+      proof booked_time_is_down(bookings, booking, max(booking.start, start), booking.end)
       delay += booking.end - max(booking.start, start)
       start = booking.end
     }
   }
 
+  prove is_clear(by_start, start, Int.max_value())
+  proof clear_time_works(bookings, start, Int.max_value())
   shifts.push(Shift { start, end: Int.max_value(), delay })
   Calendar { shifts, bookings: proof_only(bookings) }
 }
@@ -90,8 +136,13 @@ pub fn Calendar.has_downtime(self) -> Bool {
 // Returns the number of working ticks before `tick`.
 pub fn Calendar.working_time(self, tick: Tick) -> Tick {
   claim result == worked_by(@bookings, tick)
+  claim never panics
 
-  next = @shifts[@shifts.partition_point(shift => shift.end < tick)]
+  at = @shifts.partition_point(shift => shift.end < tick)
+  next = @shifts[at]
+  proof uptime_is_bounded(@bookings, @shifts.get(at - 1)?.end else 0, tick)
+  proof uptime_is_bounded(@bookings, next.start, tick)
+  proof uptime_is_bounded(@bookings, tick, next.end)
   max(tick, next.start) - next.delay
 }
 
@@ -111,6 +162,8 @@ pub fn Calendar.shifts_during(self, start: Tick, end: Tick) -> [Shift] {
 pub fn Calendar.squeeze(self, tasks: [Task]) -> List<Task> {
   proved require have_time(tasks, @bookings)
   claim are_squeezed(result, tasks, @bookings)
+  claim result.sum(task => task.work) == tasks.sum(task => task.work)
+  claim never panics
 
   tasks.map(task => Task {
     ..task,
