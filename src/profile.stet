@@ -3,7 +3,9 @@
 part proofs/profile, proofs/peak
 
 import ./busiest { Tier, are_apart, are_fast_enough, are_ideal, find_tiers }
-import ./calendar { Booking, Calendar, fit_under, have_time, uptime, worked_by }
+import ./calendar {
+  Booking, Calendar, fit_under, have_time, is_down, uptime, uptime_is_bounded, worked_by,
+}
 import ./cell_set { span }
 import ./fraction { Fraction }
 import ./sharing { asked_of }
@@ -105,19 +107,56 @@ pub fn busiest_interval(
   }
 
   (start, end) = (line.cuts[cells[0]], line.cuts[cells[0] + size])
-  interval_of(tasks, calendar, start, end)
+  proof first_run_is_busiest(tasks, calendar.bookings, line, tiers, size)
+  interval = interval_of(tasks, calendar, start, end)
+  proof fewer_ticks_are_faster(tiers, interval.work, end - start, interval.working_ticks)
+  proof tiers_cover_demand(
+    tasks, calendar.bookings, line, tiers, interval.work, interval.working_ticks,
+  )
+  interval
 }
 
 // Returns the interval that's spanned by the tasks that lie in the working time `from..to`.
 fn interval_of(tasks: [Task], calendar: Calendar, from: Tick, to: Tick) -> Interval {
+  spec bookings = calendar.bookings
+
+  proved require tasks.sum(task => task.work) <= Int.max_value()
+  proved require have_time(tasks, bookings) and working_demand(tasks, bookings, from, to) > 0
+  claim is_true_of(result, tasks, bookings)
+  claim result.work == working_demand(tasks, bookings, from, to)
+    and result.working_ticks <= to - from
+  claim never panics
+
   var start: Tick = Int.max_value(), end: Tick = 0, work: Work = 0, jobs = List<JobId>()
-  for task in tasks {
+  for at, task in tasks {
+    invariant work == working_demand(tasks[..at], bookings, from, to)
+    invariant jobs
+      == tasks[..at].filter(done => works_in(done, bookings, from, to)).map(done => done.id)
+    invariant every done in tasks[..at] {
+      if works_in(done, bookings, from, to) { done.lies_in(start, end) }
+    }
+
+    invariant if jobs.is_empty() {
+      start == Int.max_value() and end == 0 and work == 0
+    } else {
+      start < end and from <= worked_by(bookings, start) < worked_by(bookings, end) <= to
+    }
+
+    proof uptime_is_bounded(bookings, task.release, start)
+    proof uptime_is_bounded(bookings, end, task.deadline)
     if from <= calendar.working_time(task.release) and calendar.working_time(task.deadline) <= to {
       start = min(start, task.release)
       end = max(end, task.deadline)
       work += task.work
       jobs.push(task.id)
     }
+  }
+
+  prove every task in tasks {
+    task.lies_in(start, end) == works_in(task, bookings, from, to)
+  } by {
+    uptime_is_bounded(bookings, start, task.release)
+    uptime_is_bounded(bookings, task.deadline, end)
   }
 
   Interval { start, end, working_ticks: calendar.working_ticks(start, end), work, jobs }

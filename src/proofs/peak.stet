@@ -11,6 +11,18 @@ spec fn works_in(task: Task, bookings: [Booking], from: Int, to: Int) -> Bool {
   from <= worked_by(bookings, task.release) and worked_by(bookings, task.deadline) <= to
 }
 
+proof fn demand_is_working_demand(tasks: [Task], bookings: [Booking], start: Int, end: Int) {
+  spec (from, to) = (worked_by(bookings, start), worked_by(bookings, end))
+  claim demand(tasks, start, end) <= working_demand(tasks, bookings, from, to)
+
+  prove every task in tasks {
+    if task.lies_in(start, end) { works_in(task, bookings, from, to) }
+  } by {
+    uptime_is_bounded(bookings, start, task.release)
+    uptime_is_bounded(bookings, task.deadline, end)
+  }
+}
+
 proof fn demand_in_cells(tasks: [Task], bookings: [Booking], line: Timeline, first: Int, end: Int) {
   require is_line_of(line, tasks, bookings), 0 <= first <= end < line.cuts.size
 
@@ -65,6 +77,11 @@ proof fn first_run_is_busiest(
   demand_in_cells(tasks, bookings, line, cells[0], cells[0] + size)
   time_of_run(cells, size, line)
   prove not cells.has(cells[0] + size)
+}
+
+proof fn fewer_ticks_are_faster(tiers: [Tier], work: Int, ticks: Int, fewer: Int) {
+  require are_no_faster(tiers, work, ticks), fewer <= ticks
+  claim are_no_faster(tiers, work, fewer)
 }
 
 // If `a / b <= c / d <= e / f`, then `a / b <= e / f`.
@@ -184,14 +201,22 @@ proof fn tiers_cover_demand(
 
   prove every start: Tick {
     every end: Tick {
-      if start < end { demand(tasks, start, end) * ticks <= work * (end - start) }
+      if start < end {
+        demand(tasks, start, end) * ticks <= work * uptime(bookings, start, end)
+      }
     }
   } by {
-    first = line.cuts.find_where(cut => cut >= start) else line.cuts.size
-    last = (line.cuts.find_where(cut => cut > end) else line.cuts.size) - 1
+    (from, to) = (worked_by(bookings, start), worked_by(bookings, end))
+    demand_is_working_demand(tasks, bookings, start, end)
+    uptime_is_bounded(bookings, start, end)
+    first = line.cuts.find_where(cut => cut >= from) else line.cuts.size
+    last = (line.cuts.find_where(cut => cut > to) else line.cuts.size) - 1
     if first <= last {
-      prove demand(tasks, start, end) == demand(tasks, line.cuts[first], line.cuts[last])
+      prove working_demand(tasks, bookings, from, to)
+        == working_demand(tasks, bookings, line.cuts[first], line.cuts[last])
       cells_cover_demand(tasks, bookings, line, tiers, work, ticks, first, last)
+    } else {
+      prove every task in tasks { not works_in(task, bookings, from, to) }
     }
   }
 }

@@ -7,8 +7,8 @@ part of profile
 // so a list of these can describe any schedule in fractions.
 pub spec data Piece { task: Int, start: Int, end: Int, work: Int }
 
-// If a schedule does all the work on time, and never runs faster than `limit / per`, then that
-// speed is at least the interval's demand per tick.
+// If a schedule does all the work on time and outside downtime, and never runs faster than
+// `limit / per`, then that speed is at least the interval's demand per working tick.
 pub proof fn no_schedule_is_slower(
   tasks: [Task],
   bookings: [Booking],
@@ -20,13 +20,16 @@ pub proof fn no_schedule_is_slower(
 ) {
   require is_true_of(interval, tasks, bookings), denominator > 0, limit >= 0, per > 0
   require serves(schedule, tasks, denominator), is_one_worker(schedule, limit, per)
-  claim interval.work * per <= limit * (interval.end - interval.start)
+  require stops_for(schedule, bookings, denominator)
+  claim interval.work * per <= limit * interval.working_ticks
 
   (start, end) = (interval.start * denominator, interval.end * denominator)
   demand_is_done_inside(tasks, tasks.size, interval, schedule, denominator)
-  speed_limits_work(schedule, start, end, limit, per)
+  downtime_limits_work(
+    schedule, bookings, denominator, interval.start, interval.end, interval.end, limit, per,
+  )
   prove interval.work * denominator <= work_between(schedule, start, end)
-  prove interval.work * per * denominator <= limit * (interval.end - interval.start) * denominator
+  prove interval.work * per * denominator <= limit * interval.working_ticks * denominator
 }
 
 // Each task gets its work inside its window.
@@ -44,6 +47,15 @@ pub spec fn is_one_worker(schedule: [Piece], limit: Int, per: Int) -> Bool {
       and piece.work >= 0
       and piece.work * per <= limit * (piece.end - piece.start)
       and every i in 0..j { schedule[i].end <= piece.start }
+  }
+}
+
+// No piece overlaps a booking.
+pub spec fn stops_for(schedule: [Piece], bookings: [Booking], denominator: Int) -> Bool {
+  every booking in bookings {
+    every piece in schedule {
+      piece.end <= booking.start * denominator or booking.end * denominator <= piece.start
+    }
   }
 }
 
@@ -100,4 +112,46 @@ proof fn speed_limits_work(schedule: [Piece], start: Int, end: Int, limit: Int, 
       speed_limits_work(earlier, start, end, limit, per)
     }
   }
+}
+
+// Each tick of downtime between `start` and `middle` is lost to the work between `start` and `end`.
+proof fn downtime_limits_work(
+  schedule: [Piece],
+  bookings: [Booking],
+  denominator: Int,
+  start: Int,
+  middle: Int,
+  end: Int,
+  limit: Int,
+  per: Int,
+) {
+  require 0 <= start <= middle <= end, denominator > 0, limit >= 0
+  require is_one_worker(schedule, limit, per), stops_for(schedule, bookings, denominator)
+
+  spec (from, to) = (start * denominator, end * denominator)
+  claim work_between(schedule, from, to) * per
+    <= limit * (uptime(bookings, start, middle) + end - middle) * denominator
+
+  decreases middle
+
+  last = middle - 1
+  if start == middle {
+    speed_limits_work(schedule, from, to, limit, per)
+  } else if is_down(bookings, last) {
+    gap_parts_the_work(schedule, from, last * denominator, middle * denominator, to)
+    downtime_limits_work(schedule, bookings, denominator, start, last, last, limit, per)
+    speed_limits_work(schedule, middle * denominator, to, limit, per)
+  } else {
+    downtime_limits_work(schedule, bookings, denominator, start, last, end, limit, per)
+  }
+}
+
+proof fn gap_parts_the_work(schedule: [Piece], start: Int, stop: Int, restart: Int, end: Int) {
+  require start <= stop < restart <= end
+  require every piece in schedule {
+    piece.start < piece.end and (piece.end <= stop or restart <= piece.start)
+  }
+
+  claim work_between(schedule, start, end)
+    == work_between(schedule, start, stop) + work_between(schedule, restart, end)
 }
