@@ -131,6 +131,14 @@ pub spec fn Blend.keeps_to(self, run: Run, from: Int, to: Int) -> Bool {
     and @has_not_passed(to, run.end.numerator.value(), run.end.denominator.value())
 }
 
+// Says that the two differ only in when they start.
+pub spec fn Blend.is_like(self, other: Blend) -> Bool {
+  @end - @start == other.end - other.start
+    and @work == other.work
+    and @slow == other.slow
+    and @fast == other.fast
+}
+
 pub spec fn Blend.uses_only(self, levels: Levels) -> Bool {
   levels.speeds.has(@slow) and levels.speeds.has(@fast)
 }

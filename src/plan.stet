@@ -1,10 +1,13 @@
 // Turns the ideal speeds into a timetable for the worker, and hands it out as time passes.
 
-part proofs/plan
+part proofs/plan, proofs/pauses
 
 import ./blend { Blend, do_exactly, moments_are_in_order, one_blend_is_closest, only_one_job_gains }
 import ./busiest { Tier, find_tiers }
-import ./calendar { Booking, Calendar, are_squeezed, fit_under, have_time, uptime }
+import ./calendar {
+  Booking, Calendar, Shift, are_squeezed, fit_under, have_time, no_bookings_lose_no_time, reach,
+  uptime, uptime_is_bounded, worked_by,
+}
 import ./fraction { Fraction }
 import ./levels { Levels, Speed }
 import ./profile { Interval, are_no_faster, at_most_in_turn, busiest_interval, is_true_of }
@@ -37,6 +40,10 @@ pub fn Plan.new(take tasks: List<Task>, levels: Levels, calendar: Calendar) -> P
   proved require have_time(tasks, bookings)
   proved require tasks.sum(task => task.work) <= Int.max_value()
   claim if succeeds { result.tasks == old tasks and result.uses_only(levels) }
+  claim if succeeds {
+    every booking in bookings { result.avoids(booking) }
+  }
+
   claim every now: Tick {
     if succeeds and (old tasks).all(task => now <= task.release) { result.starts_from(now, 1) }
   }
@@ -122,14 +129,51 @@ pub fn Plan.new(take tasks: List<Task>, levels: Levels, calendar: Calendar) -> P
 // reached.
 fn Plan.in_real_time(take self, take tasks: List<Task>, calendar: Calendar) -> Plan {
   proved require are_squeezed(@tasks, tasks, calendar.bookings)
+  claim result.tasks == old tasks
+  claim every booking in calendar.bookings { result.avoids(booking) }
+  claim every levels: Levels {
+    if (old self).uses_only(levels) { result.uses_only(levels) }
+  }
 
-  if not calendar.has_downtime() { return Plan { tasks, turns: take @turns } }
+  claim every speed: Speed {
+    if (old self).stays_under(speed) { result.stays_under(speed) }
+  }
+
+  claim never panics
+  claim terminates
+
+  if not calendar.has_downtime() {
+    proof no_bookings_lose_no_time(calendar.bookings)
+    return Plan { tasks, turns: take @turns }
+  }
 
   var turns = Deque<Turn>()
-  for shift in calendar.shifts {
+  for at, shift in calendar.shifts {
+    invariant only_work_fell(old @tasks, @tasks) and @starts_from(reach(calendar.shifts, at), 1)
+    invariant are_sound(turns.items(), tasks, calendar.bookings)
+    invariant @follows(turns.items(), tasks, calendar.shifts.get(at - 1)?.delay else 0)
+    invariant keeps_speeds(old self, turns.items()) and keeps_speeds(old self, @turns.items())
+    invariant at == 0
+      or every task in @tasks { task.work == 0 or reach(calendar.shifts, at) < task.deadline }
+
     while @next_turn(shift.working_end()) is some(turn) {
-      turns.push_back(Turn { ..turn, blend: turn.blend.delayed(shift.delay) })
+      decreases @tasks.sum(task => task.work)
+      invariant only_work_fell(old @tasks, @tasks) and @starts_from(shift.working_start(), 1)
+      invariant are_sound(turns.items(), tasks, calendar.bookings)
+      invariant @follows(turns.items(), tasks, shift.delay)
+      invariant keeps_speeds(old self, turns.items()) and keeps_speeds(old self, @turns.items())
+
+      proof later_turns_wait(turn, @turns.items(), shift.working_start(), 1)
+      proof delay_keeps_window(turn, tasks[turn.task], shift, calendar.bookings)
+      delayed = Turn { ..turn, blend: turn.blend.delayed(shift.delay) }
+      proof shift_avoids_downtime(delayed, shift, calendar.bookings)
+      turns.push_back(delayed)
     }
+  }
+
+  // The last shift reaches every deadline, so no turn is left.
+  prove every at, task in tasks { @tasks[at].work == 0 } by {
+    uptime_is_bounded(calendar.bookings, task.deadline, Int.max_value())
   }
 
   Plan { tasks, turns }
@@ -151,6 +195,12 @@ pub fn Plan.run_until(edit self, tick: Tick) -> List<Run> {
   claim every speed: Speed {
     if (old self).stays_under(speed) {
       @stays_under(speed) and every run in result { run.speed <= speed }
+    }
+  }
+
+  claim every booking: Booking {
+    if (old self).avoids(booking) {
+      @avoids(booking) and every run in result { run.avoids(booking) }
     }
   }
 
@@ -179,6 +229,12 @@ pub fn Plan.run_until(edit self, tick: Tick) -> List<Run> {
       }
     }
 
+    invariant every booking: Booking {
+      if (old self).avoids(booking) {
+        @avoids(booking) and every run in runs { run.avoids(booking) }
+      }
+    }
+
     invariant every run in runs { is_in_own_window(run, old @tasks) }
 
     more = turn.blend.runs(@tasks[turn.task].id, turn.from, turn.to)
@@ -189,6 +245,7 @@ pub fn Plan.run_until(edit self, tick: Tick) -> List<Run> {
     }
 
     proof runs_fit_in(turn, more, runs, @turns.items(), tick)
+    proof runs_avoid_downtime(turn, more)
     spec (earlier, added) = (runs, more)
     join(edit runs, more)
     proof count_runs(earlier, added, runs, old @tasks, @tasks, task.id, turn.to - turn.from)
@@ -233,6 +290,12 @@ fn Plan.next_turn(edit self, tick: Tick) -> Turn? {
     if (old self).stays_under(speed) { @stays_under(speed) }
   }
 
+  claim every booking: Booking {
+    if (old self).avoids(booking) {
+      @avoids(booking) and if result is some(turn) { turn.avoids(booking) }
+    }
+  }
+
   turn = try @turns.first()
   reached = min(turn.to, turn.blend.work_by(tick))
   if reached <= turn.from {
@@ -256,8 +319,17 @@ spec fn Turn.is_in_window(self, tasks: [Task]) -> Bool {
     and @blend.end <= tasks[@task].deadline
 }
 
-spec fn Turn.precedes(self, later: Turn) -> Bool {
-  @blend.end <= later.blend.start or (@blend == later.blend and @to <= later.from)
+spec fn Turn.precedes(self, later: Turn) -> Bool { @precedes_delayed(later, 0) }
+
+// Says that the turn comes before `later`, once that's delayed by `delay` ticks.
+spec fn Turn.precedes_delayed(self, later: Turn, delay: Int) -> Bool {
+  start = later.blend.start + delay
+  @blend.end <= start
+    or (@blend.is_like(later.blend) and @blend.start <= start and @to <= later.from)
+}
+
+spec fn Turn.avoids(self, booking: Booking) -> Bool {
+  @blend.has_reached(@to, booking.start, 1) or @blend.has_not_passed(@from, booking.end, 1)
 }
 
 spec fn in_order(turns: [Turn]) -> Bool {
@@ -281,6 +353,10 @@ pub spec fn Plan.uses_only(self, levels: Levels) -> Bool {
 
 pub spec fn Plan.stays_under(self, speed: Int) -> Bool {
   every turn in @turns.items() { turn.blend.fast <= speed }
+}
+
+pub spec fn Plan.avoids(self, booking: Booking) -> Bool {
+  every turn in @turns.items() { turn.avoids(booking) }
 }
 
 // Says that nothing is planned before the moment `time / per`.

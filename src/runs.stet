@@ -2,6 +2,7 @@
 
 part proofs/runs
 
+import ./calendar { Booking }
 import ./fraction { Fraction }
 import ./levels { Speed }
 import ./ratio { Ratio, equal_products, equal_sums, equals_in_turn, regroup, whole }
@@ -39,9 +40,11 @@ pub fn join(edit runs: List<Run>, take more: List<Run>) {
   claim if go_forward(all) { go_forward(runs) }
   claim every run in runs { is_made_from(run, all) }
   claim do_the_same(runs, all)
+  claim avoid_as_much(runs, all)
 
   for at, run in take more {
     invariant every run in runs { is_made_from(run, all) }
+    invariant avoid_as_much(runs, all)
     invariant if runs.last() is some(joined) { joined.end == all[old runs.size + at - 1].end }
 
     // Joining changes no job's work.
@@ -58,6 +61,7 @@ fn push_or_extend(edit runs: List<Run>, take run: Run) {
   claim runs.last() is some(last) and last.end == old run.end
   claim if go_forward(old runs + [old run]) { go_forward(runs) }
   claim do_the_same(runs, old runs + [old run])
+  claim avoid_as_much(runs, old runs + [old run])
 
   if runs.last() is some(last)
       and last.job == run.job
@@ -81,6 +85,20 @@ pub spec fn go_forward(runs: [Run]) -> Bool {
 pub spec fn Run.lies_in(self, start: Int, end: Int) -> Bool {
   start * @start.denominator.value() <= @start.numerator.value()
     and @end.numerator.value() <= end * @end.denominator.value()
+}
+
+// A run may touch either end of a booking.
+pub spec fn Run.avoids(self, booking: Booking) -> Bool {
+  @end.numerator.value() <= booking.start * @end.denominator.value()
+    or booking.end * @start.denominator.value() <= @start.numerator.value()
+}
+
+spec fn avoid_as_much(runs: [Run], parts: [Run]) -> Bool {
+  every booking: Booking {
+    if every part in parts { part.avoids(booking) } {
+      every run in runs { run.avoids(booking) }
+    }
+  }
 }
 
 // Says that a run starts as one of `parts` does, and ends as one for the same job does.
