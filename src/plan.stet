@@ -1,6 +1,6 @@
 // Turns the ideal speeds into a timetable for the worker, and hands it out as time passes.
 
-part proofs/plan, proofs/pauses
+part proofs/plan, proofs/pauses, proofs/room
 
 import ./blend { Blend, do_exactly, moments_are_in_order, one_blend_is_closest, only_one_job_gains }
 import ./busiest { Tier, find_tiers }
@@ -366,6 +366,15 @@ pub spec fn Plan.starts_from(self, time: Int, per: Int) -> Bool {
 
 spec fn start_from(turns: [Turn], time: Int, per: Int) -> Bool {
   every turn in turns { turn.blend.has_not_passed(turn.from, time, per) }
+}
+
+// The work that, from `now` on, can only be done between `start` and `end`.
+pub spec fn demand_from(now: Tick, tasks: [Task], start: Int, end: Int) -> Int {
+  tasks.sum(task => if start <= max(task.release, now) and task.deadline <= end {
+    task.work
+  } else {
+    0
+  })
 }
 
 // Says that the runs do just the work that each job had `before` and doesn't have `after`.
