@@ -9,13 +9,15 @@
 
 pub module
 
-part src/booking
+part src/booking, src/proofs/queue
 
-import ./src/calendar as work_calendar { Calendar, uptime }
+import ./src/calendar as work_calendar {
+  Calendar, fit_under, have_time, is_down, uptime, uptime_is_bounded,
+}
 import ./src/fraction
 import ./src/levels as speed_levels
-import ./src/plan { Plan, do_the_difference, is_in_own_window, only_work_fell }
-import ./src/profile { has_lowest_peak }
+import ./src/plan { Plan, do_the_difference, is_in_own_window, only_work_fell, plan_shows_room }
+import ./src/profile { has_lowest_peak, is_true_of }
 import ./src/ratio { whole }
 import ./src/runs as worker_runs {
   go_forward, never_ran, one_after_another, whole_works_add_up, work_done,
@@ -85,6 +87,8 @@ pub type Queue {
   }
   claim every run in @released { @allows(run) and run.lies_in(0, @now) }
   claim go_forward(@released)
+  // Nothing is planned during downtime.
+  claim every booking in @booked { @plan.avoids(booking) }
   // The past stays as it was.
   claim every method {
     (old @accepted).is_prefix_of(@accepted)
@@ -96,6 +100,7 @@ pub type Queue {
 pub fn Queue.new(take levels: Levels, now: Tick = 0) -> Queue {
   claim result.levels == old levels and result.now == now
   claim result.next_id == 0 and result.plan.tasks.is_empty()
+  claim result.next_booking_id == 0 and result.bookings().is_empty()
 
   Queue {
     levels,
@@ -146,6 +151,8 @@ pub fn Queue.submit_all(edit self, jobs: [Job]) -> List<JobId> fails Refusal {
   // A submission that adds no job can't change what the worker was told to expect.
   claim if @accepted == old @accepted { identical(self, old self) }
 
+  claim @bookings() == (old self).bookings() and @next_booking_id == old @next_booking_id
+
   // Ids count up, and only the jobs that are accepted use them.
   claim if succeeds {
     result == range_list(old @next_id, @next_id)
@@ -175,10 +182,12 @@ pub fn Queue.submit_all(edit self, jobs: [Job]) -> List<JobId> fails Refusal {
   next_id = @next_id.checked_add(jobs.size) else out_of_ids()
   bookings = @bookings()
   calendar = Calendar(bookings)
+  proof unfinished_work_fits(self, bookings)
   var tasks = @unfinished(), ids = List<JobId>()
   var total = tasks.sum(task => task.work)
   for at, job in jobs {
     invariant total == @total_with(jobs[..at]) and total == tasks.sum(task => task.work)
+    invariant have_time(tasks, bookings)
     invariant every start: Tick {
       every end: Tick {
         demand(tasks, start, end) == @demand_with(jobs[..at], start, end)
@@ -190,6 +199,7 @@ pub fn Queue.submit_all(edit self, jobs: [Job]) -> List<JobId> fails Refusal {
     }
 
     release = max(job.release, @now)
+    proof uptime_is_bounded(bookings, release, job.deadline)
     if job.work <= 0 { fail :no_work(job) }
     if job.deadline <= release or calendar.working_ticks(release, job.deadline) == 0 {
       fail :no_time(job)
@@ -202,14 +212,10 @@ pub fn Queue.submit_all(edit self, jobs: [Job]) -> List<JobId> fails Refusal {
     ids.push(id)
   }
 
+  spec wanted = tasks
+  proof jobs_fit_as_tasks_do(self, tasks, jobs, bookings)
   @plan = Plan(tasks, @levels, calendar) catch overload {
-    spec (start, end) = (overload.interval.start, overload.interval.end)
-    prove overload.interval.work == @demand_with(jobs, start, end)
-    prove every id in overload.interval.jobs { @is_to_blame(jobs, id, start, end) }
-    prove every id: JobId {
-      if @is_to_blame(jobs, id, start, end) { overload.interval.jobs.has(id) }
-    }
-
+    proof overload_is_worst(self, wanted, jobs, bookings, overload)
     fail :overload(overload)
   }
 
@@ -217,6 +223,7 @@ pub fn Queue.submit_all(edit self, jobs: [Job]) -> List<JobId> fails Refusal {
     never_ran(@released, id)
   }
 
+  proof time_passes_in_steps(@booked, @now, @now)
   @next_id = next_id
   @booked = bookings
   @accepted = proof_only(@accepted + jobs)
@@ -236,6 +243,13 @@ pub fn Queue.advance_to(edit self, tick: Tick) -> List<Run> {
 
   // The worker does one thing at a time, and only between the two ticks.
   claim go_forward(result) and every run in result { run.lies_in(old @now, tick) }
+
+  // No run overlaps downtime, and all that a booking loses is the time that has passed.
+  claim every booking in (old self).bookings() {
+    every run in result { run.avoids(booking) }
+  }
+
+  claim @bookings() == still_to_come((old self).bookings(), tick)
 
   // Idle time is never given as a run.
   claim every run in result { run.speed > 0 }
@@ -264,6 +278,7 @@ pub fn Queue.advance_to(edit self, tick: Tick) -> List<Run> {
     whole_works_add_up(@released, runs, @released + runs, id, job.work - had, had - has)
   }
 
+  proof time_passes_in_steps(@booked, @now, tick)
   @released = proof_only(@released + runs)
   @now = tick
   runs
@@ -274,6 +289,10 @@ pub fn Queue.upcoming(self) -> List<Run> {
   claim go_forward(result) and do_the_difference(result, @plan.tasks, [])
   claim every run in result { @allows(run) and run.lies_in(@now, Int.max_value()) }
   claim every run in result { run.speed > 0 }
+  claim every booking in @bookings() {
+    every run in result { run.avoids(booking) }
+  }
+
   claim every speed: Speed {
     if @plan.stays_under(speed) {
       every run in result { run.speed <= speed }
@@ -293,6 +312,7 @@ pub fn Queue.profile(self) -> Profile {
   claim never panics
   claim terminates
 
+  proof unfinished_work_fits(self, @bookings())
   profile.profile_of(@unfinished(), Calendar(@bookings()))
 }
 
@@ -317,6 +337,10 @@ fn out_of_ids() -> never {
 fn Queue.unfinished(self) -> List<Task> {
   // Replanning neither loses nor repeats work.
   claim every id: JobId { work_of(result, id) == work_of(@plan.tasks, id) }
+  claim every start: Tick {
+    every end: Tick { demand(result, start, end) == @demand_with([], start, end) }
+  }
+
   claim ids_rise(result) and every task in result { 0 <= task.id < @next_id }
 
   // All that a job's window loses is the time that has passed.
@@ -416,7 +440,7 @@ spec fn keeps_window(task: Task, job: Job, now: Tick) -> Bool {
   job.release <= task.release <= max(job.release, now) and task.deadline == job.deadline
 }
 
-spec fn is_task_for(task: Task, job: Job, id: JobId, now: Tick) -> Bool {
+spec fn is_task_for(task: Task, job: Job, id: Int, now: Tick) -> Bool {
   task.id == id
     and task.work == job.work
     and task.release == max(job.release, now)

@@ -58,9 +58,23 @@ pub fn Queue.lift(edit self, id: BookingId) fails UnknownBooking {
 
 // Returns what's still to come of each booking that's neither over nor lifted, in order of id.
 pub fn Queue.bookings(self) -> List<Booking> {
+  claim result == still_to_come(@booked, @now)
+  claim every booking in result { @plan.avoids(booking) }
+
   @booked
     .filter(booking => booking.end > @now)
     .map(booking => Booking { ..booking, start: max(booking.start, @now) })
+}
+
+spec fn still_to_come(bookings: [Booking], now: Tick) -> [Booking] {
+  // A tick stays booked until it has passed.
+  claim every tick: Tick {
+    is_down(result, tick) == (tick >= now and is_down(bookings, tick))
+  }
+
+  bookings
+    .filter(booking => booking.end > now)
+    .map(booking => Booking { ..booking, start: max(booking.start, now) })
 }
 
 fn Queue.bookings_for(self, batch: [Downtime]) -> List<Booking> fails BookingRefusal {
