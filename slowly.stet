@@ -89,11 +89,13 @@ pub type Queue {
   claim go_forward(@released)
   // Nothing is planned during downtime.
   claim every booking in @booked { @plan.avoids(booking) }
+  claim are_numbered(@booked, @next_booking_id)
   // The past stays as it was.
   claim every method {
     (old @accepted).is_prefix_of(@accepted)
       and (old @released).is_prefix_of(@released)
       and @now >= old @now
+      and @next_booking_id >= old @next_booking_id
       and @levels == old @levels
   }
 
@@ -250,6 +252,7 @@ pub fn Queue.advance_to(edit self, tick: Tick) -> List<Run> {
   }
 
   claim @bookings() == still_to_come((old self).bookings(), tick)
+  claim @next_booking_id == old @next_booking_id
 
   // Idle time is never given as a run.
   claim every run in result { run.speed > 0 }

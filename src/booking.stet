@@ -30,28 +30,82 @@ UnknownBooking is Shown {
 // Books downtime, replans all that's unfinished, and returns the booking's id. A start in the past
 // counts as now. A refusal changes nothing.
 pub fn Queue.book(edit self, downtime: Downtime) -> BookingId fails BookingRefusal {
+  claim if fails { identical(self, old self) }
+  claim if downtime.is_empty_from(old @now) { fails :bad_end(bad) and bad == downtime }
+  claim if (old self).bookings_for([downtime]) returns added {
+    wanted = (old self).bookings() + added
+    if fails refusal {
+      @is_right_not_to_book(wanted, refusal)
+    } else {
+      succeeds and result == old @next_booking_id and @is_replanned(old self, wanted)
+    }
+  }
+
+  claim never panics except [out_of_ids]
+  claim terminates
+
   @book_all([downtime])[0]
 }
 
 // Books all of the downtime or none, and returns the ids in the same order. It replans only once,
 // and an empty batch changes nothing.
 pub fn Queue.book_all(edit self, batch: [Downtime]) -> List<BookingId> fails BookingRefusal {
+  claim if fails or batch.is_empty() { identical(self, old self) }
+  claim if batch.is_empty() { succeeds }
+
+  // The first bad end is reported before anything else.
+  claim if batch.first_where(downtime => downtime.is_empty_from(old @now)) is some(first) {
+    fails :bad_end(bad) and bad == first
+  }
+
+  claim if not batch.is_empty() and (old self).bookings_for(batch) returns added {
+    wanted = (old self).bookings() + added
+    if fails refusal {
+      @is_right_not_to_book(wanted, refusal)
+    } else {
+      @is_replanned(old self, wanted)
+    }
+  }
+
+  // Ids count up, and only the bookings that are accepted use them.
+  claim if succeeds {
+    result == range_list(old @next_booking_id, @next_booking_id) and result.size == batch.size
+  }
+
+  claim never panics except [out_of_ids]
+  claim terminates
+
   if batch.is_empty() { return [] }
 
   added = @bookings_for(batch)
-  @plan_around(@bookings() + added)
-  @next_booking_id += added.size
+  @plan_around(@bookings() + added, @next_booking_id + added.size)
   added.map(booking => booking.id)
 }
 
 // Frees what's left of a booking, except where another covers it, and replans. If it's over or
 // already lifted, nothing changes.
 pub fn Queue.lift(edit self, id: BookingId) fails UnknownBooking {
+  spec others = (old self).bookings().filter(booking => booking.id != id)
+
+  // A lift is never refused for demand.
+  claim succeeds == (0 <= id < @next_booking_id) and @next_booking_id == old @next_booking_id
+  claim if fails unknown { unknown.id == id }
+  claim if (old self).bookings().any(booking => booking.id == id) {
+    succeeds and @is_replanned(old self, others)
+  } else {
+    identical(self, old self)
+  }
+
+  claim never panics
+  claim terminates
+
   if not (0 <= id < @next_booking_id) { fail UnknownBooking { id } }
 
   bookings = @bookings()
   if bookings.all(booking => booking.id != id) { return }
-  @plan_around(bookings.filter(booking => booking.id != id)) catch _ {
+  kept = bookings.filter(booking => booking.id != id)
+  proof unfinished_work_fits(self, kept)
+  @plan_around(kept, @next_booking_id) catch _ {
     panic("work that fitted still fits with less downtime")
   }
 }
@@ -59,7 +113,10 @@ pub fn Queue.lift(edit self, id: BookingId) fails UnknownBooking {
 // Returns what's still to come of each booking that's neither over nor lifted, in order of id.
 pub fn Queue.bookings(self) -> List<Booking> {
   claim result == still_to_come(@booked, @now)
-  claim every booking in result { @plan.avoids(booking) }
+  claim every booking in result { booking.start >= @now and @plan.avoids(booking) }
+  claim are_numbered(result, @next_booking_id)
+  claim never panics
+  claim terminates
 
   @booked
     .filter(booking => booking.end > @now)
@@ -78,6 +135,16 @@ spec fn still_to_come(bookings: [Booking], now: Tick) -> [Booking] {
 }
 
 fn Queue.bookings_for(self, batch: [Downtime]) -> List<Booking> fails BookingRefusal {
+  claim if batch.first_where(downtime => downtime.is_empty_from(@now)) is some(first) {
+    fails :bad_end(bad) and bad == first
+  } else {
+    succeeds and result.size == batch.size and every at, booking in result {
+      booking.id == @next_booking_id + at
+        and booking.start == max(batch[at].start, @now)
+        and booking.end == batch[at].end
+    }
+  }
+
   _ = @next_booking_id.checked_add(batch.size) else out_of_ids()
   var added = List<Booking>()
   for at, downtime in batch {
@@ -90,12 +157,65 @@ fn Queue.bookings_for(self, batch: [Downtime]) -> List<Booking> fails BookingRef
 }
 
 // Puts just these bookings in force, and replans.
-fn Queue.plan_around(edit self, take bookings: List<Booking>) fails BookingRefusal {
+fn Queue.plan_around(edit self, take bookings: List<Booking>, next_booking_id: BookingId)
+    fails BookingRefusal {
+  proved require are_numbered(bookings, next_booking_id) and next_booking_id >= @next_booking_id
+  proved require every booking in bookings { booking.start >= @now }
+  claim if fails refusal {
+    identical(self, old self) and @is_right_not_to_book(old bookings, refusal)
+  } else {
+    @is_replanned(old self, old bookings) and @next_booking_id == next_booking_id
+  }
+
+  claim never panics
+  claim terminates
+
   (tasks, calendar) = (@unfinished(), Calendar(bookings))
-  for task in tasks {
+  for at, task in tasks {
+    invariant have_time(tasks[..at], bookings)
+
+    proof uptime_is_bounded(bookings, task.release, task.deadline)
+    prove 0 < task.work <= demand(tasks, task.release, task.deadline)
     if calendar.working_ticks(task.release, task.deadline) == 0 { fail :no_time_for(task.id) }
   }
 
-  @plan = Plan(tasks, @levels, calendar) catch overload { fail :overload(overload) }
+  proof jobs_fit_as_tasks_do(self, tasks, [], bookings)
+  proof nothing_has_passed(bookings, @now)
+  @plan = Plan(tasks, @levels, calendar) catch overload {
+    proof overload_is_worst(self, @unfinished(), [], bookings, overload)
+    fail :overload(overload)
+  }
+
   @booked = bookings
+  @next_booking_id = next_booking_id
+}
+
+spec fn Downtime.is_empty_from(self, now: Tick) -> Bool { @end <= @start or @end <= now }
+
+// Says that the ids rise, and are among the first `count`.
+spec fn are_numbered(bookings: [Booking], count: Int) -> Bool {
+  count >= 0 and every j, booking in bookings {
+    0 <= booking.id < count and every i in 0..j { bookings[i].id < booking.id }
+  }
+}
+
+// Says that just `bookings` are in force, and that the work from `before` is planned around them.
+spec fn Queue.is_replanned(self, before: Queue, bookings: [Booking]) -> Bool {
+  @bookings() == bookings
+    and @plan.tasks == before.unfinished()
+    and before.could_keep_to(@levels.top(), 1, [], bookings)
+    and before.is_planned_gently([], bookings, @plan)
+    and @now == before.now
+    and @accepted == before.accepted
+    and @released == before.released
+}
+
+// Says that the unfinished work can't fit around `bookings`, and that the refusal says why.
+spec fn Queue.is_right_not_to_book(self, bookings: [Booking], refusal: BookingRefusal) -> Bool {
+  stranded = @unfinished().first_where(task => uptime(bookings, task.release, task.deadline) == 0)
+  not @could_keep_to(@levels.top(), 1, [], bookings) and match refusal {
+    :overload(overload) => stranded is none and @is_worst(overload, [], bookings)
+    :no_time_for(id) => stranded?.id == id
+    :bad_end(_) => false
+  }
 }

@@ -103,3 +103,8 @@ proof fn time_passes_in_steps(bookings: [Booking], now: Tick, later: Tick) {
     time_passes_in_steps(bookings[..bookings.size - 1], now, later)
   }
 }
+
+proof fn nothing_has_passed(bookings: [Booking], now: Tick) {
+  require every booking in bookings { booking.start >= now }
+  claim still_to_come(bookings, now) == bookings
+}
