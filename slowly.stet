@@ -339,6 +339,7 @@ fn out_of_ids() -> never {
 
 fn Queue.unfinished(self) -> List<Task> {
   // Replanning neither loses nor repeats work.
+  claim result.sum(task => task.work) == @plan.tasks.sum(task => task.work)
   claim every id: JobId { work_of(result, id) == work_of(@plan.tasks, id) }
   claim every start: Tick {
     every end: Tick { demand(result, start, end) == @demand_with([], start, end) }
