@@ -171,16 +171,11 @@ fn Queue.plan_around(edit self, take bookings: List<Booking>, next_booking_id: B
   claim terminates
 
   (tasks, calendar) = (@unfinished(), Calendar(bookings))
-  for at, task in tasks {
-    invariant have_time(tasks[..at], bookings)
-
-    proof uptime_is_bounded(bookings, task.release, task.deadline)
+  for task in tasks {
     prove 0 < task.work <= demand(tasks, task.release, task.deadline)
     if calendar.working_ticks(task.release, task.deadline) == 0 { fail :no_time_for(task.id) }
   }
 
-  proof jobs_fit_as_tasks_do(self, tasks, [], bookings)
-  proof nothing_has_passed(bookings, @now)
   @plan = Plan(tasks, @levels, calendar) catch overload {
     proof overload_is_worst(self, @unfinished(), [], bookings, overload)
     fail :overload(overload)

@@ -101,15 +101,12 @@ pub fn Calendar.new(bookings: [Booking]) -> Calendar {
 
   var shifts = List<Shift>(), start: Tick = 0, delay: Tick = 0
   by_start = bookings.sorted_by(booking => booking.start)
-  for at, booking in by_start {
+  for booking in by_start {
     invariant carry_on(shifts)
       and every shift in shifts { shift.is_among(bookings) and shift.delay <= delay }
     invariant start - delay == worked_by(bookings, start) == reach(shifts, shifts.size)
-    invariant every earlier in by_start[..at] { earlier.end <= start }
-    invariant delay <= start and (delay > 0 or start == 0)
 
     if start < booking.start {
-      prove is_clear(by_start, start, booking.start)
       proof clear_time_works(bookings, start, booking.start)
       shifts.push(Shift { start, end: booking.start, delay })
     }
@@ -121,7 +118,6 @@ pub fn Calendar.new(bookings: [Booking]) -> Calendar {
     }
   }
 
-  prove is_clear(by_start, start, Int.max_value())
   proof clear_time_works(bookings, start, Int.max_value())
   shifts.push(Shift { start, end: Int.max_value(), delay })
   Calendar { shifts, bookings: proof_only(bookings) }
@@ -138,11 +134,8 @@ pub fn Calendar.working_time(self, tick: Tick) -> Tick {
   claim result == worked_by(@bookings, tick)
   claim never panics
 
-  at = @shifts.partition_point(shift => shift.end < tick)
-  next = @shifts[at]
-  proof uptime_is_bounded(@bookings, @shifts.get(at - 1)?.end else 0, tick)
+  next = @shifts[@shifts.partition_point(shift => shift.end < tick)]
   proof uptime_is_bounded(@bookings, next.start, tick)
-  proof uptime_is_bounded(@bookings, tick, next.end)
   max(tick, next.start) - next.delay
 }
 

@@ -229,6 +229,7 @@ pub fn Plan.run_until(edit self, tick: Tick) -> List<Run> {
       }
     }
 
+    // Runs are only joined where they touch, so none is joined across downtime.
     invariant every booking: Booking {
       if (old self).avoids(booking) {
         @avoids(booking) and every run in runs { run.avoids(booking) }

@@ -100,16 +100,11 @@ pub fn busiest_interval(
   proof no_tier_means_no_work(tasks, calendar.bookings, line, tiers)
   cells = (try tiers.first()).cells
   var size = 1
-  while size < cells.size and cells[size] == cells[0] + size {
-    invariant 1 <= size <= cells.size and every at in 0..size { cells[at] == cells[0] + at }
-
-    size += 1
-  }
+  while size < cells.size and cells[size] == cells[0] + size { size += 1 }
 
   (start, end) = (line.cuts[cells[0]], line.cuts[cells[0] + size])
   proof first_run_is_busiest(tasks, calendar.bookings, line, tiers, size)
   interval = interval_of(tasks, calendar, start, end)
-  proof fewer_ticks_are_faster(tiers, interval.work, end - start, interval.working_ticks)
   proof tiers_cover_demand(
     tasks, calendar.bookings, line, tiers, interval.work, interval.working_ticks,
   )
@@ -154,9 +149,6 @@ fn interval_of(tasks: [Task], calendar: Calendar, from: Tick, to: Tick) -> Inter
 
   prove every task in tasks {
     task.lies_in(start, end) == works_in(task, bookings, from, to)
-  } by {
-    uptime_is_bounded(bookings, start, task.release)
-    uptime_is_bounded(bookings, task.deadline, end)
   }
 
   Interval { start, end, working_ticks: calendar.working_ticks(start, end), work, jobs }

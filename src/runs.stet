@@ -44,7 +44,6 @@ pub fn join(edit runs: List<Run>, take more: List<Run>) {
 
   for at, run in take more {
     invariant every run in runs { is_made_from(run, all) }
-    invariant avoid_as_much(runs, all)
     invariant if runs.last() is some(joined) { joined.end == all[old runs.size + at - 1].end }
 
     // Joining changes no job's work.

@@ -29,7 +29,5 @@ proof fn booked_time_is_down(bookings: [Booking], booking: Booking, start: Int, 
 
 pub proof fn no_bookings_lose_no_time(bookings: [Booking]) {
   require bookings.is_empty()
-  claim every tick: Tick { worked_by(bookings, tick) == tick } by {
-    clear_time_works(bookings, 0, tick)
-  }
+  claim every tick: Tick { worked_by(bookings, tick) == tick }
 }

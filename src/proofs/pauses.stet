@@ -44,6 +44,7 @@ proof fn delay_keeps_window(turn: Turn, task: Task, shift: Shift, bookings: [Boo
 
   claim task.release <= blend.start + shift.delay and blend.end + shift.delay <= task.deadline
 
+  // The turn takes some time, so its blend overlaps the shift.
   prove blend.start < shift.working_end() and shift.working_start() < blend.end
   uptime_is_bounded(bookings, task.release, shift.end)
   uptime_is_bounded(bookings, shift.start, task.deadline)
@@ -65,6 +66,8 @@ proof fn runs_avoid_downtime(turn: Turn, runs: [Run]) {
   } by {
     prove every run in runs { run.avoids(booking) } by {
       (start, end) = (run.start.value(), run.end.value())
+
+      // The turn is over by the booking's start, or else waits for its end.
       if turn.blend.has_reached(turn.to, booking.start, 1) {
         moments_are_in_order(turn.blend, turn.to, end.top, end.bottom, booking.start, 1)
       } else {

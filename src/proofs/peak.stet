@@ -14,13 +14,6 @@ spec fn works_in(task: Task, bookings: [Booking], from: Int, to: Int) -> Bool {
 proof fn demand_is_working_demand(tasks: [Task], bookings: [Booking], start: Int, end: Int) {
   spec (from, to) = (worked_by(bookings, start), worked_by(bookings, end))
   claim demand(tasks, start, end) <= working_demand(tasks, bookings, from, to)
-
-  prove every task in tasks {
-    if task.lies_in(start, end) { works_in(task, bookings, from, to) }
-  } by {
-    uptime_is_bounded(bookings, start, task.release)
-    uptime_is_bounded(bookings, task.deadline, end)
-  }
 }
 
 proof fn demand_in_cells(tasks: [Task], bookings: [Booking], line: Timeline, first: Int, end: Int) {
@@ -77,11 +70,6 @@ proof fn first_run_is_busiest(
   demand_in_cells(tasks, bookings, line, cells[0], cells[0] + size)
   time_of_run(cells, size, line)
   prove not cells.has(cells[0] + size)
-}
-
-proof fn fewer_ticks_are_faster(tiers: [Tier], work: Int, ticks: Int, fewer: Int) {
-  require are_no_faster(tiers, work, ticks), fewer <= ticks
-  claim are_no_faster(tiers, work, fewer)
 }
 
 // If `a / b <= c / d <= e / f`, then `a / b <= e / f`.

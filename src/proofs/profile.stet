@@ -29,7 +29,6 @@ pub proof fn no_schedule_is_slower(
     schedule, bookings, denominator, interval.start, interval.end, interval.end, limit, per,
   )
   prove interval.work * denominator <= work_between(schedule, start, end)
-  prove interval.work * per * denominator <= limit * interval.working_ticks * denominator
 }
 
 // Each task gets its work inside its window.
@@ -136,6 +135,7 @@ proof fn downtime_limits_work(
 
   last = middle - 1
   if start == middle {
+    // No downtime is left to count, so only the speed limits the work.
     speed_limits_work(schedule, from, to, limit, per)
   } else if is_down(bookings, last) {
     gap_parts_the_work(schedule, from, last * denominator, middle * denominator, to)

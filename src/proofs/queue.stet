@@ -82,16 +82,7 @@ proof fn blame_follows_tasks(
   claim queue.is_to_blame(jobs, id, start, end) == has_inside(tasks, id, start, end)
 
   kept = queue.unfinished()
-  added = tasks[kept.size..]
-  prove every at, task in added { is_task_for(task, jobs[at], queue.next_id + at, queue.now) }
   prove has_inside(kept, id, start, end) == queue.is_to_blame([], id, start, end)
-  prove has_inside(tasks, id, start, end)
-    == (has_inside(kept, id, start, end) or has_inside(added, id, start, end))
-  if added.get(id - queue.next_id) is some(task) {
-    prove has_inside(added, id, start, end) == task.lies_in(start, end)
-  } else {
-    prove not has_inside(added, id, start, end)
-  }
 }
 
 proof fn time_passes_in_steps(bookings: [Booking], now: Tick, later: Tick) {
@@ -102,9 +93,4 @@ proof fn time_passes_in_steps(bookings: [Booking], now: Tick, later: Tick) {
   if bookings.size > 0 {
     time_passes_in_steps(bookings[..bookings.size - 1], now, later)
   }
-}
-
-proof fn nothing_has_passed(bookings: [Booking], now: Tick) {
-  require every booking in bookings { booking.start >= now }
-  claim still_to_come(bookings, now) == bookings
 }

@@ -19,7 +19,6 @@ pub proof fn plan_shows_room(
   turns = plan.turns.items()
   demand_is_planned_inside(plan, plan.tasks.size, now, start, end)
   uptime_limits_work(turns, bookings, speed, start, end)
-  prove work_of_first(turns, plan.tasks.size, start, end) == work_between(turns, start, end)
 }
 
 // The units of its blend that are done by `tick`, if the blend is under way then.
@@ -44,24 +43,7 @@ proof fn demand_is_planned_inside(plan: Plan, count: Int, now: Tick, start: Tick
   spec turns = plan.turns.items()
   claim demand_from(now, plan.tasks[..count], start, end) <= work_of_first(turns, count, start, end)
 
-  if count > 0 {
-    last = count - 1
-    task = plan.tasks[last]
-    demand_is_planned_inside(plan, last, now, start, end)
-    if start <= max(task.release, now) and task.deadline <= end {
-      prove every turn in turns {
-        if turn.task == last {
-          turn.done_by(start) == 0 and turn.done_by(end) == turn.to - turn.from
-        }
-      }
-
-      prove work_of_first(turns, count, start, end)
-        == work_of_first(turns, last, start, end) + planned(turns, last)
-    } else {
-      prove every turn in turns { turn.done_by(start) <= turn.done_by(end) }
-      prove work_of_first(turns, count, start, end) >= work_of_first(turns, last, start, end)
-    }
-  }
+  if count > 0 { demand_is_planned_inside(plan, count - 1, now, start, end) }
 }
 
 proof fn uptime_limits_work(
@@ -82,14 +64,8 @@ proof fn uptime_limits_work(
   if start < end {
     tick = end - 1
     uptime_limits_work(turns, bookings, speed, start, tick)
-    prove work_between(turns, start, end)
-      == work_between(turns, start, tick) + work_between(turns, tick, tick + 1)
     if bookings.first_where(booking => booking.start <= tick < booking.end) is some(booking) {
-      prove every turn in turns { turn.done_by(tick) == turn.done_by(tick + 1) } by {
-        prove turn.avoids(booking)
-      }
-
-      prove work_between(turns, tick, tick + 1) == 0
+      prove every turn in turns { turn.done_by(tick) == turn.done_by(tick + 1) }
     } else {
       speed_limits_tick(turns, speed, tick)
     }
@@ -105,7 +81,6 @@ proof fn speed_limits_tick(turns: [Turn], speed: Speed, tick: Int) {
     earlier = turns[..turns.size - 1]
     if last.done_by(tick) < last.done_by(tick + 1) {
       earlier_turns_share_tick(earlier, last, tick)
-      prove last.progress(tick + 1) - last.progress(tick) <= last.blend.fast
     } else {
       speed_limits_tick(earlier, speed, tick)
     }
@@ -121,15 +96,9 @@ proof fn earlier_turns_share_tick(turns: [Turn], next: Turn, tick: Int) {
   if turns.last() is some(last) {
     earlier = turns[..turns.size - 1]
     if last.done_by(tick) < last.done_by(tick + 1) {
-      one_blend_per_tick(last, next, tick)
       earlier_turns_share_tick(earlier, last, tick)
     } else {
       earlier_turns_share_tick(earlier, next, tick)
     }
   }
-}
-
-proof fn one_blend_per_tick(turn: Turn, next: Turn, tick: Int) {
-  require turn.precedes(next), turn.progress(tick) < turn.to, next.progress(tick + 1) > next.from
-  claim turn.blend == next.blend
 }
