@@ -3,7 +3,8 @@
 A deadline queue for Stet that also chooses the worker's speed. Running a processor, pump or uplink
 twice as fast often costs far more than twice as much, so the queue finishes every job on time at
 the gentlest pace. It finds the interval with the greatest demand per tick, fixes its speed, plans
-the rest around it, and blends between the speeds that you permit. It replans when a job arrives.
+the rest around it, and blends between the speeds that you permit. It replans when a job arrives,
+and when you book or lift downtime for the worker.
 
 Add it with `stet add DIR local/slowly`, where DIR is this folder.
 
@@ -55,6 +56,10 @@ demo/main.stet follows a pump through a day. Build it with `stet build demo/main
 | `upcoming()` | Shows all the planned runs, without releasing them. |
 | `profile()` | Gives the ideal `paces` before rounding to levels, their `peak()`, and the `busiest` interval. |
 | `remaining(id)` | Gives the work that a job has left, which is 0 once it's done. |
+| `book(downtime)` | Books a `Downtime { start, end }`, replans and returns its id, or fails with a `BookingRefusal`. |
+| `book_all(batch)` | Books all of the downtime or none, and replans once. An empty batch changes nothing. |
+| `lift(id)` | Frees what's left of a booking, and replans. If it's over or already lifted, nothing changes. An id that was never given fails with `UnknownBooking`. |
+| `bookings()` | Lists what's still to come of each `Booking` (`id`, `start`, `end`), in order of id. |
 
 You choose the units. Work, ticks and levels are whole numbers, so for a level of 1.5, count work in
 halves. Ideal speeds, and a run's `start`, `end`, `ticks()` and `work()`, are exact `Fraction`s, with
@@ -62,38 +67,64 @@ halves. Ideal speeds, and a run's `start`, `end`, `ticks()` and `work()`, are ex
 only as far as the worker is ready to commit, since what it has released isn't replanned.
 
 A `Refusal` is one of:
-- `:overload`, with the `top_speed` and the `interval` responsible (`start`, `end`, `work`, `jobs`).
-- `:no_work` or `:no_time`, with a job that has no work, or whose window is empty or has passed.
+- `:overload`, with the `top_speed` and the `interval` responsible (`start`, `end`,
+  `working_ticks`, `work`, `jobs`).
+- `:no_work` or `:no_time`, with a job that has no work, or no working tick left in its window.
 - `:too_much_work`, if all the unfinished work together wouldn't fit in an Int.
 
-Every submission replans all unfinished jobs, so use `submit_all` for a batch. In bench/main.stet,
-100,000 jobs are planned in about 0.2 s, and an arrival takes about 30 µs with up to 200 jobs
-waiting. Queueing 10,000 jobs one at a time takes nearly a minute.
+Every change replans all unfinished jobs, so use `submit_all` or `book_all` for a batch. In
+bench/main.stet, 100,000 jobs are planned in about 0.2 s, with or without 10,000 bookings, and an
+arrival takes about 30 µs with up to 200 jobs waiting. Queueing 10,000 jobs one at a time takes
+nearly a minute. A booking's length doesn't affect the cost.
+
+## Downtime
+
+Book the time when the worker can't work, and the queue plans around it. With the levels above:
+
+    _ = queue.submit(Job { work: 12, release: 0, deadline: 10 })  // The peak is 6/5.
+    service = queue.book(Downtime { start: 2, end: 6 })  // It's 2, from 0 to 2 and from 6 to 10.
+    queue.lift(service)                                  // It's 6/5 again.
+
+Bookings may touch or overlap, and a start in the past counts as now. A *working tick* is one that no
+booking covers, and an interval's demand per tick is its work divided by its `working_ticks`.
+Downtime only pauses the worker, so a run or a pace that it interrupts is given as two.
+
+A `BookingRefusal` is the first of these that applies:
+- `:bad_end`, with the first `Downtime` whose end isn't after both its start and now.
+- `:no_time_for`, with the lowest id of an unfinished job that would have no working tick.
+- `:overload`, as for a job.
 
 ## What's proved
 
-For any jobs, and however often the queue replans:
+For any jobs and bookings, and however often the queue replans:
 - **Work.** The runs that were released for a job, at speed times duration, and what `remaining`
   says is left, add up to exactly its work. None is left when the clock reaches its deadline.
 - **Windows.** Every run lies in the window that its job was submitted with.
 - **One worker.** The released runs go forward in time and never overlap, each at one of the queue's
   levels above 0. Those from `advance_to` lie between the old tick and the new one. The runs that
   `upcoming` shows keep these rules too, and do all the work that's left.
+- **Downtime.** No run from `advance_to` or `upcoming` overlaps a booking that was listed at the time
+  of the call. An accepted booking is listed until it's over or lifted, and loses only the time that
+  has passed.
 - **Levels** are 0 and the speeds that you gave, once each and in rising order. They're refused only
   if a speed is negative or none is above 0, and the reason is true.
-- **Ids** count up from 0, and no two jobs get the same one.
-- **Accepting.** One or more jobs are accepted if, and only if, each has work and time, the
-  unfinished work fits in an Int, and no interval needs more than the top speed. An empty batch is
-  always accepted, and changes nothing.
+- **Ids** count up from 0, and no two jobs, or two bookings, get the same one.
+- **Accepting.** One or more jobs are accepted if, and only if, each has work and a working tick,
+  the unfinished work fits in an Int, and no interval needs more than the top speed. Bookings are
+  accepted if, and only if, each ends after its start and now, and no interval would then need more
+  than the top speed. An empty batch is always accepted, and changes nothing.
+- **Lifting** fails only for an id that was never given. It removes just that booking, and changes
+  nothing if the booking isn't listed.
 - **Refusing.** A refusal changes nothing, and its reason is true. An overload names an interval
   with the greatest demand per tick, and lists just the jobs that lie in it. No schedule at all
-  could have done them under the top speed.
+  could have done them under the top speed in the working ticks. A `BookingRefusal` is chosen in the
+  order above.
 - **The lowest peak.** A profile's peak is the demand per tick of its busiest interval, so no
   schedule at all can stay below it. No interval demands more, and no pace is faster. From one
-  accepted job to the next, no run is above the lowest level that covered the peak then.
-- **No crash or hang.** `submit`, `submit_all`, `advance_to`, `upcoming`, `profile` and `remaining`
-  end without a panic, unless the clock is given a tick that's negative or in the past, or the
-  queue uses up its 2^63 ids.
+  replanning to the next, no run is above the lowest level that covered the peak then.
+- **No crash or hang.** `submit`, `submit_all`, `advance_to`, `upcoming`, `profile`, `remaining`,
+  `book`, `book_all`, `lift` and `bookings` end without a panic, unless the clock is given a tick
+  that's negative or in the past, or the queue uses up its 2^63 ids.
 - **Fractions.** `add`, `sub`, `mul` and `compare`, and a run's `ticks()` and `work()`, are exact.
 
 The proofs assume that memory doesn't run out, and that std and `big` do what they say. They set no
@@ -105,19 +136,21 @@ leaves no remainder. A caller's `must not panic` doesn't accept the queue's call
 `must only panic explicitly`.
 
 **Only tested:**
-- A profile's `paces` are those that trying every interval gives. Of these, the proofs only say that
-  none is above the peak.
+- A profile's `paces` are those that trying every interval gives, and leave out downtime. Of these,
+  the proofs only say that none is above the peak.
+- A named interval starts at its jobs' earliest release, or now, and ends at their latest deadline.
 - A plan, fresh or partly done, uses the least energy that the levels allow for the work that's
   left, taking power as the cube of speed. So it's only tested that the runs follow the paces: the
   proofs would let every job run at the level that covers the peak.
-- Between arrivals, the peak stays within the bound that NOTES.md gives.
-- The most urgent job runs first, the faster of two levels comes first, and ties between jobs or
-  intervals go as NOTES.md says.
+- Between replannings, the peak stays within the bound that NOTES.md gives.
+- The most urgent job runs first, the faster of two levels comes first and doesn't start afresh after
+  downtime, and ties between jobs or intervals go as NOTES.md says.
 - Advancing in steps does what `upcoming` showed.
 - A `Fraction` is in lowest terms, its `to_float` and its text are right, as is a refusal's text.
 
 The paces and the energy are compared with slow models, on small jobs and on numbers of up to 56
-bits. A caller's ledger follows whole sessions, and test/large_batches.stet runs 100,000 jobs.
+bits. A caller's ledger follows whole sessions, and test/large_batches.stet runs 100,000 jobs,
+with and without 10,000 bookings.
 
 A project that imports the package repeats many of its proofs. After changing one, run
 slow/importer.sh, which the tests leave out, to see that they still pass there.
