@@ -1,18 +1,24 @@
 # Notes
 
 ## Open questions about the spec
-None.
+- What should correcting a job to less than the work in its released runs do? The ticket doesn't
+  say. Rules 1 and 7 can't hold for such an amount, so it's refused, and the refusal gives the
+  released work. Correcting the job to just that much finishes it.
 
 ## Rules that must always hold
 1. A job that was accepted gets exactly its work, between its release and its deadline, however
-   often the plan changes, and however I book and lift downtime.
+   often the plan changes, and however I book and lift downtime. Its work is the amount that I
+   submitted, or that of its last accepted correction.
 2. The worker does one job at a time, and only at a speed that I permitted.
 3. Before rounding to levels, no schedule for the known jobs in the working ticks has a lower peak
    speed. A working tick is one that no booking covers.
-4. Jobs and bookings are refused for demand only if no schedule could fit the jobs under the top
-   speed, and I'm told the interval that's responsible.
+4. Jobs, bookings and corrections are refused for demand only if no schedule could fit the jobs
+   under the top speed, and I'm told the interval that's responsible.
 5. A refusal changes nothing.
 6. No run overlaps downtime that's in force. A run may touch either end of it.
+7. After an accepted correction, the job's remaining work is the new amount less the work in its
+   released runs.
+8. A correction changes no other job's remaining work or window, and no booking.
 
 ## Other rules
 ### Numbers and ids
@@ -29,6 +35,16 @@ None.
 - The bookings that are listed are those that are neither over nor lifted, in order of id, each with
   the part that's still to come.
 
+### Corrections
+- A correction gives an unfinished job's new total, which includes its released runs. It replans the
+  unfinished work. The job keeps its id, its window and its place in a tie, and no id is used.
+- Giving the amount that the job already has succeeds, and doesn't even change the plan.
+- Giving just the work in the job's released runs finishes it, so it can't be corrected again.
+- A correction is refused for the first of these that applies: an id that was never given; a
+  finished job; an amount of 0 or less; an amount below the work in the job's released runs; more
+  unfinished work in all than fits in an Int; an overload.
+- A correction's overload counts the work that the job would have left, and lists it by its own id.
+
 ### Runs
 - The job with the earliest deadline runs first, and on a tie, the one that was submitted first.
   Deadlines with only downtime between them aren't a tie.
@@ -36,8 +52,8 @@ None.
   start afresh after downtime. Below the lowest level, the worker runs at that level and then stops.
 - Downtime only pauses the worker. A run that it interrupts is given as two.
 - The worker may always stop, and changing job or level takes no time.
-- No speed is kept in reserve. The queue plans only for what it knows, so it may refuse a job or a
-  booking that would have fitted if it had hurried earlier.
+- No speed is kept in reserve. The queue plans only for what it knows, so it may refuse a job, a
+  booking or a correction that would have fitted if it had hurried earlier.
 
 ### Profiles and refusals
 - An interval's demand per tick is its work divided by its working ticks. Paces leave out downtime.
@@ -59,3 +75,4 @@ None.
 ### Cost
 - Each change may replan everything. A booking's length doesn't affect the cost, and a batch of
   10,000 bookings among 100,000 jobs takes seconds at most.
+- A correction costs no more than submitting one job.
