@@ -81,6 +81,7 @@ pub type Queue {
   claim every task in @plan.tasks { 0 <= task.id < @next_id }
   // However often the plan changes, a job keeps the window that it was submitted with.
   claim every task in @plan.tasks { keeps_window(task, @accepted[task.id], @now) }
+  claim every task in @plan.tasks { task.work <= task.amount == @accepted[task.id].work }
   // What the worker was told to do for a job, and what's left of it, make up exactly its work.
   claim every id, job in @accepted {
     work_done(@released, id).equals(whole(job.work - work_of(@plan.tasks, id)))
@@ -210,7 +211,7 @@ pub fn Queue.submit_all(edit self, jobs: [Job]) -> List<JobId> fails Refusal {
     total = total.checked_add(job.work) else fail :too_much_work
 
     id = @next_id + at
-    tasks.push(Task { id, work: job.work, release, deadline: job.deadline })
+    tasks.push(Task { id, amount: job.work, work: job.work, release, deadline: job.deadline })
     ids.push(id)
   }
 
@@ -349,8 +350,7 @@ fn Queue.unfinished(self) -> List<Task> {
 
   // All that a job's window loses is the time that has passed.
   claim every task in result {
-    task.work > 0
-      and is_task_for(task, Job { ..@accepted[task.id], work: task.work }, task.id, @now)
+    0 < task.work <= task.amount and is_part_of(task, @accepted[task.id], @now)
   }
 
   @plan.tasks
@@ -445,8 +445,11 @@ spec fn keeps_window(task: Task, job: Job, now: Tick) -> Bool {
 }
 
 spec fn is_task_for(task: Task, job: Job, id: Int, now: Tick) -> Bool {
-  task.id == id
-    and task.work == job.work
+  task.id == id and task.work == job.work and is_part_of(task, job, now)
+}
+
+spec fn is_part_of(task: Task, job: Job, now: Tick) -> Bool {
+  task.amount == job.work
     and task.release == max(job.release, now)
     and task.deadline == job.deadline
 }

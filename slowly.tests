@@ -214,8 +214,8 @@ fn Ledger.check_overload(self, overload: Overload, tasks: [Task], bookings: [Boo
 
 fn Ledger.submit(edit self, sketch: Sketch) {
   release = @queue.now + sketch.start
-  task = Task { id: @jobs.size, work: sketch.work, release, deadline: release + sketch.length }
-  job = Job { work: task.work, release, deadline: task.deadline }
+  job = Job { work: sketch.work, release, deadline: release + sketch.length }
+  task = Task { id: @jobs.size, amount: job.work, work: job.work, release, deadline: job.deadline }
   before = copy @queue
   id = @queue.submit(job) catch refusal {
     if refusal is :overload(overload) {

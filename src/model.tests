@@ -19,7 +19,7 @@ pub fn tasks_of(sketches: [Sketch]) -> List<Task> {
   var tasks = List<Task>()
   for id, sketch in sketches {
     deadline = sketch.start + sketch.length
-    tasks.push(Task { id, work: sketch.work, release: sketch.start, deadline })
+    tasks.push(Task { id, amount: sketch.work, work: sketch.work, release: sketch.start, deadline })
   }
 
   tasks
@@ -212,7 +212,7 @@ pub fn any_magnitude(edit rng: random.Rng, most_bits: Int = 56) -> Int {
 pub fn mixed_tasks(edit rng: random.Rng) -> List<Task> {
   List.filled_by(1 + rng.below(24), id => {
     (work, release) = (any_magnitude(edit rng), any_magnitude(edit rng) - 1)
-    Task { id, work, release, deadline: release + any_magnitude(edit rng) }
+    Task { id, amount: work, work, release, deadline: release + any_magnitude(edit rng) }
   })
 }
 
@@ -221,9 +221,11 @@ pub fn nearly_tied_tasks(edit rng: random.Rng) -> List<Task> {
   (work_scale, time_scale) = (any_magnitude(edit rng, 54), 1 + any_magnitude(edit rng))
   List.filled_by(1 + rng.below(24), id => {
     (start, length) = (rng.below(16), 1 + rng.below(4))
+    work = (1 + rng.below(4)) * work_scale + rng.below(2)
     Task {
       id,
-      work: (1 + rng.below(4)) * work_scale + rng.below(2),
+      amount: work,
+      work,
       release: start * time_scale + rng.below(2),
       deadline: (start + length) * time_scale + rng.below(2),
     }

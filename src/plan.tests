@@ -6,8 +6,8 @@ type Level = Int where 1 <= it <= 60
 
 test "a job isn't cut where nothing changes for it" {
   tasks: List<Task> = [
-    Task { id: 7, work: 4, release: 0, deadline: 4 },
-    Task { id: 8, work: 4, release: 1, deadline: 4 },
+    Task { id: 7, amount: 4, work: 4, release: 0, deadline: 4 },
+    Task { id: 8, amount: 4, work: 4, release: 1, deadline: 4 },
   ]
 
   var plan = Plan(tasks, Levels([2]), Calendar([]))
@@ -71,8 +71,8 @@ test "the least energy is used, however large the numbers" {
 
 test "the earlier of two deadlines in the same downtime runs first" {
   tasks: List<Task> = [
-    Task { id: 0, work: 1, release: 0, deadline: 5 },
-    Task { id: 1, work: 1, release: 0, deadline: each(2, 3) },
+    Task { id: 0, amount: 1, work: 1, release: 0, deadline: 5 },
+    Task { id: 1, amount: 1, work: 1, release: 0, deadline: each(2, 3) },
   ]
 
   var plan = Plan(tasks, Levels([1]), Calendar(booked([(2, 5)])))
@@ -80,7 +80,7 @@ test "the earlier of two deadlines in the same downtime runs first" {
 }
 
 test "a worker that has finished early doesn't start again after downtime" {
-  tasks: List<Task> = [Task { id: 0, work: 3, release: 0, deadline: 10 }]
+  tasks: List<Task> = [Task { id: 0, amount: 3, work: 3, release: 0, deadline: 10 }]
   var plan = Plan(tasks, Levels([2]), Calendar(booked([(1, 3), (5, 6)])))
   expect plan.run_until(10) == [
     Run { job: 0, speed: 2, start: Fraction(0), end: Fraction(1) },

@@ -7,9 +7,9 @@ expect profile_of([], Calendar([])).peak() == Fraction(0)
 test "of equally busy intervals, the earliest is named, at its full length" {
   profile = profile_of(
     [
-      Task { id: 0, work: 3, release: 8, deadline: 10 },
-      Task { id: 1, work: 3, release: 2, deadline: 4 },
-      Task { id: 2, work: 3, release: 0, deadline: 2 },
+      Task { id: 0, amount: 3, work: 3, release: 8, deadline: 10 },
+      Task { id: 1, amount: 3, work: 3, release: 2, deadline: 4 },
+      Task { id: 2, amount: 3, work: 3, release: 0, deadline: 2 },
     ],
     Calendar([]),
   )
@@ -63,8 +63,8 @@ test "no interval demands more than the peak" (sketches: List<Sketch>) {
 
 test "equally busy stretches with only downtime between them make one interval" {
   tasks = [
-    Task { id: 0, work: 4, release: 1, deadline: 4 },
-    Task { id: 1, work: 2, release: 7, deadline: 9 },
+    Task { id: 0, amount: 4, work: 4, release: 1, deadline: 4 },
+    Task { id: 1, amount: 2, work: 2, release: 7, deadline: 9 },
   ]
 
   profile = profile_of(tasks, Calendar(booked([(0, 2), (4, 7), (8, 12)])))

@@ -8,8 +8,9 @@ pub type Tick = Int where it >= 0
 pub type Work = Int where it >= 0
 pub type JobId = Int
 
-// What's left of a job that was accepted.
-pub data Task { id: JobId, work: Work, release: Tick, deadline: Tick } where release < deadline
+// What's left of a job that was accepted. `work` is the part of its `amount` that's still to do.
+pub data Task { id: JobId, amount: Work, work: Work, release: Tick, deadline: Tick }
+  where release < deadline
 
 pub spec fn Task.lies_in(self, start: Int, end: Int) -> Bool {
   start <= @release and @deadline <= end
