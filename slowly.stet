@@ -9,7 +9,7 @@
 
 pub module
 
-part src/booking, src/proofs/queue
+part src/booking, src/correction, src/proofs/queue
 
 import ./src/calendar as work_calendar {
   Calendar, fit_under, have_time, is_down, uptime, uptime_is_bounded,
