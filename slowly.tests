@@ -186,7 +186,14 @@ type Pause = Int where 0 <= it <= 5
 type Offset = Int where -2 <= it <= 16
 type Length = Int where 0 <= it <= 5
 type Age = Int where 0 <= it <= 4
-type Step = submit(Sketch) | wait(Pause) | book(List<(Offset, Length)>) | lift(Age)
+type Change = Int where -12 <= it <= 24
+
+type Step =
+  | submit(Sketch)
+  | wait(Pause)
+  | book(List<(Offset, Length)>)
+  | lift(Age)
+  | correct(Age, Change)
 
 // What a caller can know from the queue's answers alone: each job, with the work that it has left,
 // and what's left of each booking.
@@ -294,6 +301,47 @@ fn Ledger.set_bookings(edit self, take bookings: List<Booking>, before: Queue) {
   }
 }
 
+// An age of 1 is the latest job, and the change is to its amount.
+fn Ledger.correct(edit self, age: Age, change: Change) {
+  before = copy @queue
+  id = @jobs.size - age
+  if not (0 <= id < @jobs.size) {
+    expect @queue.correct(id, change) fails :unknown_job(_)
+    @check_unchanged(before)
+    return
+  }
+
+  job = @jobs[id]
+  (amount, left) = (job.amount + change, job.work + change)
+  reason: CorrectionRefusal? = if job.work == 0 {
+    :finished(id)
+  } else if amount <= 0 {
+    :no_work(amount)
+  } else if left < 0 {
+    :already_released(job.amount - job.work)
+  } else {
+    none
+  }
+
+  @queue.correct(id, amount) catch refusal {
+    if reason is none and refusal is :overload(overload) {
+      wanted = @known().map(task => if task.id == id { Task { ..task, work: left } } else { task })
+      @check_overload(overload, wanted, @bookings)
+      expect change > 0 and overload.interval.jobs.has(id)
+    } else {
+      expect refusal == reason
+    }
+
+    @check_unchanged(before)
+    return
+  }
+
+  expect reason is none
+  @jobs[id] = Task { ..job, amount, work: left }
+  expect @jobs.all(task => @queue.remaining(task.id) == task.work)
+  if change == 0 { @check_unchanged(before) } else { @peak_at_replanning = @queue.profile().peak() }
+}
+
 fn Ledger.wait(edit self, ticks: Int) {
   until = @queue.now + ticks
   var reached = Fraction(@queue.now), done = Map<JobId, Fraction>()
@@ -362,7 +410,7 @@ fn Ledger.check_gentleness(self) {
   }
 }
 
-test "the rules hold through any arrivals, bookings and pauses" (steps: List<Step>) {
+test "the rules hold through any arrivals, bookings, corrections and pauses" (steps: List<Step>) {
   var ledger = Ledger { queue: Queue(Levels([2, 3, 7, 12])) }
   for step in steps {
     match step {
@@ -370,6 +418,7 @@ test "the rules hold through any arrivals, bookings and pauses" (steps: List<Ste
       :wait(ticks) => ledger.wait(ticks)
       :book(spans) => ledger.book(spans)
       :lift(age) => ledger.lift(age)
+      :correct(age, change) => ledger.correct(age, change)
     }
 
     expect ledger.queue.bookings() == ledger.bookings
@@ -421,6 +470,29 @@ test "the rules hold through a long run that books and lifts downtime" {
 
   ledger.wait(model.horizon)
   expect ledger.jobs.size > 100 and ledger.booking_count > 25
+}
+
+test "the rules hold through a long run that corrects jobs around downtime" {
+  var ledger = Ledger { queue: Queue(Levels([1, 3, 6])) }, rng = random.new(each(0..4))
+  for _ in 0..600 {
+    match rng.below(10) {
+      0 | 1 => ledger.submit(Sketch {
+        start: rng.below(3),
+        length: 1 + rng.below(12),
+        work: 1 + rng.below(20),
+      })
+      2 => ledger.book([(Offset(rng.below(12)), Length(1 + rng.below(2)))])
+      3 | 4 => ledger.wait(1 + rng.below(2))
+      else => ledger.correct(rng.below(5), rng.below(25) - 12)
+    }
+
+    expect ledger.queue.bookings() == ledger.bookings
+    ledger.check_peak()
+    ledger.check_gentleness()
+  }
+
+  ledger.wait(model.horizon)
+  expect ledger.jobs.size > 50
 }
 
 test "advancing in steps does just what was announced" (
