@@ -34,6 +34,19 @@ fn time_bookings(edit rng: random.Rng) {
   _ = queue.book_all(batch)
   planning = Clock.monotonic() - started
   Console.print("{booking_count} bookings among {batch_size} jobs: planned in {planning.ms()} ms")
+  time_one_change(edit queue)
+}
+
+// A correction should cost no more than submitting one job.
+fn time_one_change(edit queue: Queue) {
+  started = Clock.monotonic()
+  id = queue.submit(Job { work: 1000, release: 0, deadline: 100_000_000 })
+  submitted = Clock.monotonic()
+  queue.correct(id, 2000)
+  (submitting, correcting) = (submitted - started, Clock.monotonic() - submitted)
+  Console.print(
+    "one more job: submitted in {submitting.ms()} ms, corrected in {correcting.ms()} ms"
+  )
 }
 
 fn time_stream(edit rng: random.Rng) {

@@ -106,9 +106,35 @@ fn check_downtime() {
   check_runs(edit queue, jobs, downtime[1..])
 }
 
+// The windows form one chain, with a tick of downtime in every ten, and the jobs fill it at exactly
+// the top speed. So one job can only grow by as much as another has shrunk.
+fn check_corrections() {
+  var queue = Queue(Levels([1, 7]))
+  var jobs = List.filled_by(batch_size, at => {
+    Job { work: 63, release: 10 * at, deadline: 10 * min(at + 3, batch_size) }
+  })
+
+  downtime = List.filled_by(batch_size, at => Downtime { start: 10 * at + 4, end: 10 * at + 5 })
+  _ = queue.submit_all(jobs)
+  _ = queue.book_all(downtime)
+  for (id, amount) in [(batch_size - 1, 3), (0, 123)] {
+    queue.correct(id, amount)
+    jobs[id].work = amount
+  }
+
+  queue.correct(batch_size / 2, 64) catch :overload(overload) {
+    check(overload.interval.jobs.size == batch_size, "the wrong jobs are blamed")
+    check_runs(edit queue, jobs, downtime)
+    return
+  }
+
+  fail Mistake { what: "a full queue's job grew by one more unit" }
+}
+
 fn main() {
   check_scattered()
   check_nested()
   check_full()
   check_downtime()
+  check_corrections()
 }
