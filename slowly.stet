@@ -69,7 +69,7 @@ pub type Queue {
   next_booking_id: BookingId,
   booked: List<Booking>,  // The bookings that were in force at the last replanning.
   plan: Plan,
-  accepted: ProofOnly<List<Job>>,  // Every job as it was submitted, at the position of its id.
+  accepted: ProofOnly<List<Job>>,  // Every job, with its latest amount, at the position of its id.
   released: ProofOnly<List<Run>>,  // Every run that `advance_to` has returned.
 }
   // No job is ever late.
@@ -91,10 +91,11 @@ pub type Queue {
   // Nothing is planned during downtime.
   claim every booking in @booked { @plan.avoids(booking) }
   claim are_numbered(@booked, @next_booking_id)
+  // Only a correction changes a job that was accepted.
+  claim every method except [correct] { (old @accepted).is_prefix_of(@accepted) }
   // The past stays as it was.
   claim every method {
-    (old @accepted).is_prefix_of(@accepted)
-      and (old @released).is_prefix_of(@released)
+    (old @released).is_prefix_of(@released)
       and @now >= old @now
       and @next_booking_id >= old @next_booking_id
       and @levels == old @levels
@@ -396,15 +397,23 @@ spec fn Queue.is_right_to_refuse(self, jobs: [Job], refusal: Refusal) -> Bool {
 
 // Says that an overload is true, and that no other interval has more demand per working tick.
 spec fn Queue.is_worst(self, overload: Overload, jobs: [Job], bookings: [Booking]) -> Bool {
+  @has_worst_demand(overload, jobs, bookings) and @lists_just(overload.interval, jobs)
+}
+
+spec fn Queue.has_worst_demand(self, overload: Overload, jobs: [Job], bookings: [Booking]) -> Bool {
   Overload { interval, top_speed } = overload
   top_speed == @levels.top()
     and interval.work == @demand_with(jobs, interval.start, interval.end)
     and interval.working_ticks == uptime(bookings, interval.start, interval.end)
     and interval.work > top_speed * interval.working_ticks
     and @could_keep_to(interval.work, interval.working_ticks, jobs, bookings)
-    and every id: JobId {
-      interval.jobs.has(id) == @is_to_blame(jobs, id, interval.start, interval.end)
-    }
+}
+
+// Says that an interval lists just the jobs, old or new, that lie in it.
+spec fn Queue.lists_just(self, interval: Interval, jobs: [Job]) -> Bool {
+  every id: JobId {
+    interval.jobs.has(id) == @is_to_blame(jobs, id, interval.start, interval.end)
+  }
 }
 
 spec fn Queue.total_with(self, jobs: [Job]) -> Int {

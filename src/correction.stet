@@ -26,10 +26,48 @@ CorrectionRefusal is Shown {
 // Sets an unfinished job's total work, which includes its released runs, and replans all that's
 // unfinished. A refusal changes nothing, and nor does the amount that the job already has.
 pub fn Queue.correct(edit self, id: JobId, amount: Int) fails CorrectionRefusal {
+  spec change = (old self).change_to(id, amount)
+
+  claim succeeds == (old self).can_correct(id, amount)
+  claim if fails refusal {
+    identical(self, old self) and @is_right_not_to_correct(id, amount, refusal)
+  }
+
+  // Taking work off is never refused for demand.
+  claim if fails :overload(_) | :too_much_work { amount > @accepted[id].work }
+
+  // What the job has left is the new amount, less the work in its released runs.
+  claim if succeeds {
+    @remaining(id) is some(left) and work_done(@released, id).equals(whole(amount - left))
+  }
+
+  // The job's amount is all that changes, apart from the plan.
+  claim @accepted.size == old @accepted.size and every other, job in old @accepted {
+    @accepted[other] == if succeeds and other == id { Job { ..job, work: amount } } else { job }
+  }
+
+  claim every other: JobId {
+    other == id or @remaining(other) == (old self).remaining(other)
+  }
+
+  claim @bookings() == (old self).bookings() and @next_booking_id == old @next_booking_id
+  claim @now == old @now and @released == old @released
+
+  claim if (old @accepted).get(id)?.work == amount {
+    identical(self, old self)
+  } else {
+    fails or (old self).is_planned_gently(change, @bookings(), @plan)
+  }
+
+  claim never panics
+  claim terminates
+
   left = @remaining(id) else fail :unknown_job(id)
   if left == 0 { fail :finished(id) }
   if amount <= 0 { fail :no_work(amount) }
 
+  bookings = @bookings()
+  proof unfinished_work_fits(self, bookings)
   var tasks = @unfinished()
   at = tasks.partition_point(task => task.id < id)
   if amount == tasks[at].amount { return }
@@ -43,7 +81,65 @@ pub fn Queue.correct(edit self, id: JobId, amount: Int) fails CorrectionRefusal 
   // A job with nothing left is finished, so no interval may list it.
   if work == 0 { _ = tasks.remove(at) } else { tasks[at] = Task { ..tasks[at], amount, work } }
 
-  bookings = @bookings()
-  @plan = Plan(tasks, @levels, Calendar(bookings)) catch overload { fail :overload(overload) }
+  spec wanted = tasks
+  prove @would_demand(tasks, change)
+  prove every other: JobId {
+    work_of(tasks, other) == if other == id { work } else { work_of(@plan.tasks, other) }
+  }
+
+  proof jobs_fit_as_tasks_do(self, tasks, change, bookings)
+  @plan = Plan(tasks, @levels, Calendar(bookings)) catch overload {
+    proof if work <= left { less_work_fits(self, change, bookings) }
+    prove work > left
+    proof corrected_overload_is_worst(self, wanted, change, bookings, overload)
+    fail :overload(overload)
+  }
+
+  proof time_passes_in_steps(@booked, @now, @now)
   @booked = bookings
+  @accepted =
+    proof_only(@accepted[..id] + [Job { ..@accepted[id], work: amount }] + @accepted[id + 1..])
+}
+
+// What a correction adds to the demand, as a job in the same window. Its work is negative if the
+// amount falls.
+spec fn Queue.change_to(self, id: JobId, amount: Int) -> [Job] {
+  if @accepted.get(id) is some(job) and job.work > 0 and amount > 0 {
+    [Job { ..job, work: amount - job.work }]
+  } else {
+    []
+  }
+}
+
+// Says that the job is unfinished, that the amount covers its released work, and that with it no
+// interval needs more than the top speed.
+spec fn Queue.can_correct(self, id: JobId, amount: Int) -> Bool {
+  job = @accepted.get(id) else return false
+  (left, change) = (work_of(@plan.tasks, id), @change_to(id, amount))
+  left > 0
+    and amount > 0
+    and amount >= job.work - left
+    and @total_with(change) <= Int.max_value()
+    and @could_keep_to(@levels.top(), 1, change, @bookings())
+}
+
+// Says that the refusal gives the first reason that applies.
+spec fn Queue.is_right_not_to_correct(
+  self,
+  id: JobId,
+  amount: Int,
+  refusal: CorrectionRefusal,
+) -> Bool {
+  job = @accepted.get(id) else return refusal is :unknown_job(named) and named == id
+  (left, change) = (work_of(@plan.tasks, id), @change_to(id, amount))
+  if left == 0 { return refusal is :finished(named) and named == id }
+  if amount <= 0 { return refusal is :no_work(given) and given == amount }
+  if amount < job.work - left {
+    return refusal is :already_released(work) and work_done(@released, id).equals(whole(work))
+  }
+
+  if @total_with(change) > Int.max_value() { return refusal is :too_much_work }
+  refusal is :overload(overload)
+    and @has_worst_demand(overload, change, @bookings())
+    and @lists_just(overload.interval, [])
 }

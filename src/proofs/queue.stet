@@ -30,13 +30,18 @@ spec fn Queue.would_have(self, tasks: [Task], jobs: [Job]) -> Bool {
   tasks.size == kept.size + jobs.size
     and tasks[..kept.size] == kept
     and (every at, job in jobs { is_task_for(tasks[kept.size + at], job, @next_id + at, @now) })
-    and every start: Tick {
-      every end: Tick { demand(tasks, start, end) == @demand_with(jobs, start, end) }
-    }
+    and @would_demand(tasks, jobs)
+}
+
+// Says that `tasks` ask as much of each interval as the old jobs and the new `jobs` do.
+spec fn Queue.would_demand(self, tasks: [Task], jobs: [Job]) -> Bool {
+  every start: Tick {
+    every end: Tick { demand(tasks, start, end) == @demand_with(jobs, start, end) }
+  }
 }
 
 proof fn jobs_fit_as_tasks_do(queue: Queue, tasks: [Task], jobs: [Job], bookings: [Booking]) {
-  require queue.would_have(tasks, jobs)
+  require queue.would_demand(tasks, jobs)
   claim every speed: Speed {
     queue.could_keep_to(speed, 1, jobs, bookings) == fit_under(tasks, bookings, speed, 1)
   }
@@ -83,6 +88,51 @@ proof fn blame_follows_tasks(
 
   kept = queue.unfinished()
   prove has_inside(kept, id, start, end) == queue.is_to_blame([], id, start, end)
+}
+
+proof fn less_work_fits(queue: Queue, change: [Job], bookings: [Booking]) {
+  spec top = queue.levels.top()
+
+  require queue.could_keep_to(top, 1, [], bookings), every job in change { job.work <= 0 }
+
+  claim queue.could_keep_to(top, 1, change, bookings)
+
+  prove every start: Tick {
+    every end: Tick {
+      queue.demand_with(change, start, end) <= queue.demand_with([], start, end)
+    }
+  }
+}
+
+// A correction that leaves a job some work changes no window, so the same jobs lie in an interval.
+proof fn corrected_overload_is_worst(
+  queue: Queue,
+  tasks: [Task],
+  change: [Job],
+  bookings: [Booking],
+  overload: Overload,
+) {
+  spec (interval, kept) = (overload.interval, queue.unfinished())
+
+  require queue.would_demand(tasks, change), is_true_of(interval, tasks, bookings)
+  require tasks.size == kept.size,
+    every at, task in kept {
+      tasks[at] == Task { ..task, amount: tasks[at].amount, work: tasks[at].work }
+    }
+
+  require overload.top_speed == queue.levels.top(),
+    interval.work > overload.top_speed * interval.working_ticks
+  require fit_under(tasks, bookings, interval.work, interval.working_ticks)
+
+  claim queue.has_worst_demand(overload, change, bookings) and queue.lists_just(interval, [])
+
+  prove every id: JobId {
+    interval.jobs.has(id) == queue.is_to_blame([], id, interval.start, interval.end)
+  } by {
+    prove interval.jobs.has(id) == has_inside(tasks, id, interval.start, interval.end)
+    prove interval.jobs.has(id) == has_inside(kept, id, interval.start, interval.end)
+    blame_follows_tasks(queue, kept, [], id, interval.start, interval.end)
+  }
 }
 
 proof fn time_passes_in_steps(bookings: [Booking], now: Tick, later: Tick) {
