@@ -191,7 +191,6 @@ pub fn Queue.submit_all(edit self, jobs: [Job]) -> List<JobId> fails Refusal {
   var total = tasks.sum(task => task.work)
   for at, job in jobs {
     invariant total == @total_with(jobs[..at]) and total == tasks.sum(task => task.work)
-    invariant have_time(tasks, bookings)
     invariant every start: Tick {
       every end: Tick {
         demand(tasks, start, end) == @demand_with(jobs[..at], start, end)

@@ -112,6 +112,7 @@ pub fn Calendar.new(bookings: [Booking]) -> Calendar {
     }
 
     if start < booking.end {
+      // Working time stands still for the part that no earlier booking covered.
       proof booked_time_is_down(bookings, booking, max(booking.start, start), booking.end)
       delay += booking.end - max(booking.start, start)
       start = booking.end

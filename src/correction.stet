@@ -89,6 +89,7 @@ pub fn Queue.correct(edit self, id: JobId, amount: Int) fails CorrectionRefusal 
 
   proof jobs_fit_as_tasks_do(self, tasks, change, bookings)
   @plan = Plan(tasks, @levels, Calendar(bookings)) catch overload {
+    // Only more work can overload the worker, so the job wasn't removed.
     proof if work <= left { less_work_fits(self, change, bookings) }
     prove work > left
     proof corrected_overload_is_worst(self, wanted, change, bookings, overload)

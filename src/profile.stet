@@ -138,7 +138,6 @@ fn interval_of(tasks: [Task], calendar: Calendar, from: Tick, to: Tick) -> Inter
     }
 
     proof uptime_is_bounded(bookings, task.release, start)
-    proof uptime_is_bounded(bookings, end, task.deadline)
     if from <= calendar.working_time(task.release) and calendar.working_time(task.deadline) <= to {
       start = min(start, task.release)
       end = max(end, task.deadline)

@@ -145,6 +145,7 @@ pub fn share_out<Rank: Ordered + Plain>(
         or open.items().has((need.end, ranks[at], at))
     }
 
+    // A need only waits for cells that are used up by needs that end no later.
     invariant nobody_is_passed(cell, shares, unmet, needs, capacities)
 
     while waiting.last() is some(need) and needs[need].first <= cell {

@@ -66,7 +66,6 @@ proof fn overload_is_worst(
   prove every id: JobId {
     interval.jobs.has(id) == queue.is_to_blame(jobs, id, interval.start, interval.end)
   } by {
-    prove interval.jobs.has(id) == has_inside(tasks, id, interval.start, interval.end)
     blame_follows_tasks(queue, tasks, jobs, id, interval.start, interval.end)
   }
 }
@@ -96,12 +95,6 @@ proof fn less_work_fits(queue: Queue, change: [Job], bookings: [Booking]) {
   require queue.could_keep_to(top, 1, [], bookings), every job in change { job.work <= 0 }
 
   claim queue.could_keep_to(top, 1, change, bookings)
-
-  prove every start: Tick {
-    every end: Tick {
-      queue.demand_with(change, start, end) <= queue.demand_with([], start, end)
-    }
-  }
 }
 
 // A correction that leaves a job some work changes no window, so the same jobs lie in an interval.
@@ -130,7 +123,6 @@ proof fn corrected_overload_is_worst(
     interval.jobs.has(id) == queue.is_to_blame([], id, interval.start, interval.end)
   } by {
     prove interval.jobs.has(id) == has_inside(tasks, id, interval.start, interval.end)
-    prove interval.jobs.has(id) == has_inside(kept, id, interval.start, interval.end)
     blame_follows_tasks(queue, kept, [], id, interval.start, interval.end)
   }
 }
