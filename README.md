@@ -4,7 +4,7 @@ A deadline queue for Stet that also chooses the worker's speed. Running a proces
 twice as fast often costs far more than twice as much, so the queue finishes every job on time at
 the gentlest pace. It finds the interval with the greatest demand per tick, fixes its speed, plans
 the rest around it, and blends between the speeds that you permit. It replans when a job arrives,
-and when you book or lift downtime for the worker.
+when you correct its amount of work, and when you book or lift downtime for the worker.
 
 Add it with `stet add DIR local/slowly`, where DIR is this folder.
 
@@ -56,6 +56,7 @@ demo/main.stet follows a pump through a day. Build it with `stet build demo/main
 | `upcoming()` | Shows all the planned runs, without releasing them. |
 | `profile()` | Gives the ideal `paces` before rounding to levels, their `peak()`, and the `busiest` interval. |
 | `remaining(id)` | Gives the work that a job has left, which is 0 once it's done. |
+| `correct(id, amount)` | Sets an unfinished job's total work and replans, or fails with a `CorrectionRefusal`. The amount that it already has changes nothing. |
 | `book(downtime)` | Books a `Downtime { start, end }`, replans and returns its id, or fails with a `BookingRefusal`. |
 | `book_all(batch)` | Books all of the downtime or none, and replans once. An empty batch changes nothing. |
 | `lift(id)` | Frees what's left of a booking, and replans. If it's over or already lifted, nothing changes. An id that was never given fails with `UnknownBooking`. |
@@ -75,7 +76,23 @@ A `Refusal` is one of:
 Every change replans all unfinished jobs, so use `submit_all` or `book_all` for a batch. In
 bench/main.stet, 100,000 jobs are planned in about 0.2 s, with or without 10,000 bookings, and an
 arrival takes about 30 µs with up to 200 jobs waiting. Queueing 10,000 jobs one at a time takes
-nearly a minute. A booking's length doesn't affect the cost.
+nearly a minute. A correction costs as much as an arrival. A booking's length doesn't affect the cost.
+
+## Corrections
+
+If a job's work was an estimate, correct it up or down, before it starts or part way through. The
+amount is the job's total, so it includes the runs that were released. With the levels above:
+
+    upload = queue.submit(Job { work: 12, release: 0, deadline: 10 })
+    _ = queue.advance_to(4)   // 6 are released, and 6 are left.
+    queue.correct(upload, 9)  // 3 are left.
+
+The job keeps its id, its window and its place in a tie. An amount of just the released work
+finishes it. A `CorrectionRefusal` is the first of these that applies:
+- `:unknown_job` or `:finished`, with the id.
+- `:no_work`, with an amount that's 0 or less.
+- `:already_released`, with the work in the job's released runs, if the amount is less than that.
+- `:too_much_work`, and then `:overload`, as for a job.
 
 ## Downtime
 
@@ -96,9 +113,10 @@ A `BookingRefusal` is the first of these that applies:
 
 ## What's proved
 
-For any jobs and bookings, and however often the queue replans:
+For any jobs, corrections and bookings, and however often the queue replans:
 - **Work.** The runs that were released for a job, at speed times duration, and what `remaining`
-  says is left, add up to exactly its work. None is left when the clock reaches its deadline.
+  says is left, add up to exactly its work, as last corrected. None is left when the clock reaches
+  its deadline.
 - **Windows.** Every run lies in the window that its job was submitted with.
 - **One worker.** The released runs go forward in time and never overlap, each at one of the queue's
   levels above 0. Those from `advance_to` lie between the old tick and the new one. The runs that
@@ -113,18 +131,23 @@ For any jobs and bookings, and however often the queue replans:
   the unfinished work fits in an Int, and no interval needs more than the top speed. Bookings are
   accepted if, and only if, each ends after its start and now, and no interval would then need more
   than the top speed. An empty batch is always accepted, and changes nothing.
+- **Correcting.** A correction is accepted if, and only if, the job is unfinished, the amount is above
+  0 and covers its released runs, the unfinished work fits in an Int, and no interval needs more than
+  the top speed. Taking work off is never refused for demand. The job then has the new amount left,
+  less its released runs. No other job's remaining work changes, and no window or booking, and no id
+  is used. The amount that the job already has changes nothing.
 - **Lifting** fails only for an id that was never given. It removes just that booking, and changes
   nothing if the booking isn't listed.
 - **Refusing.** A refusal changes nothing, and its reason is true. An overload names an interval
   with the greatest demand per tick, and lists just the jobs that lie in it. No schedule at all
-  could have done them under the top speed in the working ticks. A `BookingRefusal` is chosen in the
-  order above.
+  could have done them under the top speed in the working ticks. A `BookingRefusal` or a
+  `CorrectionRefusal` is chosen in the order above.
 - **The lowest peak.** A profile's peak is the demand per tick of its busiest interval, so no
   schedule at all can stay below it. No interval demands more, and no pace is faster. From one
   replanning to the next, no run is above the lowest level that covered the peak then.
 - **No crash or hang.** `submit`, `submit_all`, `advance_to`, `upcoming`, `profile`, `remaining`,
-  `book`, `book_all`, `lift` and `bookings` end without a panic, unless the clock is given a tick
-  that's negative or in the past, or the queue uses up its 2^63 ids.
+  `correct`, `book`, `book_all`, `lift` and `bookings` end without a panic, unless the clock is given
+  a tick that's negative or in the past, or the queue uses up its 2^63 ids.
 - **Fractions.** `add`, `sub`, `mul` and `compare`, and a run's `ticks()` and `work()`, are exact.
 
 The proofs assume that memory doesn't run out, and that std and `big` do what they say. They set no
@@ -144,13 +167,13 @@ leaves no remainder. A caller's `must not panic` doesn't accept the queue's call
   proofs would let every job run at the level that covers the peak.
 - Between replannings, the peak stays within the bound that NOTES.md gives.
 - The most urgent job runs first, the faster of two levels comes first and doesn't start afresh after
-  downtime, and ties between jobs or intervals go as NOTES.md says.
+  downtime, and ties between jobs or intervals go as NOTES.md says, even after a correction.
 - Advancing in steps does what `upcoming` showed.
 - A `Fraction` is in lowest terms, its `to_float` and its text are right, as is a refusal's text.
 
 The paces and the energy are compared with slow models, on small jobs and on numbers of up to 56
 bits. A caller's ledger follows whole sessions, and test/large_batches.stet runs 100,000 jobs,
-with and without 10,000 bookings.
+with and without bookings and corrections.
 
 A project that imports the package repeats many of its proofs. After changing one, run
 slow/importer.sh, which the tests leave out, to see that they still pass there.
