@@ -113,10 +113,10 @@ A `BookingRefusal` is the first of these that applies:
 
 ## What's proved
 
-For any jobs, corrections and bookings, and however often the queue replans:
-- **Work.** The runs that were released for a job, at speed times duration, and what `remaining`
-  says is left, add up to exactly its work, as last corrected. None is left when the clock reaches
-  its deadline.
+These hold for any jobs, corrections and bookings, however often the queue replans. That the runs
+follow the ideal paces, and so use the least energy, is only tested.
+- **Work.** The work in a job's released runs, plus what `remaining` says is left, is exactly the
+  amount that you last gave it. None is left when the clock reaches its deadline.
 - **Windows.** Every run lies in the window that its job was submitted with.
 - **One worker.** The released runs go forward in time and never overlap, each at one of the queue's
   levels above 0. Those from `advance_to` lie between the old tick and the new one. The runs that
@@ -127,48 +127,47 @@ For any jobs, corrections and bookings, and however often the queue replans:
 - **Levels** are 0 and the speeds that you gave, once each and in rising order. They're refused only
   if a speed is negative or none is above 0, and the reason is true.
 - **Ids** count up from 0, and no two jobs, or two bookings, get the same one.
-- **Accepting.** One or more jobs are accepted if, and only if, each has work and a working tick,
-  the unfinished work fits in an Int, and no interval needs more than the top speed. Bookings are
-  accepted if, and only if, each ends after its start and now, and no interval would then need more
-  than the top speed. An empty batch is always accepted, and changes nothing.
-- **Correcting.** A correction is accepted if, and only if, the job is unfinished, the amount is above
-  0 and covers its released runs, the unfinished work fits in an Int, and no interval needs more than
-  the top speed. Taking work off is never refused for demand. The job then has the new amount left,
-  less its released runs. No other job's remaining work changes, and no window or booking, and no id
-  is used. The amount that the job already has changes nothing.
+- **Accepting.** A change has to *fit*: with it, no interval may need more than the top speed, and the
+  unfinished work may not add up to more than an Int holds. An empty batch is always accepted, and
+  changes nothing. Otherwise, a change is accepted if, and only if, it fits and:
+  - each new job has some work, and a working tick left in its window.
+  - each new booking ends after both its start and now.
+  - a corrected job is unfinished, and its new amount is above 0 and at least its released work.
+- **Correcting.** A corrected job has the new amount left, less its released work. No other job's
+  remaining work changes, nor does any window or booking, and no id is used. Taking work off always
+  fits. Giving the amount that the job already has changes nothing.
 - **Lifting** fails only for an id that was never given. It removes just that booking, and changes
   nothing if the booking isn't listed.
 - **Refusing.** A refusal changes nothing, and its reason is true. An overload names an interval
   with the greatest demand per tick, and lists just the jobs that lie in it. No schedule at all
   could have done them under the top speed in the working ticks. A `BookingRefusal` or a
   `CorrectionRefusal` is chosen in the order above.
-- **The lowest peak.** A profile's peak is the demand per tick of its busiest interval, so no
-  schedule at all can stay below it. No interval demands more, and no pace is faster. From one
-  replanning to the next, no run is above the lowest level that covered the peak then.
+- **The lowest peak.** A profile's peak is the lowest possible for the work that's left. It's the
+  demand per tick of the busiest interval. No interval demands more, and no pace is faster.
+- **The fastest run.** No run is faster than the peak at the last replanning, rounded up to a level.
 - **No crash or hang.** `submit`, `submit_all`, `advance_to`, `upcoming`, `profile`, `remaining`,
   `correct`, `book`, `book_all`, `lift` and `bookings` end without a panic, unless the clock is given
   a tick that's negative or in the past, or the queue uses up its 2^63 ids.
-- **Fractions.** `add`, `sub`, `mul` and `compare`, and a run's `ticks()` and `work()`, are exact.
+- **Fractions.** `add`, `sub`, `mul` and `compare`, and a run's `ticks()` and `work()`, are exact. One
+  step, that taking out a common factor leaves no remainder, isn't proved but checked on every call.
 
 The proofs assume that memory doesn't run out, and that std and `big` do what they say. They set no
 limit on how long a call takes. Most of the reasoning is in src/proofs/.
 
 **Checked at run time,** with a panic: the clock is never negative and never goes back, a
-`Fraction`'s denominator is above 0, and the common factor that `add`, `sub` and `mul` take out
-leaves no remainder. A caller's `must not panic` doesn't accept the queue's calls, so use
-`must only panic explicitly`.
+`Fraction`'s denominator is above 0, and its common factor leaves no remainder. A caller's
+`must not panic` doesn't accept the queue's calls, so use `must only panic explicitly`.
 
 **Only tested:**
-- A profile's `paces` are those that trying every interval gives, and leave out downtime. Of these,
-  the proofs only say that none is above the peak.
+- A profile's `paces` are the ideal speeds, cover all the work that's left, and leave out downtime.
 - A named interval starts at its jobs' earliest release, or now, and ends at their latest deadline.
 - A plan, fresh or partly done, uses the least energy that the levels allow for the work that's
-  left, taking power as the cube of speed. So it's only tested that the runs follow the paces: the
-  proofs would let every job run at the level that covers the peak.
-- Between replannings, the peak stays within the bound that NOTES.md gives.
+  left, taking power as the cube of speed. The proofs would let every job run as fast as the busiest.
+- The peak can rise as time passes, but never above the peak at the last replanning, rounded up to a
+  whole number.
 - The most urgent job runs first, the faster of two levels comes first and doesn't start afresh after
   downtime, and ties between jobs or intervals go as NOTES.md says, even after a correction.
-- Advancing in steps does what `upcoming` showed.
+- Until the next replanning, `advance_to` releases what `upcoming` showed, in one step or in several.
 - A `Fraction` is in lowest terms, its `to_float` and its text are right, as is a refusal's text.
 
 The paces and the energy are compared with slow models, on small jobs and on numbers of up to 56
