@@ -108,6 +108,44 @@ test "an amount of just the released work finishes the job" {
   expect queue.correct(0, each(6, 12)) fails :finished(0)
 }
 
+test "a job that hasn't started can be stopped, and its id isn't given again" {
+  var queue = queue_with([job(12, 5, 10)])
+  queue.correct(0, 0)
+  expect queue.remaining(0) == 0 and queue.upcoming().is_empty()
+  expect queue.profile().peak() == Fraction(0) and queue.profile().busiest is none
+  expect queue.correct(0, each(0, 12)) fails :finished(0)
+  expect queue.book(Downtime { start: 5, end: 10 }) == 0
+  expect queue.submit(job(0, 0, 5)) fails :no_work(_)
+  expect queue.submit(job(5, 0, 5)) == 1
+}
+
+test "an outage fits once the jobs that its refusals name are corrected" {
+  var queue = queue_with([job(12, 0, 10), job(2, 3, 5)])
+  outage = Downtime { start: 0, end: 8 }
+  expect queue.book(outage) fails :no_time_for(1)
+  queue.correct(1, 0)
+  expect queue.book(outage) fails :overload(Overload {
+    interval: Interval { start: 0, end: 10, working_ticks: 2, work: 12, jobs: [0] },
+    top_speed: 4,
+  })
+
+  queue.correct(0, 8)
+  expect queue.book(outage) == 0 and queue.advance_to(8).is_empty()
+  expect described(queue.upcoming()) == ["job 0 at 4: 8..10"]
+}
+
+test "in an open window, only a job with no released work can be corrected to 0" {
+  var queue = queue_with([job(4, 0, 8), job(4, 0, 8)])
+  _ = queue.advance_to(2)
+  expect queue.remaining(0) == 2 and queue.remaining(1) == 4
+  expect queue.correct(0, 0) fails :already_released(2)
+  expect queue.correct(0, -1) fails :no_work(-1)
+  expect queue.correct(1, -1) fails :no_work(-1)
+  queue.correct(1, 0)
+  expect queue.profile().peak() == Fraction(1, 3)
+  expect described(queue.upcoming()) == ["job 0 at 1: 2..4"]
+}
+
 test "a correction may meet the top speed exactly, and one unit more is refused with its interval" {
   var queue = queue_with([job(12, 0, 10)])
   _ = queue.advance_to(4)
