@@ -495,6 +495,33 @@ test "the rules hold through a long run that corrects jobs around downtime" {
   expect ledger.jobs.size > 50
 }
 
+test "any outage can be booked, by stopping the jobs that its refusals name" (
+  sketches: List<Sketch>,
+  pause: Pause,
+  outage: Outage,
+) {
+  var ledger = Ledger { queue: Queue(Levels([1, 2, 4])) }
+  for sketch in sketches { ledger.submit(sketch) }
+  ledger.wait(pause)
+
+  edit queue = ledger.queue
+  start = queue.now + outage.start
+  while queue.bookings().is_empty() {
+    _ = queue.book(Downtime { start, end: start + outage.length }) catch refusal {
+      id = match refusal {
+        :no_time_for(stranded) => stranded
+        :overload(overload) => overload.interval.jobs[0]
+        :bad_end(_) => panic("the outage is still to come")
+      }
+
+      job = ledger.jobs[id]
+      queue.correct(id, job.amount - job.work)
+      expect queue.remaining(id) == 0 and queue.upcoming().all(run => run.job != id)
+      if queue.profile().busiest is some(interval) { expect not interval.jobs.has(id) }
+    }
+  }
+}
+
 test "advancing in steps does just what was announced" (
   sketches: List<Sketch>,
   pauses: List<Pause>,

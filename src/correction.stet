@@ -36,6 +36,11 @@ pub fn Queue.correct(edit self, id: JobId, amount: Int) fails CorrectionRefusal 
   // Taking work off is never refused for demand.
   claim if fails :overload(_) | :too_much_work { amount > @accepted[id].work }
 
+  // Any unfinished job can be stopped, by giving just its released work, even if that's none.
+  claim if work_of(old @plan.tasks, id) > 0 and work_done(@released, id).equals(whole(amount)) {
+    succeeds and @remaining(id) == 0 and every task in @plan.tasks { task.id != id }
+  }
+
   // What the job has left is the new amount, less the work in its released runs.
   claim if succeeds {
     @remaining(id) is some(left) and work_done(@released, id).equals(whole(amount - left))
