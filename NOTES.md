@@ -1,9 +1,7 @@
 # Notes
 
 ## Open questions about the spec
-- What should correcting a job to less than the work in its released runs do? The ticket doesn't
-  say. Rules 1 and 7 can't hold for such an amount, so it's refused, and the refusal gives the
-  released work. Correcting the job to just that much finishes it.
+None.
 
 ## Rules that must always hold
 1. A job that was accepted gets exactly its work, between its release and its deadline, however
@@ -19,6 +17,8 @@
 7. After an accepted correction, the job's remaining work is the new amount less the work in its
    released runs.
 8. A correction changes no other job's remaining work or window, and no booking.
+9. Correcting an unfinished job to just its released work, even if that's none, is always accepted,
+   and finishes it.
 
 ## Other rules
 ### Numbers and ids
@@ -39,9 +39,9 @@
 - A correction gives an unfinished job's new total, which includes its released runs. It replans the
   unfinished work. The job keeps its id, its window and its place in a tie, and no id is used.
 - Giving the amount that the job already has succeeds, and doesn't even change the plan.
-- Giving just the work in the job's released runs finishes it, so it can't be corrected again.
+- A job that a correction has finished can't be corrected again.
 - A correction is refused for the first of these that applies: an id that was never given; a
-  finished job; an amount of 0 or less; an amount below the work in the job's released runs; more
+  finished job; a negative amount; an amount below the work in the job's released runs; more
   unfinished work in all than fits in an Int; an overload.
 - A correction's overload counts the work that the job would have left, and lists it by its own id.
 

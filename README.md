@@ -88,9 +88,10 @@ amount is the job's total, so it includes the runs that were released. With the 
     queue.correct(upload, 9)  // 3 are left.
 
 The job keeps its id, its window and its place in a tie. An amount of just the released work
-finishes it. A `CorrectionRefusal` is the first of these that applies:
+is always accepted and finishes it, so 0 stops a job that hasn't started. A `CorrectionRefusal` is
+the first of these that applies:
 - `:unknown_job` or `:finished`, with the id.
-- `:no_work`, with an amount that's 0 or less.
+- `:no_work`, with an amount that's negative.
 - `:already_released`, with the work in the job's released runs, if the amount is less than that.
 - `:too_much_work`, and then `:overload`, as for a job.
 
@@ -132,10 +133,12 @@ follow the ideal paces, and so use the least energy, is only tested.
   changes nothing. Otherwise, a change is accepted if, and only if, it fits and:
   - each new job has some work, and a working tick left in its window.
   - each new booking ends after both its start and now.
-  - a corrected job is unfinished, and its new amount is above 0 and at least its released work.
+  - a corrected job is unfinished, and its new amount is at least its released work.
 - **Correcting.** A corrected job has the new amount left, less its released work. No other job's
   remaining work changes, nor does any window or booking, and no id is used. Taking work off always
   fits. Giving the amount that the job already has changes nothing.
+- **Stopping.** Correcting an unfinished job to just its released work, even if that's none, is always
+  accepted, and takes it out of the plan.
 - **Lifting** fails only for an id that was never given. It removes just that booking, and changes
   nothing if the booking isn't listed.
 - **Refusing.** A refusal changes nothing, and its reason is true. An overload names an interval

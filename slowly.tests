@@ -315,7 +315,7 @@ fn Ledger.correct(edit self, age: Age, change: Change) {
   (amount, left) = (job.amount + change, job.work + change)
   reason: CorrectionRefusal? = if job.work == 0 {
     :finished(id)
-  } else if amount <= 0 {
+  } else if amount < 0 {
     :no_work(amount)
   } else if left < 0 {
     :already_released(job.amount - job.work)

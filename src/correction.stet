@@ -5,7 +5,7 @@ part of slowly
 pub type CorrectionRefusal =
   | unknown_job(JobId)      // No job was given this id.
   | finished(JobId)         // The job has no work left.
-  | no_work(Int)            // This amount is 0 or less.
+  | no_work(Int)            // This amount is negative.
   | already_released(Work)  // The job's released runs do this much, which is more than the amount.
   | too_much_work           // The unfinished work of all jobs wouldn't fit in an Int.
   | overload(Overload)      // No schedule could stay under the top speed.
@@ -15,7 +15,7 @@ CorrectionRefusal is Shown {
     match self {
       :unknown_job(id) => "no job was given the id {id}"
       :finished(id) => "job {id} is finished"
-      :no_work(amount) => "a job's work is {amount}, but has to be above 0"
+      :no_work(amount) => "a job's work is {amount}, but can't be below 0"
       :already_released(work) => "the amount is below the {work} that the worker was already given"
       :too_much_work => "{Refusal.too_much_work}"
       :overload(overload) => "{Refusal.overload(overload)}"
@@ -69,7 +69,7 @@ pub fn Queue.correct(edit self, id: JobId, amount: Int) fails CorrectionRefusal 
 
   left = @remaining(id) else fail :unknown_job(id)
   if left == 0 { fail :finished(id) }
-  if amount <= 0 { fail :no_work(amount) }
+  if amount < 0 { fail :no_work(amount) }
 
   bookings = @bookings()
   proof unfinished_work_fits(self, bookings)
@@ -110,7 +110,7 @@ pub fn Queue.correct(edit self, id: JobId, amount: Int) fails CorrectionRefusal 
 // What a correction adds to the demand, as a job in the same window. Its work is negative if the
 // amount falls.
 spec fn Queue.change_to(self, id: JobId, amount: Int) -> [Job] {
-  if @accepted.get(id) is some(job) and job.work > 0 and amount > 0 {
+  if @accepted.get(id) is some(job) and job.work > 0 and amount >= 0 {
     [Job { ..job, work: amount - job.work }]
   } else {
     []
@@ -123,7 +123,6 @@ spec fn Queue.can_correct(self, id: JobId, amount: Int) -> Bool {
   job = @accepted.get(id) else return false
   (left, change) = (work_of(@plan.tasks, id), @change_to(id, amount))
   left > 0
-    and amount > 0
     and amount >= job.work - left
     and @total_with(change) <= Int.max_value()
     and @could_keep_to(@levels.top(), 1, change, @bookings())
@@ -139,7 +138,7 @@ spec fn Queue.is_right_not_to_correct(
   job = @accepted.get(id) else return refusal is :unknown_job(named) and named == id
   (left, change) = (work_of(@plan.tasks, id), @change_to(id, amount))
   if left == 0 { return refusal is :finished(named) and named == id }
-  if amount <= 0 { return refusal is :no_work(given) and given == amount }
+  if amount < 0 { return refusal is :no_work(given) and given == amount }
   if amount < job.work - left {
     return refusal is :already_released(work) and work_done(@released, id).equals(whole(work))
   }

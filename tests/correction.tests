@@ -81,10 +81,10 @@ test "the amount that a job already has doesn't replan" {
 test "the id is checked first, then that the job is unfinished, and then the amount" {
   var queue = queue_with([job(2, 0, 4), job(4, 6, 10)])
   _ = queue.advance_to(4)
-  expect queue.correct(2, 0) fails :unknown_job(2)
+  expect queue.correct(2, each(0, -1)) fails :unknown_job(2)
   expect queue.correct(-1, 0) fails :unknown_job(-1)
-  expect queue.correct(0, each(2, 0, 1, 3)) fails :finished(0)
-  expect queue.correct(1, 0) fails :no_work(0)
+  expect queue.correct(0, each(2, 0, 1, 3, -1)) fails :finished(0)
+  expect queue.correct(1, -1) fails :no_work(-1)
   expect queue.correct(1, -3) fails :no_work(-3)
   expect described(queue.upcoming()) == ["job 1 at 1: 6..10"]
 }
@@ -92,8 +92,8 @@ test "the id is checked first, then that the job is unfinished, and then the amo
 test "released work can't be taken back" {
   var queue = queue_with([job(12, 0, 10)])
   _ = queue.advance_to(4)
-  expect queue.correct(0, each(1, 5)) fails :already_released(6)
-  expect queue.correct(0, each(0, Int.min_value())) fails :no_work(_)
+  expect queue.correct(0, each(0, 1, 5)) fails :already_released(6)
+  expect queue.correct(0, each(-1, Int.min_value())) fails :no_work(_)
   expect described(queue.upcoming()) == ["job 0 at 1: 4..10"]
 }
 
@@ -177,7 +177,7 @@ test "a correction's refusal says why" {
   interval = Interval { start: 4, end: 10, working_ticks: 4, work: 17, jobs: [0, 1] }
   expect "{CorrectionRefusal.unknown_job(2)}" == "no job was given the id 2"
   expect "{CorrectionRefusal.finished(0)}" == "job 0 is finished"
-  expect "{CorrectionRefusal.no_work(-3)}" == "a job's work is -3, but has to be above 0"
+  expect "{CorrectionRefusal.no_work(-3)}" == "a job's work is -3, but can't be below 0"
   expect "{CorrectionRefusal.already_released(6)}"
     == "the amount is below the 6 that the worker was already given"
   expect "{CorrectionRefusal.too_much_work}"
