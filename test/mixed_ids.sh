@@ -50,10 +50,25 @@ is_booking_id() {
   accepted "$1" 'queue.lift(id)'
 }
 
+# Prints an expression that gives $3, if the call $1 fails with a refusal that matches $2.
+refused() { echo "{ $1; return } catch $2 { $3 }"; }
+
+# These are all the ways in which the package hands out an id.
 is_job_id 'submitted'
+is_job_id 'queue.submit_all([job])[0]'
 is_job_id 'queue.upcoming()[0].job'
+is_job_id 'queue.advance_to(1)[0].job'
+is_job_id '(queue.profile().busiest else return).jobs[0]'
+is_job_id "$(refused '_ = queue.book(downtime)' ':no_time_for(named)' 'named')"
+is_job_id "$(refused 'queue.correct(submitted, 1)' ':unknown_job(named)' 'named')"
+is_job_id "$(refused 'queue.correct(submitted, 1)' ':finished(named)' 'named')"
+for call in '_ = queue.submit(job)' '_ = queue.book(downtime)' 'queue.correct(submitted, 1)'; do
+  is_job_id "$(refused "$call" ':overload(overload)' 'overload.interval.jobs[0]')"
+done
 
 is_booking_id 'booked'
+is_booking_id 'queue.book_all([downtime])[0]'
 is_booking_id 'queue.bookings()[0].id'
+is_booking_id "$(refused 'queue.lift(booked)' 'unknown' 'unknown.id')"
 
 exit $status
