@@ -19,6 +19,7 @@ None.
 8. A correction changes no other job's remaining work or window, and no booking.
 9. Correcting an unfinished job to just its released work, even if that's none, is always accepted,
    and finishes it.
+10. A job's id is never accepted as a booking's, nor a booking's as a job's.
 
 ## Other rules
 ### Numbers and ids

@@ -78,6 +78,18 @@ bench/main.stet, 100,000 jobs are planned in about 0.2 s, with or without 10,000
 arrival takes about 30 µs with up to 200 jobs waiting. Queueing 10,000 jobs one at a time takes
 nearly a minute. A correction costs as much as an arrival. A booking's length doesn't affect the cost.
 
+## Ids
+
+A job's id is a `JobId`, and a booking's is a `BookingId`. A program that passes one for the other
+doesn't compile. Each kind counts from 0 and prints as its number. You can compare and sort ids of
+one kind, use them as keys, and turn one into a whole number and back:
+
+    upload = queue.submit(Job { work: 12, release: 0, deadline: 10 })
+    service = queue.book(Downtime { start: 2, end: 6 })
+    (job_number, booking_number) = (Int(upload), Int(service))  // Both are 0.
+    left = queue.remaining(JobId(job_number))                   // It's 12.
+    queue.lift(BookingId(booking_number))
+
 ## Corrections
 
 If a job's work was an estimate, correct it up or down, before it starts or part way through. The
@@ -175,7 +187,8 @@ limit on how long a call takes. Most of the reasoning is in src/proofs/.
 
 The paces and the energy are compared with slow models, on small jobs and on numbers of up to 56
 bits. A caller's ledger follows whole sessions, and test/large_batches.stet runs 100,000 jobs,
-with and without bookings and corrections.
+with and without bookings and corrections. test/mixed_ids.sh checks that the compiler refuses each
+id that the package hands out where the other kind is wanted.
 
 A project that imports the package repeats many of its proofs. After changing one, run
 slow/importer.sh, which the tests leave out, to see that they still pass there.

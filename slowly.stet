@@ -77,14 +77,14 @@ pub type Queue {
   claim @plan.uses_only(@levels) and @plan.starts_from(@now, 1)
   claim @plan.tasks.sum(task => task.work) <= Int.max_value()
   // No two jobs have the same id, and no id is ever given again.
-  claim ids_rise(@plan.tasks) and @next_id == @accepted.size
+  claim ids_rise(@plan.tasks) and Int(@next_id) == @accepted.size
   claim every task in @plan.tasks { 0 <= task.id < @next_id }
   // However often the plan changes, a job keeps the window that it was submitted with.
-  claim every task in @plan.tasks { keeps_window(task, @accepted[task.id], @now) }
-  claim every task in @plan.tasks { task.work <= task.amount == @accepted[task.id].work }
+  claim every task in @plan.tasks { keeps_window(task, @accepted[Int(task.id)], @now) }
+  claim every task in @plan.tasks { task.work <= task.amount == @accepted[Int(task.id)].work }
   // What the worker was told to do for a job, and what's left of it, make up exactly its work.
-  claim every id, job in @accepted {
-    work_done(@released, id).equals(whole(job.work - work_of(@plan.tasks, id)))
+  claim every at, job in @accepted {
+    work_done(@released, JobId(at)).equals(whole(job.work - work_of(@plan.tasks, JobId(at))))
   }
   claim every run in @released { @allows(run) and run.lies_in(0, @now) }
   claim go_forward(@released)
@@ -159,7 +159,7 @@ pub fn Queue.submit_all(edit self, jobs: [Job]) -> List<JobId> fails Refusal {
 
   // Ids count up, and only the jobs that are accepted use them.
   claim if succeeds {
-    result == range_list(old @next_id, @next_id)
+    result.map(id => Int(id)) == range_list(Int(old @next_id), Int(@next_id))
       and @accepted == old @accepted + jobs
       and @released == old @released
       and @now == old @now
@@ -183,7 +183,7 @@ pub fn Queue.submit_all(edit self, jobs: [Job]) -> List<JobId> fails Refusal {
 
   if jobs.is_empty() { return [] }
 
-  next_id = @next_id.checked_add(jobs.size) else out_of_ids()
+  next_id = JobId(Int(@next_id).checked_add(jobs.size) else out_of_ids())
   bookings = @bookings()
   calendar = Calendar(bookings)
   proof unfinished_work_fits(self, bookings)
@@ -198,7 +198,8 @@ pub fn Queue.submit_all(edit self, jobs: [Job]) -> List<JobId> fails Refusal {
     }
 
     invariant every id: JobId {
-      work_of(tasks, id) == work_of(@plan.tasks, id) + (jobs[..at].get(id - @next_id)?.work else 0)
+      work_of(tasks, id)
+        == work_of(@plan.tasks, id) + (jobs[..at].get(Int(id) - Int(@next_id))?.work else 0)
     }
 
     release = max(job.release, @now)
@@ -210,7 +211,7 @@ pub fn Queue.submit_all(edit self, jobs: [Job]) -> List<JobId> fails Refusal {
 
     total = total.checked_add(job.work) else fail :too_much_work
 
-    id = @next_id + at
+    id = @next_id + JobId(at)
     tasks.push(Task { id, amount: job.work, work: job.work, release, deadline: job.deadline })
     ids.push(id)
   }
@@ -275,9 +276,10 @@ pub fn Queue.advance_to(edit self, tick: Tick) -> List<Run> {
     window_is_the_jobs(run, old @plan.tasks, @accepted, @now)
   }
 
-  prove every id, job in @accepted {
-    work_done(@released + runs, id).equals(whole(job.work - work_of(@plan.tasks, id)))
+  prove every at, job in @accepted {
+    work_done(@released + runs, JobId(at)).equals(whole(job.work - work_of(@plan.tasks, JobId(at))))
   } by {
+    id = JobId(at)
     (had, has) = (work_of(old @plan.tasks, id), work_of(@plan.tasks, id))
     whole_works_add_up(@released, runs, @released + runs, id, job.work - had, had - has)
   }
@@ -350,7 +352,7 @@ fn Queue.unfinished(self) -> List<Task> {
 
   // All that a job's window loses is the time that has passed.
   claim every task in result {
-    0 < task.work <= task.amount and is_part_of(task, @accepted[task.id], @now)
+    0 < task.work <= task.amount and is_part_of(task, @accepted[Int(task.id)], @now)
   }
 
   @plan.tasks
@@ -430,7 +432,10 @@ spec fn Queue.demand_with(self, jobs: [Job], start: Int, end: Int) -> Int {
 
 // Says that `id` is a job, old or new, whose work can only be done between `start` and `end`.
 spec fn Queue.is_to_blame(self, jobs: [Job], id: JobId, start: Int, end: Int) -> Bool {
-  if jobs.get(id - @next_id) is some(job) { return @lies_in(job.release, job.deadline, start, end) }
+  if jobs.get(Int(id) - Int(@next_id)) is some(job) {
+    return @lies_in(job.release, job.deadline, start, end)
+  }
+
   any task in @plan.tasks {
     task.id == id and task.work > 0 and @lies_in(task.release, task.deadline, start, end)
   }
@@ -443,7 +448,7 @@ spec fn Queue.lies_in(self, release: Int, deadline: Int, start: Int, end: Int) -
 // Says that a run is at a permitted level, and in the window that its job was submitted with.
 spec fn Queue.allows(self, run: Run) -> Bool {
   @levels.speeds.has(run.speed)
-    and @accepted.get(run.job) is some(job)
+    and @accepted.get(Int(run.job)) is some(job)
     and run.start.is_between(job.release, job.deadline)
     and run.end.is_between(job.release, job.deadline)
 }
@@ -452,7 +457,7 @@ spec fn keeps_window(task: Task, job: Job, now: Tick) -> Bool {
   job.release <= task.release <= max(job.release, now) and task.deadline == job.deadline
 }
 
-spec fn is_task_for(task: Task, job: Job, id: Int, now: Tick) -> Bool {
+spec fn is_task_for(task: Task, job: Job, id: JobId, now: Tick) -> Bool {
   task.id == id and task.work == job.work and is_part_of(task, job, now)
 }
 
@@ -465,10 +470,10 @@ spec fn is_part_of(task: Task, job: Job, now: Tick) -> Bool {
 proof fn window_is_the_jobs(run: Run, tasks: [Task], jobs: [Job], now: Tick) {
   require is_in_own_window(run, tasks)
   require every task in tasks {
-    0 <= task.id < jobs.size and keeps_window(task, jobs[task.id], now)
+    0 <= Int(task.id) < jobs.size and keeps_window(task, jobs[Int(task.id)], now)
   }
 
-  claim jobs.get(run.job) is some(job)
+  claim jobs.get(Int(run.job)) is some(job)
     and run.start.is_between(job.release, job.deadline)
     and run.end.is_between(job.release, job.deadline)
 }

@@ -106,7 +106,7 @@ test "ids count up through batches, and a refusal uses none" {
   expect queue.submit_all(jobs) == [0, 1, 2]
   expect queue.submit_all(jobs + jobs + jobs) fails :overload(_)
   expect queue.submit_all(jobs) == [3, 4, 5] and queue.submit(jobs[1]) == 6
-  expect List.filled_by(8, id => queue.remaining(id)) == [1, 2, 3, 1, 2, 3, 2, none]
+  expect List.filled_by(8, at => queue.remaining(JobId(at))) == [1, 2, 3, 1, 2, 3, 2, none]
 
   // The ids of finished jobs aren't used again, even once the queue is empty.
   _ = queue.advance_to(2)
@@ -157,7 +157,7 @@ test "the largest numbers stay exact" {
   expect queue.submit(Job { work: 1, release: start, deadline: most }) fails :too_much_work
 
   var done = [Fraction(0), Fraction(0)]
-  for run in queue.advance_to(most) { done[run.job] = done[run.job].add(run.work()) }
+  for run in queue.advance_to(most) { done[Int(run.job)] = done[Int(run.job)].add(run.work()) }
   expect done == [Fraction(most - 5), Fraction(5)]
 }
 
@@ -176,7 +176,7 @@ test "huge and tiny numbers may be mixed" {
   for run in runs + queue.upcoming() {
     expect reached.compare(run.start) <= 0 and run.start.compare(run.end) < 0
     reached = run.end
-    owed[run.job] = owed[run.job].sub(run.work())
+    owed[Int(run.job)] = owed[Int(run.job)].sub(run.work())
   }
 
   expect owed.all(work => work == Fraction(0))
@@ -222,7 +222,14 @@ fn Ledger.check_overload(self, overload: Overload, tasks: [Task], bookings: [Boo
 fn Ledger.submit(edit self, sketch: Sketch) {
   release = @queue.now + sketch.start
   job = Job { work: sketch.work, release, deadline: release + sketch.length }
-  task = Task { id: @jobs.size, amount: job.work, work: job.work, release, deadline: job.deadline }
+  task = Task {
+    id: JobId(@jobs.size),
+    amount: job.work,
+    work: job.work,
+    release,
+    deadline: job.deadline,
+  }
+
   before = copy @queue
   id = @queue.submit(job) catch refusal {
     if refusal is :overload(overload) {
@@ -258,7 +265,11 @@ fn Ledger.book(edit self, spans: [(Offset, Length)]) {
   }
 
   added = List.filled_by(batch.size, at => {
-    Booking { id: @booking_count + at, start: max(batch[at].start, now), end: batch[at].end }
+    Booking {
+      id: BookingId(@booking_count + at),
+      start: max(batch[at].start, now),
+      end: batch[at].end,
+    }
   })
 
   wanted = @bookings + added
@@ -282,8 +293,8 @@ fn Ledger.book(edit self, spans: [(Offset, Length)]) {
 // An age of 1 is the latest booking.
 fn Ledger.lift(edit self, age: Age) {
   before = copy @queue
-  id = @booking_count - age
-  if not (0 <= id < @booking_count) {
+  id = BookingId(@booking_count - age)
+  if not (0 <= Int(id) < @booking_count) {
     expect @queue.lift(id) fails UnknownBooking { .. }
   } else {
     @queue.lift(id)
@@ -304,14 +315,14 @@ fn Ledger.set_bookings(edit self, take bookings: List<Booking>, before: Queue) {
 // An age of 1 is the latest job, and the change is to its amount.
 fn Ledger.correct(edit self, age: Age, change: Change) {
   before = copy @queue
-  id = @jobs.size - age
-  if not (0 <= id < @jobs.size) {
+  id = JobId(@jobs.size - age)
+  if not (0 <= Int(id) < @jobs.size) {
     expect @queue.correct(id, change) fails :unknown_job(_)
     @check_unchanged(before)
     return
   }
 
-  job = @jobs[id]
+  job = @jobs[Int(id)]
   (amount, left) = (job.amount + change, job.work + change)
   reason: CorrectionRefusal? = if job.work == 0 {
     :finished(id)
@@ -337,7 +348,7 @@ fn Ledger.correct(edit self, age: Age, change: Change) {
   }
 
   expect reason is none
-  @jobs[id] = Task { ..job, amount, work: left }
+  @jobs[Int(id)] = Task { ..job, amount, work: left }
   expect @jobs.all(task => @queue.remaining(task.id) == task.work)
   if change == 0 { @check_unchanged(before) } else { @peak_at_replanning = @queue.profile().peak() }
 }
@@ -348,12 +359,12 @@ fn Ledger.wait(edit self, ticks: Int) {
   for run in @queue.advance_to(until) {
     expect run.speed > 0 and @queue.levels.speeds.has(run.speed)
     expect reached.compare(run.start) <= 0 and run.start.compare(run.end) < 0
-    expect run.start.compare(Fraction(@jobs[run.job].release)) >= 0
-    expect run.end.compare(Fraction(min(@jobs[run.job].deadline, until))) <= 0
+    expect run.start.compare(Fraction(@jobs[Int(run.job)].release)) >= 0
+    expect run.end.compare(Fraction(min(@jobs[Int(run.job)].deadline, until))) <= 0
     expect model.avoids(run, @bookings)
     for job in @jobs {
       // A job that's more urgent, or as urgent and older, is either done or not yet released.
-      if job.work > 0 and (job.deadline, job.id) < (@jobs[run.job].deadline, run.job) {
+      if job.work > 0 and (job.deadline, job.id) < (@jobs[Int(run.job)].deadline, run.job) {
         expect done.get(job.id) == Fraction(job.work) or run.end.compare(Fraction(job.release)) <= 0
       }
     }
@@ -514,7 +525,7 @@ test "any outage can be booked, by stopping the jobs that its refusals name" (
         :bad_end(_) => panic("the outage is still to come")
       }
 
-      job = ledger.jobs[id]
+      job = ledger.jobs[Int(id)]
       queue.correct(id, job.amount - job.work)
       expect queue.remaining(id) == 0 and queue.upcoming().all(run => run.job != id)
       if queue.profile().busiest is some(interval) { expect not interval.jobs.has(id) }

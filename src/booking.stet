@@ -69,7 +69,8 @@ pub fn Queue.book_all(edit self, batch: [Downtime]) -> List<BookingId> fails Boo
 
   // Ids count up, and only the bookings that are accepted use them.
   claim if succeeds {
-    result == range_list(old @next_booking_id, @next_booking_id) and result.size == batch.size
+    result.map(id => Int(id)) == range_list(Int(old @next_booking_id), Int(@next_booking_id))
+      and result.size == batch.size
   }
 
   claim never panics except [out_of_ids]
@@ -78,7 +79,7 @@ pub fn Queue.book_all(edit self, batch: [Downtime]) -> List<BookingId> fails Boo
   if batch.is_empty() { return [] }
 
   added = @bookings_for(batch)
-  @plan_around(@bookings() + added, @next_booking_id + added.size)
+  @plan_around(@bookings() + added, @next_booking_id + BookingId(added.size))
   added.map(booking => booking.id)
 }
 
@@ -139,18 +140,18 @@ fn Queue.bookings_for(self, batch: [Downtime]) -> List<Booking> fails BookingRef
     fails :bad_end(bad) and bad == first
   } else {
     succeeds and result.size == batch.size and every at, booking in result {
-      booking.id == @next_booking_id + at
+      booking.id == @next_booking_id + BookingId(at)
         and booking.start == max(batch[at].start, @now)
         and booking.end == batch[at].end
     }
   }
 
-  _ = @next_booking_id.checked_add(batch.size) else out_of_ids()
+  _ = Int(@next_booking_id).checked_add(batch.size) else out_of_ids()
   var added = List<Booking>()
   for at, downtime in batch {
     start = max(downtime.start, @now)
     if downtime.end <= start { fail :bad_end(downtime) }
-    added.push(Booking { id: @next_booking_id + at, start, end: downtime.end })
+    added.push(Booking { id: @next_booking_id + BookingId(at), start, end: downtime.end })
   }
 
   added
@@ -187,10 +188,10 @@ fn Queue.plan_around(edit self, take bookings: List<Booking>, next_booking_id: B
 
 spec fn Downtime.is_empty_from(self, now: Tick) -> Bool { @end <= @start or @end <= now }
 
-// Says that the ids rise, and are among the first `count`.
-spec fn are_numbered(bookings: [Booking], count: Int) -> Bool {
-  count >= 0 and every j, booking in bookings {
-    0 <= booking.id < count and every i in 0..j { bookings[i].id < booking.id }
+// Says that the ids rise, and were given before `next`.
+spec fn are_numbered(bookings: [Booking], next: BookingId) -> Bool {
+  next >= 0 and every j, booking in bookings {
+    0 <= booking.id < next and every i in 0..j { bookings[i].id < booking.id }
   }
 }
 

@@ -5,7 +5,7 @@ part proofs/calendar
 
 import ./timeline { Task, Tick, demand }
 
-pub type BookingId = Int
+pub type BookingId = distinct Int
 
 // The worker is down from `start` until `end`.
 pub data Booking { id: BookingId, start: Tick, end: Tick } where start < end

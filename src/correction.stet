@@ -34,7 +34,7 @@ pub fn Queue.correct(edit self, id: JobId, amount: Int) fails CorrectionRefusal 
   }
 
   // Taking work off is never refused for demand.
-  claim if fails :overload(_) | :too_much_work { amount > @accepted[id].work }
+  claim if fails :overload(_) | :too_much_work { amount > @accepted[Int(id)].work }
 
   // Any unfinished job can be stopped, by giving just its released work, even if that's none.
   claim if work_of(old @plan.tasks, id) > 0 and work_done(@released, id).equals(whole(amount)) {
@@ -48,7 +48,8 @@ pub fn Queue.correct(edit self, id: JobId, amount: Int) fails CorrectionRefusal 
 
   // The job's amount is all that changes, apart from the plan.
   claim @accepted.size == old @accepted.size and every other, job in old @accepted {
-    @accepted[other] == if succeeds and other == id { Job { ..job, work: amount } } else { job }
+    @accepted[other]
+      == if succeeds and other == Int(id) { Job { ..job, work: amount } } else { job }
   }
 
   claim every other: JobId {
@@ -58,7 +59,7 @@ pub fn Queue.correct(edit self, id: JobId, amount: Int) fails CorrectionRefusal 
   claim @bookings() == (old self).bookings() and @next_booking_id == old @next_booking_id
   claim @now == old @now and @released == old @released
 
-  claim if (old @accepted).get(id)?.work == amount {
+  claim if (old @accepted).get(Int(id))?.work == amount {
     identical(self, old self)
   } else {
     fails or (old self).is_planned_gently(change, @bookings(), @plan)
@@ -103,14 +104,14 @@ pub fn Queue.correct(edit self, id: JobId, amount: Int) fails CorrectionRefusal 
 
   proof time_passes_in_steps(@booked, @now, @now)
   @booked = bookings
-  @accepted =
-    proof_only(@accepted[..id] + [Job { ..@accepted[id], work: amount }] + @accepted[id + 1..])
+  spec corrected = Job { ..@accepted[Int(id)], work: amount }
+  @accepted = proof_only(@accepted[..Int(id)] + [corrected] + @accepted[Int(id) + 1..])
 }
 
 // What a correction adds to the demand, as a job in the same window. Its work is negative if the
 // amount falls.
 spec fn Queue.change_to(self, id: JobId, amount: Int) -> [Job] {
-  if @accepted.get(id) is some(job) and job.work > 0 and amount >= 0 {
+  if @accepted.get(Int(id)) is some(job) and job.work > 0 and amount >= 0 {
     [Job { ..job, work: amount - job.work }]
   } else {
     []
@@ -120,7 +121,7 @@ spec fn Queue.change_to(self, id: JobId, amount: Int) -> [Job] {
 // Says that the job is unfinished, that the amount covers its released work, and that with it no
 // interval needs more than the top speed.
 spec fn Queue.can_correct(self, id: JobId, amount: Int) -> Bool {
-  job = @accepted.get(id) else return false
+  job = @accepted.get(Int(id)) else return false
   (left, change) = (work_of(@plan.tasks, id), @change_to(id, amount))
   left > 0
     and amount >= job.work - left
@@ -135,7 +136,7 @@ spec fn Queue.is_right_not_to_correct(
   amount: Int,
   refusal: CorrectionRefusal,
 ) -> Bool {
-  job = @accepted.get(id) else return refusal is :unknown_job(named) and named == id
+  job = @accepted.get(Int(id)) else return refusal is :unknown_job(named) and named == id
   (left, change) = (work_of(@plan.tasks, id), @change_to(id, amount))
   if left == 0 { return refusal is :finished(named) and named == id }
   if amount < 0 { return refusal is :no_work(given) and given == amount }

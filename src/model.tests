@@ -1,11 +1,11 @@
 // The spec's method, done slowly: a tick at a time on small jobs, and a stretch at a time on any.
 
 import random
-import ./calendar { Booking }
+import ./calendar { Booking, BookingId }
 import ./fraction { Fraction }
 import ./profile { Interval, Pace }
 import ./runs { Run }
-import ./timeline { Task }
+import ./timeline { JobId, Task }
 
 pub const horizon = 24
 
@@ -17,8 +17,8 @@ pub data Sketch { start: Start, length: Length, work: Load }
 
 pub fn tasks_of(sketches: [Sketch]) -> List<Task> {
   var tasks = List<Task>()
-  for id, sketch in sketches {
-    deadline = sketch.start + sketch.length
+  for at, sketch in sketches {
+    (id, deadline) = (JobId(at), sketch.start + sketch.length)
     tasks.push(Task { id, amount: sketch.work, work: sketch.work, release: sketch.start, deadline })
   }
 
@@ -36,7 +36,9 @@ pub fn bookings_of(outages: [Outage]) -> List<Booking> {
 
 // Returns a booking for each start and end.
 pub fn booked(spans: [(Int, Int)]) -> List<Booking> {
-  List.filled_by(spans.size, id => Booking { id, start: spans[id].0, end: spans[id].1 })
+  List.filled_by(spans.size, at => {
+    Booking { id: BookingId(at), start: spans[at].0, end: spans[at].1 }
+  })
 }
 
 pub fn is_working(bookings: [Booking], tick: Int) -> Bool {
@@ -210,20 +212,20 @@ pub fn any_magnitude(edit rng: random.Rng, most_bits: Int = 56) -> Int {
 
 // Returns jobs that have huge and tiny numbers side by side.
 pub fn mixed_tasks(edit rng: random.Rng) -> List<Task> {
-  List.filled_by(1 + rng.below(24), id => {
+  List.filled_by(1 + rng.below(24), at => {
     (work, release) = (any_magnitude(edit rng), any_magnitude(edit rng) - 1)
-    Task { id, amount: work, work, release, deadline: release + any_magnitude(edit rng) }
+    Task { id: JobId(at), amount: work, work, release, deadline: release + any_magnitude(edit rng) }
   })
 }
 
 // Returns small jobs that have been scaled up and nudged, so speeds differ only in their last bits.
 pub fn nearly_tied_tasks(edit rng: random.Rng) -> List<Task> {
   (work_scale, time_scale) = (any_magnitude(edit rng, 54), 1 + any_magnitude(edit rng))
-  List.filled_by(1 + rng.below(24), id => {
+  List.filled_by(1 + rng.below(24), at => {
     (start, length) = (rng.below(16), 1 + rng.below(4))
     work = (1 + rng.below(4)) * work_scale + rng.below(2)
     Task {
-      id,
+      id: JobId(at),
       amount: work,
       work,
       release: start * time_scale + rng.below(2),
@@ -236,10 +238,10 @@ pub fn nearly_tied_tasks(edit rng: random.Rng) -> List<Task> {
 // a working tick.
 pub fn bookings_among(tasks: [Task], edit rng: random.Rng) -> List<Booking> {
   var bookings = List<Booking>()
-  for id, task in tasks {
+  for at, task in tasks {
     edge = if rng.below(2) == 0 { task.release } else { task.deadline }
     start = max(edge + 1 - any_magnitude(edit rng), 0)
-    bookings.push(Booking { id, start, end: start + any_magnitude(edit rng) })
+    bookings.push(Booking { id: BookingId(at), start, end: start + any_magnitude(edit rng) })
     if not tasks.all(other => has_time(other, bookings)) { _ = bookings.pop() }
   }
 

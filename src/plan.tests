@@ -42,10 +42,10 @@ test "each job gets its work in its window, for the least energy that the levels
   var done = List.filled(tasks.size, Fraction(0)), energy = Fraction(0), reached = Fraction(0)
   for run in plan.run_until(model.horizon) {
     expect speeds.has(run.speed) and run.start.compare(reached) >= 0
-    expect run.start.compare(Fraction(tasks[run.job].release)) >= 0
-    expect run.end.compare(Fraction(tasks[run.job].deadline)) <= 0
+    expect run.start.compare(Fraction(tasks[Int(run.job)].release)) >= 0
+    expect run.end.compare(Fraction(tasks[Int(run.job)].deadline)) <= 0
     reached = run.end
-    done[run.job] = done[run.job].add(run.work())
+    done[Int(run.job)] = done[Int(run.job)].add(run.work())
     energy = energy.add(run.ticks().mul(Fraction(run.speed.pow(3))))
   }
 

@@ -6,7 +6,7 @@ import ./sharing { Need, are_within }
 
 pub type Tick = Int where it >= 0
 pub type Work = Int where it >= 0
-pub type JobId = Int
+pub type JobId = distinct Int
 
 // What's left of a job that was accepted. `work` is the part of its `amount` that's still to do.
 pub data Task { id: JobId, amount: Work, work: Work, release: Tick, deadline: Tick }

@@ -1,7 +1,7 @@
 // Runs batches of the size that README.md speaks of, as a caller would.
 
 import random
-import slowly { Downtime, Fraction, Job, Levels, Queue }
+import slowly { BookingId, Downtime, Fraction, Job, JobId, Levels, Queue }
 
 const batch_size = 100_000
 const booking_count = 10_000
@@ -19,7 +19,7 @@ fn check_runs(edit queue: Queue, jobs: [Job], downtime: [Downtime] = []) {
   var to_come = downtime.sorted_by(pause => -pause.start)
   var owed = jobs.map(job => Fraction(job.work)), reached = Fraction(queue.now)
   for run in queue.advance_to(Int.max_value()) {
-    job = jobs[run.job]
+    job = jobs[Int(run.job)]
     check(reached.compare(run.start) <= 0 and run.start.compare(run.end) < 0, "runs overlap")
     check(run.start.compare(Fraction(job.release)) >= 0, "a job ran early")
     check(run.end.compare(Fraction(job.deadline)) <= 0, "a job ran late")
@@ -29,7 +29,7 @@ fn check_runs(edit queue: Queue, jobs: [Job], downtime: [Downtime] = []) {
     }
 
     reached = run.end
-    owed[run.job] = owed[run.job].sub(run.work())
+    owed[Int(run.job)] = owed[Int(run.job)].sub(run.work())
   }
 
   check(owed.all(work => work == Fraction(0)), "a job didn't get exactly its work")
@@ -43,7 +43,7 @@ fn check_scattered() {
   })
 
   ids = queue.submit_all(jobs[..batch_size / 2]) + queue.submit_all(jobs[batch_size / 2..])
-  check(ids == List.filled_by(batch_size, id => id), "the ids don't count up")
+  check(ids == List.filled_by(batch_size, at => JobId(at)), "the ids don't count up")
   check_runs(edit queue, jobs)
 }
 
@@ -100,7 +100,10 @@ fn check_downtime() {
 
   _ = queue.submit_all(jobs)
   ids = queue.book_all(downtime)
-  check(ids == List.filled_by(booking_count, id => id), "the bookings' ids don't count up")
+  check(
+    ids == List.filled_by(booking_count, at => BookingId(at)),
+    "the bookings' ids don't count up",
+  )
   queue.lift(0)
   check(queue.bookings().map(booking => booking.id) == ids[1..], "the wrong bookings are listed")
   check_runs(edit queue, jobs, downtime[1..])
@@ -117,12 +120,12 @@ fn check_corrections() {
   downtime = List.filled_by(batch_size, at => Downtime { start: 10 * at + 4, end: 10 * at + 5 })
   _ = queue.submit_all(jobs)
   _ = queue.book_all(downtime)
-  for (id, amount) in [(batch_size - 1, 3), (0, 123)] {
-    queue.correct(id, amount)
-    jobs[id].work = amount
+  for (at, amount) in [(batch_size - 1, 3), (0, 123)] {
+    queue.correct(JobId(at), amount)
+    jobs[at].work = amount
   }
 
-  queue.correct(batch_size / 2, 64) catch :overload(overload) {
+  queue.correct(JobId(batch_size / 2), 64) catch :overload(overload) {
     check(overload.interval.jobs.size == batch_size, "the wrong jobs are blamed")
     check_runs(edit queue, jobs, downtime)
     return

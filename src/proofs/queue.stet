@@ -29,7 +29,9 @@ spec fn Queue.would_have(self, tasks: [Task], jobs: [Job]) -> Bool {
   kept = @unfinished()
   tasks.size == kept.size + jobs.size
     and tasks[..kept.size] == kept
-    and (every at, job in jobs { is_task_for(tasks[kept.size + at], job, @next_id + at, @now) })
+    and (every at, job in jobs {
+      is_task_for(tasks[kept.size + at], job, @next_id + JobId(at), @now)
+    })
     and @would_demand(tasks, jobs)
 }
 
