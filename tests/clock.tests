@@ -1,0 +1,37 @@
+// A clock that steps back, as a caller sees it.
+
+import slowly { Booking, Downtime, Job, Levels, Queue, Run }
+
+fn described(runs: [Run]) -> List<Text> {
+  runs.map(run => "job {run.job} at {run.speed}: {run.start}..{run.end}")
+}
+
+test "advancing to the past releases nothing, and the queue carries on" {
+  var queue = Queue(Levels([1, 2, 4]))
+  upload = queue.submit(Job { work: 12, release: 0, deadline: 10 })
+  service = queue.book(Downtime { start: 2, end: 6 })
+  _ = queue.advance_to(3)
+  expect queue.advance_to(1).is_empty()
+  expect queue.now == 3 and queue.remaining(upload) == 8
+  expect queue.bookings() == [Booking { id: service, start: 3, end: 6 }]
+  expect described(queue.advance_to(7)) == ["job 0 at 2: 6..7"]
+}
+
+test "advancing to the past doesn't replan" {
+  var queue = Queue(Levels([1, 2, 4]))
+  _ = queue.submit(Job { work: 1, release: 0, deadline: 2 })
+  _ = queue.submit(Job { work: 1, release: 0, deadline: 4 })
+  _ = queue.advance_to(1)
+  _ = queue.advance_to(0)
+  expect described(queue.upcoming()) == ["job 1 at 1: 2..3"]
+}
+
+test "a tick before the queue's start counts as now, even if it's negative" {
+  var queue = Queue(Levels([1, 2, 4]), now: 5)
+  for tick in [0, -3, Int.min_value()] {
+    expect queue.advance_to(tick).is_empty() and queue.now == 5
+  }
+
+  _ = queue.submit(Job { work: 10, release: 0, deadline: 10 })
+  expect described(queue.upcoming()) == ["job 0 at 2: 5..10"]
+}
