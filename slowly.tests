@@ -191,6 +191,7 @@ type Change = Int where -12 <= it <= 24
 type Step =
   | submit(Sketch)
   | wait(Pause)
+  | step_back(Size)
   | book(List<(Offset, Length)>)
   | lift(Age)
   | correct(Age, Change)
@@ -384,6 +385,12 @@ fn Ledger.wait(edit self, ticks: Int) {
   for edit booking in @bookings { booking.start = max(booking.start, until) }
 }
 
+fn Ledger.step_back(edit self, ticks: Size) {
+  before = copy @queue
+  expect @queue.advance_to(before.now - ticks).is_empty()
+  @check_unchanged(before)
+}
+
 fn Ledger.known(self) -> List<Task> {
   @jobs
     .filter(job => job.work > 0)
@@ -427,6 +434,7 @@ test "the rules hold through any arrivals, bookings, corrections and pauses" (st
     match step {
       :submit(sketch) => ledger.submit(sketch)
       :wait(ticks) => ledger.wait(ticks)
+      :step_back(ticks) => ledger.step_back(ticks)
       :book(spans) => ledger.book(spans)
       :lift(age) => ledger.lift(age)
       :correct(age, change) => ledger.correct(age, change)
