@@ -20,6 +20,7 @@ None.
 9. Correcting an unfinished job to just its released work, even if that's none, is always accepted,
    and finishes it.
 10. A job's id is never accepted as a booking's, nor a booking's as a job's.
+11. Advancing never panics, and the queue's clock never goes back.
 
 ## Other rules
 ### Numbers and ids

@@ -49,10 +49,10 @@ demo/main.stet follows a pump through a day. Build it with `stet build demo/main
 
 | Call | What it does |
 |-|-|
-| `Queue(Levels(speeds), now)` | Makes an empty queue. `now` is 0 if you leave it out. |
+| `Queue(Levels(speeds), now)` | Makes an empty queue. `now` can't be negative, and is 0 if you leave it out. |
 | `submit(job)` | Adds a job, replans and returns its id, or fails with a `Refusal`. |
 | `submit_all(jobs)` | Adds all of the jobs or none, and replans once. An empty batch changes nothing. |
-| `advance_to(tick)` | Releases the `Run`s from `now` until `tick`, and counts them as done. Going back in time panics. |
+| `advance_to(tick)` | Releases the `Run`s from `now` until `tick`, and counts them as done. A tick in the past, even a negative one, counts as now, so it releases nothing and changes nothing. |
 | `upcoming()` | Shows all the planned runs, without releasing them. |
 | `profile()` | Gives the ideal `paces` before rounding to levels, their `peak()`, and the `busiest` interval. |
 | `remaining(id)` | Gives the work that a job has left, which is 0 once it's done. |
@@ -134,6 +134,7 @@ follow the ideal paces, and so use the least energy, is only tested.
 - **One worker.** The released runs go forward in time and never overlap, each at one of the queue's
   levels above 0. Those from `advance_to` lie between the old tick and the new one. The runs that
   `upcoming` shows keep these rules too, and do all the work that's left.
+- **The clock** never goes back. Advancing to a tick in the past releases nothing and changes nothing.
 - **Downtime.** No run from `advance_to` or `upcoming` overlaps a booking that was listed at the time
   of the call. An accepted booking is listed until it's over or lifted, and loses only the time that
   has passed.
@@ -161,15 +162,15 @@ follow the ideal paces, and so use the least energy, is only tested.
   demand per tick of the busiest interval. No interval demands more, and no pace is faster.
 - **The fastest run.** No run is faster than the peak at the last replanning, rounded up to a level.
 - **No crash or hang.** `submit`, `submit_all`, `advance_to`, `upcoming`, `profile`, `remaining`,
-  `correct`, `book`, `book_all`, `lift` and `bookings` end without a panic, unless the clock is given
-  a tick that's negative or in the past, or the queue uses up its 2^63 ids.
+  `correct`, `book`, `book_all`, `lift` and `bookings` end without a panic, unless submitting or
+  booking uses up the queue's 2^63 ids.
 - **Fractions.** `add`, `sub`, `mul` and `compare`, and a run's `ticks()` and `work()`, are exact. One
   step, that taking out a common factor leaves no remainder, isn't proved but checked on every call.
 
 The proofs assume that memory doesn't run out, and that std and `big` do what they say. They set no
 limit on how long a call takes. Most of the reasoning is in src/proofs/.
 
-**Checked at run time,** with a panic: the clock is never negative and never goes back, a
+**Checked at run time,** with a panic: a new queue doesn't start at a negative tick, a
 `Fraction`'s denominator is above 0, and its common factor leaves no remainder. A caller's
 `must not panic` doesn't accept the queue's calls, so use `must only panic explicitly`.
 

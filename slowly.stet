@@ -236,9 +236,15 @@ pub fn Queue.submit_all(edit self, jobs: [Job]) -> List<JobId> fails Refusal {
 
 // Moves the clock on, and returns what the worker has to do from the old `now` until `tick`. The
 // queue counts that work as done, so later arrivals can only change what comes after `tick`.
-pub fn Queue.advance_to(edit self, tick: Tick) -> List<Run> {
-  require tick >= @now
-  claim @now == tick and @levels == old @levels and only_work_fell(old @plan.tasks, @plan.tasks)
+// A tick in the past counts as now, so it changes nothing.
+pub fn Queue.advance_to(edit self, tick: Int) -> List<Run> {
+  claim if tick <= old @now {
+    result.is_empty() and identical(self, old self)
+  } else {
+    @now == tick
+  }
+
+  claim @levels == old @levels and only_work_fell(old @plan.tasks, @plan.tasks)
   claim @accepted == old @accepted and @released == old @released + result
   claim every run in result { is_in_own_window(run, old @plan.tasks) and @allows(run) }
 
@@ -253,7 +259,7 @@ pub fn Queue.advance_to(edit self, tick: Tick) -> List<Run> {
     every run in result { run.avoids(booking) }
   }
 
-  claim @bookings() == still_to_come((old self).bookings(), tick)
+  claim @bookings() == still_to_come((old self).bookings(), @now)
   claim @next_booking_id == old @next_booking_id
 
   // Idle time is never given as a run.
@@ -267,6 +273,9 @@ pub fn Queue.advance_to(edit self, tick: Tick) -> List<Run> {
 
   claim never panics
   claim terminates
+
+  proof time_passes_in_steps(@booked, @now, max(tick, @now))
+  if tick <= @now { return [] }
 
   runs = @plan.run_until(tick)
   proof one_after_another(@released, runs, @now, tick)
@@ -284,7 +293,6 @@ pub fn Queue.advance_to(edit self, tick: Tick) -> List<Run> {
     whole_works_add_up(@released, runs, @released + runs, id, job.work - had, had - has)
   }
 
-  proof time_passes_in_steps(@booked, @now, tick)
   @released = proof_only(@released + runs)
   @now = tick
   runs
