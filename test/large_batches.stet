@@ -16,6 +16,7 @@ fn new_queue() -> Queue { Queue(Levels(List.filled_by(62, power => 1 << power)))
 
 // Runs a queue to its end, and checks the runs against the jobs and the downtime that it was given.
 fn check_runs(edit queue: Queue, jobs: [Job], downtime: [Downtime] = []) {
+  check(queue.advance_to(Int.min_value()).is_empty(), "a tick in the past released runs")
   var to_come = downtime.sorted_by(pause => -pause.start)
   var owed = jobs.map(job => Fraction(job.work)), reached = Fraction(queue.now)
   for run in queue.advance_to(Int.max_value()) {
@@ -120,13 +121,14 @@ fn check_corrections() {
   downtime = List.filled_by(batch_size, at => Downtime { start: 10 * at + 4, end: 10 * at + 5 })
   _ = queue.submit_all(jobs)
   _ = queue.book_all(downtime)
-  for (at, amount) in [(batch_size - 1, 3), (0, 123)] {
+  for (at, amount) in [(batch_size - 1, 3), (0, 123), (batch_size - 2, 0), (1, 126)] {
     queue.correct(JobId(at), amount)
     jobs[at].work = amount
   }
 
   queue.correct(JobId(batch_size / 2), 64) catch :overload(overload) {
-    check(overload.interval.jobs.size == batch_size, "the wrong jobs are blamed")
+    // That's every job but the one that was stopped.
+    check(overload.interval.jobs.size == batch_size - 1, "the wrong jobs are blamed")
     check_runs(edit queue, jobs, downtime)
     return
   }
