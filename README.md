@@ -124,6 +124,13 @@ A `BookingRefusal` is the first of these that applies:
 - `:no_time_for`, with the lowest id of an unfinished job that would have no working tick.
 - `:overload`, as for a job.
 
+## Limits
+
+- A real outage can be refused. Then correct the jobs that the refusal names, down to their released
+  work if need be, until it fits.
+- Released runs count as done, even if you later book downtime over them.
+- A queue can't be saved, so a program that must survive a restart has to keep its own records.
+
 ## What's proved
 
 These hold for any jobs, corrections and bookings, however often the queue replans. That the runs

@@ -1,5 +1,9 @@
 # Reviews
 
+The owner has settled the ten questions of the first two reviews. A job that hasn't started can now be
+corrected to 0, the two kinds of id are different types, and a tick in the past counts as now. The
+rest stay as built.
+
 ## 2027-01-08, of commit 23e9fd4
 
 No bug was found.
