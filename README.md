@@ -141,7 +141,8 @@ follow the ideal paces, and so use the least energy, is only tested.
 - **One worker.** The released runs go forward in time and never overlap, each at one of the queue's
   levels above 0. Those from `advance_to` lie between the old tick and the new one. The runs that
   `upcoming` shows keep these rules too, and do all the work that's left.
-- **The clock** never goes back. Advancing to a tick in the past releases nothing and changes nothing.
+- **The clock** never goes back. Advancing to a tick in the past releases nothing and changes
+  nothing.
 - **Downtime.** No run from `advance_to` or `upcoming` overlaps a booking that was listed at the time
   of the call. An accepted booking is listed until it's over or lifted, and loses only the time that
   has passed.
@@ -157,8 +158,8 @@ follow the ideal paces, and so use the least energy, is only tested.
 - **Correcting.** A corrected job has the new amount left, less its released work. No other job's
   remaining work changes, nor does any window or booking, and no id is used. Taking work off always
   fits. Giving the amount that the job already has changes nothing.
-- **Stopping.** Correcting an unfinished job to just its released work, even if that's none, is always
-  accepted, and takes it out of the plan.
+- **Stopping.** Correcting an unfinished job to just its released work, even if that's none, is
+  always accepted, and takes it out of the plan.
 - **Lifting** fails only for an id that was never given. It removes just that booking, and changes
   nothing if the booking isn't listed.
 - **Refusing.** A refusal changes nothing, and its reason is true. An overload names an interval

@@ -88,6 +88,8 @@ pub fn Queue.correct(edit self, id: JobId, amount: Int) fails CorrectionRefusal 
   if work == 0 { _ = tasks.remove(at) } else { tasks[at] = Task { ..tasks[at], amount, work } }
 
   spec wanted = tasks
+
+  // To each interval, the corrected job is the same as the old one and its change together.
   prove @would_demand(tasks, change)
   prove every other: JobId {
     work_of(tasks, other) == if other == id { work } else { work_of(@plan.tasks, other) }

@@ -137,7 +137,6 @@ fn interval_of(tasks: [Task], calendar: Calendar, from: Tick, to: Tick) -> Inter
       start < end and from <= worked_by(bookings, start) < worked_by(bookings, end) <= to
     }
 
-    proof uptime_is_bounded(bookings, task.release, start)
     if from <= calendar.working_time(task.release) and calendar.working_time(task.deadline) <= to {
       start = min(start, task.release)
       end = max(end, task.deadline)

@@ -150,7 +150,6 @@ pub fn share_out<Rank: Ordered + Plain>(
 
     while waiting.last() is some(need) and needs[need].first <= cell {
       decreases waiting.size
-      invariant every entry in open.items() { is_open(entry.0, entry.2, needs, cell) }
 
       open.push((needs[need].end, ranks[need], need), (a, b) => a < b)
       _ = waiting.pop()
