@@ -138,6 +138,29 @@ test "a refusal names the job that's at fault" {
   expect "{Refusal.too_much_work}" == "the unfinished work would be more than 9223372036854775807"
 }
 
+test "a batch is refused for its first bad job, and for no work before no time or an overload" {
+  var queue = Queue(Levels([1, 2, 4]))
+  timeless = Job { work: 1, release: 3, deadline: 3 }
+  workless = Job { work: 0, release: 0, deadline: 5 }
+  expect queue.submit_all([timeless, workless]) fails :no_time(Job { work: 1, release: 3, .. })
+  expect queue.submit_all([workless, timeless]) fails :no_work(Job { work: 0, release: 0, .. })
+  expect queue.submit(Job { ..timeless, work: 0 }) fails :no_work(Job { work: 0, release: 3, .. })
+
+  too_big = Job { work: 50, release: 0, deadline: 5 }
+  expect queue.submit_all([too_big, workless]) fails :no_work(Job { work: 0, release: 0, .. })
+}
+
+test "a batch has too much work at the job that passes the limit, unless that job has no time" {
+  var queue = Queue(Levels([1, 2, 4]))
+  largest = Job { work: Int.max_value(), release: 0, deadline: 5 }
+  batch = [largest, Job { ..largest, work: 1 }, Job { ..largest, work: 0 }]
+  expect queue.submit_all(batch) fails :too_much_work
+
+  timeless = Job { work: 1, release: 3, deadline: 3 }
+  expect queue.submit_all([largest, timeless]) fails :no_time(Job { work: 1, release: 3, .. })
+  expect queue.submit(Job { work: 5, release: 0, deadline: 5 }) == 0
+}
+
 test "work that's done no longer counts toward the limit" {
   most = Int.max_value()
   var queue = Queue(Levels([most]))

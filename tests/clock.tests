@@ -35,3 +35,15 @@ test "a tick before the queue's start counts as now, even if it's negative" {
   _ = queue.submit(Job { work: 10, release: 0, deadline: 10 })
   expect described(queue.upcoming()) == ["job 0 at 2: 5..10"]
 }
+
+test "advancing to the past doesn't bring back its ticks, or a booking that's over" {
+  var queue = Queue(Levels([1, 2, 4]))
+  _ = queue.submit(Job { work: 12, release: 0, deadline: 10 })
+  _ = queue.book(Downtime { start: 2, end: 4 })
+  _ = queue.advance_to(4)
+  _ = queue.advance_to(1)
+  expect queue.book(Downtime { start: 1, end: 3 }) fails :bad_end(Downtime { start: 1, end: 3 })
+  expect queue.submit(Job { work: 1, release: 1, deadline: 3 }) fails :no_time(_)
+  expect queue.bookings().is_empty()
+  expect described(queue.upcoming()) == ["job 0 at 2: 4..6", "job 0 at 1: 6..10"]
+}

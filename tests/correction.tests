@@ -61,6 +61,22 @@ test "a correction is planned around downtime" {
   expect queue.bookings() == [Booking { id: 0, start: 2, end: 6 }]
 }
 
+test "a job can be corrected during downtime, which can then be lifted" {
+  var queue = queue_with([job(12, 0, 10)])
+  _ = queue.book(Downtime { start: 2, end: 6 })
+  _ = queue.advance_to(3)
+  queue.correct(0, 9)
+  expect queue.remaining(0) == 5
+  expect queue.profile().busiest
+    == Interval { start: 3, end: 10, working_ticks: 4, work: 5, jobs: [0] }
+  expect described(queue.upcoming()) == ["job 0 at 2: 6..7", "job 0 at 1: 7..10"]
+  expect queue.bookings() == [Booking { id: 0, start: 3, end: 6 }]
+
+  queue.lift(0)
+  expect queue.profile().peak() == Fraction(5, 7)
+  expect described(queue.upcoming()) == ["job 0 at 1: 3..8"]
+}
+
 test "a correction can move the busiest interval" {
   var queue = queue_with([job(12, 0, 10), job(8, 4, 6)])
   expect queue.profile().peak() == Fraction(4)
