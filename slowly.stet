@@ -9,7 +9,7 @@
 
 pub module
 
-part src/booking, src/correction, src/proofs/queue
+part src/booking, src/correction, src/replanning, src/proofs/queue
 
 import ./src/calendar as work_calendar {
   Calendar, fit_under, have_time, is_down, uptime, uptime_is_bounded,
@@ -91,8 +91,8 @@ pub type Queue {
   // Nothing is planned during downtime.
   claim every booking in @booked { @plan.avoids(booking) }
   claim are_numbered(@booked, @next_booking_id)
-  // Only a correction changes a job that was accepted.
-  claim every method except [correct] { (old @accepted).is_prefix_of(@accepted) }
+  // Only a correction changes a job that was accepted, which it does through `replan`.
+  claim every method except [correct, replan] { (old @accepted).is_prefix_of(@accepted) }
   // The past stays as it was.
   claim every method {
     (old @released).is_prefix_of(@released)
@@ -183,54 +183,49 @@ pub fn Queue.submit_all(edit self, jobs: [Job]) -> List<JobId> fails Refusal {
 
   if jobs.is_empty() { return [] }
 
-  next_id = JobId(Int(@next_id).checked_add(jobs.size) else out_of_ids())
-  bookings = @bookings()
-  calendar = Calendar(bookings)
-  proof unfinished_work_fits(self, bookings)
-  var tasks = @unfinished(), ids = List<JobId>()
-  var total = tasks.sum(task => task.work)
+  var draft = @draft(@bookings())
+  draft.next_id = JobId(id_after(Int(@next_id), jobs.size))
+  proof unfinished_work_fits(self, draft.bookings)
+  var ids = List<JobId>(), total = draft.tasks.sum(task => task.work)
   for at, job in jobs {
-    invariant total == @total_with(jobs[..at]) and total == tasks.sum(task => task.work)
+    invariant total == @total_with(jobs[..at]) and total == draft.tasks.sum(task => task.work)
     invariant every start: Tick {
       every end: Tick {
-        demand(tasks, start, end) == @demand_with(jobs[..at], start, end)
+        demand(draft.tasks, start, end) == @demand_with(jobs[..at], start, end)
       }
     }
 
     invariant every id: JobId {
-      work_of(tasks, id)
+      work_of(draft.tasks, id)
         == work_of(@plan.tasks, id) + (jobs[..at].get(Int(id) - Int(@next_id))?.work else 0)
     }
 
     release = max(job.release, @now)
-    proof uptime_is_bounded(bookings, release, job.deadline)
+    proof uptime_is_bounded(draft.bookings, release, job.deadline)
     if job.work <= 0 { fail :no_work(job) }
-    if job.deadline <= release or calendar.working_ticks(release, job.deadline) == 0 {
+    if job.deadline <= release or draft.calendar.working_ticks(release, job.deadline) == 0 {
       fail :no_time(job)
     }
 
     total = total.checked_add(job.work) else fail :too_much_work
 
     id = @next_id + JobId(at)
-    tasks.push(Task { id, amount: job.work, work: job.work, release, deadline: job.deadline })
+    draft.tasks.push(Task { id, amount: job.work, work: job.work, release, deadline: job.deadline })
     ids.push(id)
   }
 
-  spec wanted = tasks
-  proof jobs_fit_as_tasks_do(self, tasks, jobs, bookings)
-  @plan = Plan(tasks, @levels, calendar) catch overload {
-    proof overload_is_worst(self, wanted, jobs, bookings, overload)
-    fail :overload(overload)
-  }
-
-  prove every id in @next_id..next_id { work_done(@released, id) == whole(0) } by {
+  prove every id in @next_id..draft.next_id { work_done(@released, id) == whole(0) } by {
     never_ran(@released, id)
   }
 
-  proof time_passes_in_steps(@booked, @now, @now)
-  @next_id = next_id
-  @booked = bookings
-  @accepted = proof_only(@accepted + jobs)
+  draft.accepted = proof_only(@accepted + jobs)
+  spec wanted = draft.tasks
+  proof jobs_fit_as_tasks_do(self, wanted, jobs, @bookings())
+  @replan(draft) catch overload {
+    proof overload_is_worst(self, wanted, jobs, @bookings(), overload)
+    fail :overload(overload)
+  }
+
   ids
 }
 
@@ -274,6 +269,7 @@ pub fn Queue.advance_to(edit self, tick: Int) -> List<Run> {
   claim never panics
   claim terminates
 
+  // Cutting the listed bookings at the new tick gives the same as cutting the stored ones there.
   proof time_passes_in_steps(@booked, @now, max(tick, @now))
   if tick <= @now { return [] }
 
@@ -342,10 +338,6 @@ pub fn Queue.remaining(self, id: JobId) -> Int? {
   // The tasks are in order of id, and finished ones are dropped at each replanning.
   at = @plan.tasks.partition_point(task => task.id < id)
   if @plan.tasks.get(at) is some(task) and task.id == id { task.work } else { 0 }
-}
-
-fn out_of_ids() -> never {
-  panic("a queue takes fewer than 2^63 jobs, and as many bookings")
 }
 
 fn Queue.unfinished(self) -> List<Task> {

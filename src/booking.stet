@@ -78,8 +78,9 @@ pub fn Queue.book_all(edit self, batch: [Downtime]) -> List<BookingId> fails Boo
 
   if batch.is_empty() { return [] }
 
+  next_booking_id = BookingId(id_after(Int(@next_booking_id), batch.size))
   added = @bookings_for(batch)
-  @plan_around(@bookings() + added, @next_booking_id + BookingId(added.size))
+  @plan_around(@bookings() + added, next_booking_id)
   added.map(booking => booking.id)
 }
 
@@ -146,7 +147,6 @@ fn Queue.bookings_for(self, batch: [Downtime]) -> List<Booking> fails BookingRef
     }
   }
 
-  _ = Int(@next_booking_id).checked_add(batch.size) else out_of_ids()
   var added = List<Booking>()
   for at, downtime in batch {
     start = max(downtime.start, @now)
@@ -171,19 +171,17 @@ fn Queue.plan_around(edit self, take bookings: List<Booking>, next_booking_id: B
   claim never panics
   claim terminates
 
-  (tasks, calendar) = (@unfinished(), Calendar(bookings))
-  for task in tasks {
-    prove 0 < task.work <= demand(tasks, task.release, task.deadline)
-    if calendar.working_ticks(task.release, task.deadline) == 0 { fail :no_time_for(task.id) }
+  var draft = @draft(bookings)
+  draft.next_booking_id = next_booking_id
+  for task in draft.tasks {
+    prove 0 < task.work <= demand(draft.tasks, task.release, task.deadline)
+    if draft.calendar.working_ticks(task.release, task.deadline) == 0 { fail :no_time_for(task.id) }
   }
 
-  @plan = Plan(tasks, @levels, calendar) catch overload {
-    proof overload_is_worst(self, @unfinished(), [], bookings, overload)
+  @replan(draft) catch overload {
+    proof overload_is_worst(self, @unfinished(), [], old bookings, overload)
     fail :overload(overload)
   }
-
-  @booked = bookings
-  @next_booking_id = next_booking_id
 }
 
 spec fn Downtime.is_empty_from(self, now: Tick) -> Bool { @end <= @start or @end <= now }

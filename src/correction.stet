@@ -72,9 +72,9 @@ pub fn Queue.correct(edit self, id: JobId, amount: Int) fails CorrectionRefusal 
   if left == 0 { fail :finished(id) }
   if amount < 0 { fail :no_work(amount) }
 
-  bookings = @bookings()
-  proof unfinished_work_fits(self, bookings)
-  var tasks = @unfinished()
+  var draft = @draft(@bookings())
+  proof unfinished_work_fits(self, draft.bookings)
+  edit tasks = draft.tasks
   at = tasks.partition_point(task => task.id < id)
   if amount == tasks[at].amount { return }
 
@@ -95,19 +95,16 @@ pub fn Queue.correct(edit self, id: JobId, amount: Int) fails CorrectionRefusal 
     work_of(tasks, other) == if other == id { work } else { work_of(@plan.tasks, other) }
   }
 
-  proof jobs_fit_as_tasks_do(self, tasks, change, bookings)
-  @plan = Plan(tasks, @levels, Calendar(bookings)) catch overload {
+  spec corrected = Job { ..@accepted[Int(id)], work: amount }
+  draft.accepted = proof_only(@accepted[..Int(id)] + [corrected] + @accepted[Int(id) + 1..])
+  proof jobs_fit_as_tasks_do(self, wanted, change, @bookings())
+  @replan(draft) catch overload {
     // Only more work can overload the worker, so the job wasn't removed.
-    proof if work <= left { less_work_fits(self, change, bookings) }
+    proof if work <= left { less_work_fits(self, change, @bookings()) }
     prove work > left
-    proof corrected_overload_is_worst(self, wanted, change, bookings, overload)
+    proof corrected_overload_is_worst(self, wanted, change, @bookings(), overload)
     fail :overload(overload)
   }
-
-  proof time_passes_in_steps(@booked, @now, @now)
-  @booked = bookings
-  spec corrected = Job { ..@accepted[Int(id)], work: amount }
-  @accepted = proof_only(@accepted[..Int(id)] + [corrected] + @accepted[Int(id) + 1..])
 }
 
 // What a correction adds to the demand, as a job in the same window. Its work is negative if the
