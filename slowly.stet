@@ -51,16 +51,21 @@ pub type Refusal =
 Refusal is Shown {
   fn text(self) -> LogLine {
     match self {
-      :overload(Overload { interval, top_speed }) => {
-        (start, end, speed) = (interval.start, interval.end, interval.speed())
-        "ticks {start} to {end} need a speed of {speed}, and the top speed is {top_speed}"
-      }
+      :overload(overload) => overload_text(overload)
       :no_work(job) => "a job's work is {job.work}, but has to be above 0"
       :no_time(job) => "no time is left between ticks {job.release} and {job.deadline}"
-      :too_much_work => "the unfinished work would be more than {Int.max_value()}"
+      :too_much_work => too_much_work_text()
     }
   }
 }
+
+fn overload_text(overload: Overload) -> LogLine {
+  Overload { interval, top_speed } = overload
+  (start, end, speed) = (interval.start, interval.end, interval.speed())
+  "ticks {start} to {end} need a speed of {speed}, and the top speed is {top_speed}"
+}
+
+fn too_much_work_text() -> LogLine { "the unfinished work would be more than {Int.max_value()}" }
 
 pub type Queue {
   pub readonly levels: Levels,

@@ -13,7 +13,7 @@ pub type BookingRefusal =
 BookingRefusal is Shown {
   fn text(self) -> LogLine {
     match self {
-      :overload(overload) => "{Refusal.overload(overload)}"
+      :overload(overload) => overload_text(overload)
       :bad_end(downtime) =>
         "no time is left to book between ticks {downtime.start} and {downtime.end}"
       :no_time_for(id) => "job {id} would have no working tick"

@@ -17,8 +17,8 @@ CorrectionRefusal is Shown {
       :finished(id) => "job {id} is finished"
       :no_work(amount) => "a job's work is {amount}, but can't be below 0"
       :already_released(work) => "the amount is below the {work} that the worker was already given"
-      :too_much_work => "{Refusal.too_much_work}"
-      :overload(overload) => "{Refusal.overload(overload)}"
+      :too_much_work => too_much_work_text()
+      :overload(overload) => overload_text(overload)
     }
   }
 }
