@@ -125,7 +125,7 @@ pub fn Queue.new(take levels: Levels, now: Tick = 0) -> Queue {
 
 // Adds a job, replans all that's unfinished, and returns the job's id. A refusal changes nothing.
 pub fn Queue.submit(edit self, job: Job) -> JobId fails Refusal {
-  claim succeeds == (old self).has_room_for([job])
+  claim succeeds == (old self).can_submit([job])
   claim if fails refusal {
     identical(self, old self) and @is_right_to_refuse([job], refusal)
   }
@@ -135,12 +135,9 @@ pub fn Queue.submit(edit self, job: Job) -> JobId fails Refusal {
   }
 
   claim if succeeds {
-    @plan.tasks.last() is some(task)
-      and is_task_for(task, job, result, @now)
-      and @plan.tasks == (old self).unfinished() + [task]
+    @is_planned_for((old self).tasks_with([job]), (old self).bookings())
   }
 
-  claim if succeeds { (old self).is_planned_gently([job], @bookings(), @plan) }
   claim never panics except [out_of_ids]
   claim terminates
 
@@ -150,9 +147,7 @@ pub fn Queue.submit(edit self, job: Job) -> JobId fails Refusal {
 // Adds all of the jobs or none, and returns their ids in the same order. It replans only once,
 // and an empty batch changes nothing.
 pub fn Queue.submit_all(edit self, jobs: [Job]) -> List<JobId> fails Refusal {
-  spec kept = (old self).unfinished()
-
-  claim succeeds == (jobs.is_empty() or (old self).has_room_for(jobs))
+  claim succeeds == (jobs.is_empty() or (old self).can_submit(jobs))
   claim if fails refusal {
     identical(self, old self) and @is_right_to_refuse(jobs, refusal)
   }
@@ -165,22 +160,14 @@ pub fn Queue.submit_all(edit self, jobs: [Job]) -> List<JobId> fails Refusal {
   // Ids count up, and only the jobs that are accepted use them.
   claim if succeeds {
     result.map(id => Int(id)) == range_list(Int(old @next_id), Int(@next_id))
+      and result.size == jobs.size
       and @accepted == old @accepted + jobs
       and @released == old @released
       and @now == old @now
   }
 
   claim if succeeds and not jobs.is_empty() {
-    result.size == jobs.size
-      and @plan.tasks.size == kept.size + jobs.size
-      and @plan.tasks[..kept.size] == kept
-      and every at, job in jobs {
-        is_task_for(@plan.tasks[kept.size + at], job, result[at], @now)
-      }
-  }
-
-  claim if succeeds and not jobs.is_empty() {
-    (old self).is_planned_gently(jobs, @bookings(), @plan)
+    @is_planned_for((old self).tasks_with(jobs), @bookings())
   }
 
   claim never panics except [out_of_ids]
@@ -193,13 +180,10 @@ pub fn Queue.submit_all(edit self, jobs: [Job]) -> List<JobId> fails Refusal {
   proof unfinished_work_fits(self, draft.bookings)
   var ids = List<JobId>(), total = draft.tasks.sum(task => task.work)
   for at, job in jobs {
-    invariant total == @total_with(jobs[..at]) and total == draft.tasks.sum(task => task.work)
-    invariant every start: Tick {
-      every end: Tick {
-        demand(draft.tasks, start, end) == @demand_with(jobs[..at], start, end)
-      }
-    }
-
+    invariant @could_add(jobs[..at]) and draft.tasks == @tasks_with(jobs[..at])
+    invariant total == draft.tasks.sum(task => task.work)
+    invariant total
+      == @plan.tasks.sum(task => task.work) + jobs[..at].sum(done => max(done.work, 0))
     invariant every id: JobId {
       work_of(draft.tasks, id)
         == work_of(@plan.tasks, id) + (jobs[..at].get(Int(id) - Int(@next_id))?.work else 0)
@@ -224,13 +208,7 @@ pub fn Queue.submit_all(edit self, jobs: [Job]) -> List<JobId> fails Refusal {
   }
 
   draft.accepted = proof_only(@accepted + jobs)
-  spec wanted = draft.tasks
-  proof jobs_fit_as_tasks_do(self, wanted, jobs, @bookings())
-  @replan(draft) catch overload {
-    proof overload_is_worst(self, wanted, jobs, @bookings(), overload)
-    fail :overload(overload)
-  }
-
+  @replan(draft) catch overload { fail :overload(overload) }
   ids
 }
 
@@ -346,13 +324,11 @@ pub fn Queue.remaining(self, id: JobId) -> Int? {
 }
 
 fn Queue.unfinished(self) -> List<Task> {
+  claim result == still_to_do(@plan.tasks, @now)
+
   // Replanning neither loses nor repeats work.
   claim result.sum(task => task.work) == @plan.tasks.sum(task => task.work)
   claim every id: JobId { work_of(result, id) == work_of(@plan.tasks, id) }
-  claim every start: Tick {
-    every end: Tick { demand(result, start, end) == @demand_with([], start, end) }
-  }
-
   claim ids_rise(result) and every task in result { 0 <= task.id < @next_id }
 
   // All that a job's window loses is the time that has passed.
@@ -365,89 +341,81 @@ fn Queue.unfinished(self) -> List<Task> {
     .map(task => Task { ..task, release: max(task.release, @now) })
 }
 
-// Says that the jobs are valid, and that with them no interval needs more than the top speed.
-spec fn Queue.has_room_for(self, jobs: [Job]) -> Bool {
-  jobs.all(job => job.work > 0 and uptime(@bookings(), max(job.release, @now), job.deadline) > 0)
-    and @total_with(jobs) <= Int.max_value()
-    and @could_keep_to(@levels.top(), 1, jobs, @bookings())
+// What's left at `now` of the tasks that aren't finished.
+spec fn still_to_do(tasks: [Task], now: Tick) -> [Task] {
+  require every task in tasks { task.work == 0 or now < task.deadline }
+
+  tasks.filter(task => task.work > 0).map(task => Task { ..task, release: max(task.release, now) })
 }
 
-// Says that with the jobs, and around the bookings, no interval needs more than the speed
-// `work / ticks`.
-spec fn Queue.could_keep_to(self, work: Int, ticks: Int, jobs: [Job], bookings: [Booking]) -> Bool {
-  every start: Tick {
-    every end: Tick {
-      if start < end {
-        @demand_with(jobs, start, end) * ticks <= work * uptime(bookings, start, end)
-      }
-    }
+// The unfinished tasks, and then one for each new job, under the id that it would get.
+spec fn Queue.tasks_with(self, jobs: [Job]) -> [Task] {
+  require @could_add(jobs)
+  claim result.sum(task => task.work)
+    == @plan.tasks.sum(task => task.work) + jobs.sum(job => job.work)
+
+  proof no_work_is_lost(@plan.tasks, @now)
+
+  last = jobs.last() else return still_to_do(@plan.tasks, @now)
+  earlier = jobs[..jobs.size - 1]
+  added = Task {
+    id: @next_id + JobId(earlier.size),
+    amount: last.work,
+    work: last.work,
+    release: max(last.release, @now),
+    deadline: last.deadline,
   }
+
+  @tasks_with(earlier) + [added]
 }
 
-// Says that the plan uses no level above the lowest one that's enough for every interval.
-spec fn Queue.is_planned_gently(self, jobs: [Job], bookings: [Booking], plan: Plan) -> Bool {
-  every speed in @levels.speeds {
-    if @could_keep_to(speed, 1, jobs, bookings) { plan.stays_under(speed) }
-  }
+// Says that each job has some work, a working tick, and an id to be given.
+spec fn Queue.could_add(self, jobs: [Job]) -> Bool {
+  Int(@next_id) + jobs.size <= Int.max_value()
+    and every job in jobs { job.work > 0 and @has_time_for(job) }
 }
 
-spec fn Queue.is_right_to_refuse(self, jobs: [Job], refusal: Refusal) -> Bool {
-  match refusal {
-    :overload(overload) => @is_worst(overload, jobs, @bookings())
-    :no_work(job) => jobs.has(job) and job.work <= 0
-    :no_time(job) =>
-      jobs.has(job) and uptime(@bookings(), max(job.release, @now), job.deadline) <= 0
-    :too_much_work => @total_with(jobs) > Int.max_value()
+spec fn Queue.has_time_for(self, job: Job) -> Bool {
+  release = max(job.release, @now)
+  release < job.deadline and uptime(@bookings(), release, job.deadline) > 0
+}
+
+// Says that the tasks' work fits in an Int, and that no interval needs more than the top speed.
+spec fn Queue.has_room_for(self, tasks: [Task], bookings: [Booking]) -> Bool {
+  tasks.sum(task => task.work) <= Int.max_value() and fit_under(tasks, bookings, @levels.top(), 1)
+}
+
+// Says that the plan is for just these tasks and bookings, and uses no level above the lowest one
+// that's enough for every interval.
+spec fn Queue.is_planned_for(self, tasks: [Task], bookings: [Booking]) -> Bool {
+  @plan.tasks == tasks and @bookings() == bookings and every speed in @levels.speeds {
+    if fit_under(tasks, bookings, speed, 1) { @plan.stays_under(speed) }
   }
 }
 
 // Says that an overload is true, and that no other interval has more demand per working tick.
-spec fn Queue.is_worst(self, overload: Overload, jobs: [Job], bookings: [Booking]) -> Bool {
-  @has_worst_demand(overload, jobs, bookings) and @lists_just(overload.interval, jobs)
-}
-
-spec fn Queue.has_worst_demand(self, overload: Overload, jobs: [Job], bookings: [Booking]) -> Bool {
+spec fn Queue.is_worst(self, overload: Overload, tasks: [Task], bookings: [Booking]) -> Bool {
   Overload { interval, top_speed } = overload
   top_speed == @levels.top()
-    and interval.work == @demand_with(jobs, interval.start, interval.end)
-    and interval.working_ticks == uptime(bookings, interval.start, interval.end)
+    and is_true_of(interval, tasks, bookings)
     and interval.work > top_speed * interval.working_ticks
-    and @could_keep_to(interval.work, interval.working_ticks, jobs, bookings)
+    and fit_under(tasks, bookings, interval.work, interval.working_ticks)
 }
 
-// Says that an interval lists just the jobs, old or new, that lie in it.
-spec fn Queue.lists_just(self, interval: Interval, jobs: [Job]) -> Bool {
-  every id: JobId {
-    interval.jobs.has(id) == @is_to_blame(jobs, id, interval.start, interval.end)
+spec fn Queue.can_submit(self, jobs: [Job]) -> Bool {
+  @could_add(jobs) and @has_room_for(@tasks_with(jobs), @bookings())
+}
+
+spec fn Queue.is_right_to_refuse(self, jobs: [Job], refusal: Refusal) -> Bool {
+  match refusal {
+    :overload(overload) => @could_add(jobs) and @is_worst(overload, @tasks_with(jobs), @bookings())
+    :no_work(job) => jobs.has(job) and job.work <= 0
+    :no_time(job) => jobs.has(job) and not @has_time_for(job)
+    // A batch is refused at its first fault, so a later job's work may be negative. That mustn't
+    // cancel the work of the jobs before it.
+    :too_much_work =>
+      @plan.tasks.sum(task => task.work) + jobs.sum(job => max(job.work, 0)) > Int.max_value()
   }
-}
-
-spec fn Queue.total_with(self, jobs: [Job]) -> Int {
-  @plan.tasks.sum(task => task.work) + jobs.sum(job => max(job.work, 0))
-}
-
-// The work, old and new, that can only be done between `start` and `end`.
-spec fn Queue.demand_with(self, jobs: [Job], start: Int, end: Int) -> Int {
-  @plan.tasks.sum(task => if @lies_in(task.release, task.deadline, start, end) {
-    task.work
-  } else {
-    0
-  }) + jobs.sum(job => if @lies_in(job.release, job.deadline, start, end) { job.work } else { 0 })
-}
-
-// Says that `id` is a job, old or new, whose work can only be done between `start` and `end`.
-spec fn Queue.is_to_blame(self, jobs: [Job], id: JobId, start: Int, end: Int) -> Bool {
-  if jobs.get(Int(id) - Int(@next_id)) is some(job) {
-    return @lies_in(job.release, job.deadline, start, end)
-  }
-
-  any task in @plan.tasks {
-    task.id == id and task.work > 0 and @lies_in(task.release, task.deadline, start, end)
-  }
-}
-
-spec fn Queue.lies_in(self, release: Int, deadline: Int, start: Int, end: Int) -> Bool {
-  start <= max(release, @now) and deadline <= end
 }
 
 // Says that a run is at a permitted level, and in the window that its job was submitted with.
@@ -460,10 +428,6 @@ spec fn Queue.allows(self, run: Run) -> Bool {
 
 spec fn keeps_window(task: Task, job: Job, now: Tick) -> Bool {
   job.release <= task.release <= max(job.release, now) and task.deadline == job.deadline
-}
-
-spec fn is_task_for(task: Task, job: Job, id: JobId, now: Tick) -> Bool {
-  task.id == id and task.work == job.work and is_part_of(task, job, now)
 }
 
 spec fn is_part_of(task: Task, job: Job, now: Tick) -> Bool {

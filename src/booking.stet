@@ -178,10 +178,7 @@ fn Queue.plan_around(edit self, take bookings: List<Booking>, next_booking_id: B
     if draft.calendar.working_ticks(task.release, task.deadline) == 0 { fail :no_time_for(task.id) }
   }
 
-  @replan(draft) catch overload {
-    proof overload_is_worst(self, @unfinished(), [], old bookings, overload)
-    fail :overload(overload)
-  }
+  @replan(draft) catch overload { fail :overload(overload) }
 }
 
 spec fn Downtime.is_empty_from(self, now: Tick) -> Bool { @end <= @start or @end <= now }
@@ -195,10 +192,9 @@ spec fn are_numbered(bookings: [Booking], next: BookingId) -> Bool {
 
 // Says that just `bookings` are in force, and that the work from `before` is planned around them.
 spec fn Queue.is_replanned(self, before: Queue, bookings: [Booking]) -> Bool {
-  @bookings() == bookings
-    and @plan.tasks == before.unfinished()
-    and before.could_keep_to(@levels.top(), 1, [], bookings)
-    and before.is_planned_gently([], bookings, @plan)
+  tasks = still_to_do(before.plan.tasks, before.now)
+  before.has_room_for(tasks, bookings)
+    and @is_planned_for(tasks, bookings)
     and @now == before.now
     and @accepted == before.accepted
     and @released == before.released
@@ -206,9 +202,10 @@ spec fn Queue.is_replanned(self, before: Queue, bookings: [Booking]) -> Bool {
 
 // Says that the unfinished work can't fit around `bookings`, and that the refusal says why.
 spec fn Queue.is_right_not_to_book(self, bookings: [Booking], refusal: BookingRefusal) -> Bool {
-  stranded = @unfinished().first_where(task => uptime(bookings, task.release, task.deadline) == 0)
-  not @could_keep_to(@levels.top(), 1, [], bookings) and match refusal {
-    :overload(overload) => stranded is none and @is_worst(overload, [], bookings)
+  tasks = still_to_do(@plan.tasks, @now)
+  stranded = tasks.first_where(task => uptime(bookings, task.release, task.deadline) == 0)
+  not @has_room_for(tasks, bookings) and match refusal {
+    :overload(overload) => stranded is none and @is_worst(overload, tasks, bookings)
     :no_time_for(id) => stranded?.id == id
     :bad_end(_) => false
   }

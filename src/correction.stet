@@ -26,8 +26,6 @@ CorrectionRefusal is Shown {
 // Sets an unfinished job's total work, which includes its released runs, and replans all that's
 // unfinished. A refusal changes nothing, and nor does the amount that the job already has.
 pub fn Queue.correct(edit self, id: JobId, amount: Int) fails CorrectionRefusal {
-  spec change = (old self).change_to(id, amount)
-
   claim succeeds == (old self).can_correct(id, amount)
   claim if fails refusal {
     identical(self, old self) and @is_right_not_to_correct(id, amount, refusal)
@@ -62,7 +60,7 @@ pub fn Queue.correct(edit self, id: JobId, amount: Int) fails CorrectionRefusal 
   claim if (old @accepted).get(Int(id))?.work == amount {
     identical(self, old self)
   } else {
-    fails or (old self).is_planned_gently(change, @bookings(), @plan)
+    fails or @is_planned_for((old self).tasks_with_amount(id, amount), @bookings())
   }
 
   claim never panics
@@ -76,6 +74,8 @@ pub fn Queue.correct(edit self, id: JobId, amount: Int) fails CorrectionRefusal 
   proof unfinished_work_fits(self, draft.bookings)
   edit tasks = draft.tasks
   at = tasks.partition_point(task => task.id < id)
+  prove tasks[at].id == id and tasks[at].work == left
+  proof if @could_change(id, amount) { one_task_changes(self, id, amount, at) }
   if amount == tasks[at].amount { return }
 
   done = tasks[at].amount - left
@@ -87,45 +87,41 @@ pub fn Queue.correct(edit self, id: JobId, amount: Int) fails CorrectionRefusal 
   // A job with nothing left is finished, so no interval may list it.
   if work == 0 { _ = tasks.remove(at) } else { tasks[at] = Task { ..tasks[at], amount, work } }
 
-  spec wanted = tasks
-
-  // To each interval, the corrected job is the same as the old one and its change together.
-  prove @would_demand(tasks, change)
+  prove tasks == @tasks_with_amount(id, amount)
   prove every other: JobId {
     work_of(tasks, other) == if other == id { work } else { work_of(@plan.tasks, other) }
   }
 
   spec corrected = Job { ..@accepted[Int(id)], work: amount }
   draft.accepted = proof_only(@accepted[..Int(id)] + [corrected] + @accepted[Int(id) + 1..])
-  proof jobs_fit_as_tasks_do(self, wanted, change, @bookings())
-  @replan(draft) catch overload {
-    // Only more work can overload the worker, so the job wasn't removed.
-    proof if work <= left { less_work_fits(self, change, @bookings()) }
-    prove work > left
-    proof corrected_overload_is_worst(self, wanted, change, @bookings(), overload)
-    fail :overload(overload)
-  }
+  @replan(draft) catch overload { fail :overload(overload) }
 }
 
-// What a correction adds to the demand, as a job in the same window. Its work is negative if the
-// amount falls.
-spec fn Queue.change_to(self, id: JobId, amount: Int) -> [Job] {
-  if @accepted.get(Int(id)) is some(job) and job.work > 0 and amount >= 0 {
-    [Job { ..job, work: amount - job.work }]
-  } else {
-    []
-  }
+// The unfinished tasks, once the job `id` has `amount` of work in all.
+spec fn Queue.tasks_with_amount(self, id: JobId, amount: Int) -> [Task] {
+  require @could_change(id, amount)
+
+  still_to_do(@plan.tasks, @now)
+    .map(task => with_amount(task, id, amount))
+    .filter(task => task.work > 0)
 }
 
-// Says that the job is unfinished, that the amount covers its released work, and that with it no
-// interval needs more than the top speed.
-spec fn Queue.can_correct(self, id: JobId, amount: Int) -> Bool {
+spec fn with_amount(task: Task, id: JobId, amount: Int) -> Task {
+  require if task.id == id { 0 <= task.amount - task.work <= amount }
+
+  if task.id != id { return task }
+  Task { ..task, amount, work: amount - (task.amount - task.work) }
+}
+
+// Says that the job is unfinished, and that the amount covers its released work.
+spec fn Queue.could_change(self, id: JobId, amount: Int) -> Bool {
   job = @accepted.get(Int(id)) else return false
-  (left, change) = (work_of(@plan.tasks, id), @change_to(id, amount))
-  left > 0
-    and amount >= job.work - left
-    and @total_with(change) <= Int.max_value()
-    and @could_keep_to(@levels.top(), 1, change, @bookings())
+  left = work_of(@plan.tasks, id)
+  left > 0 and amount >= job.work - left
+}
+
+spec fn Queue.can_correct(self, id: JobId, amount: Int) -> Bool {
+  @could_change(id, amount) and @has_room_for(@tasks_with_amount(id, amount), @bookings())
 }
 
 // Says that the refusal gives the first reason that applies.
@@ -136,15 +132,14 @@ spec fn Queue.is_right_not_to_correct(
   refusal: CorrectionRefusal,
 ) -> Bool {
   job = @accepted.get(Int(id)) else return refusal is :unknown_job(named) and named == id
-  (left, change) = (work_of(@plan.tasks, id), @change_to(id, amount))
+  left = work_of(@plan.tasks, id)
   if left == 0 { return refusal is :finished(named) and named == id }
   if amount < 0 { return refusal is :no_work(given) and given == amount }
   if amount < job.work - left {
     return refusal is :already_released(work) and work_done(@released, id).equals(whole(work))
   }
 
-  if @total_with(change) > Int.max_value() { return refusal is :too_much_work }
-  refusal is :overload(overload)
-    and @has_worst_demand(overload, change, @bookings())
-    and @lists_just(overload.interval, [])
+  tasks = @tasks_with_amount(id, amount)
+  if tasks.sum(task => task.work) > Int.max_value() { return refusal is :too_much_work }
+  refusal is :overload(overload) and @is_worst(overload, tasks, @bookings())
 }

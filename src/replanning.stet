@@ -33,24 +33,14 @@ fn Queue.replan(edit self, take draft: Draft) fails Overload {
   spec bookings = old draft.bookings
 
   proved require @can_become(draft)
-  claim succeeds == fit_under(tasks, bookings, @levels.top(), 1)
-  claim if fails Overload { interval, top_speed } {
-    identical(self, old self)
-      and top_speed == @levels.top()
-      and is_true_of(interval, tasks, bookings)
-      and interval.work > top_speed * interval.working_ticks
-      and fit_under(tasks, bookings, interval.work, interval.working_ticks)
-  }
-
-  claim if succeeds {
-    @plan.tasks == tasks
-      and @bookings() == bookings
+  claim succeeds == @has_room_for(tasks, bookings)
+  claim if fails overload {
+    identical(self, old self) and @is_worst(overload, tasks, bookings)
+  } else {
+    @is_planned_for(tasks, bookings)
       and @next_id == old draft.next_id
       and @next_booking_id == old draft.next_booking_id
       and @accepted == old draft.accepted
-      and every speed in @levels.speeds {
-        if fit_under(tasks, bookings, speed, 1) { @plan.stays_under(speed) }
-      }
   }
 
   claim @now == old @now and @released == old @released
