@@ -9,7 +9,8 @@
 
 pub module
 
-part src/booking, src/correction, src/replanning, src/proofs/queue
+part src/submission, src/correction, src/booking, src/replanning, src/advancing, src/asking
+part src/proofs/queue
 
 import ./src/calendar as work_calendar {
   Calendar, fit_under, have_time, is_down, uptime, uptime_is_bounded,
@@ -38,34 +39,6 @@ pub type Run = worker_runs.Run
 pub type Speed = speed_levels.Speed
 pub type Tick = timeline.Tick
 pub type Work = timeline.Work
-
-// Work that may start at `release`, may be interrupted, and has to be done by `deadline`.
-pub data Job { work: Int, release: Int, deadline: Int }
-
-pub type Refusal =
-  | overload(Overload)  // No schedule could stay under the top speed.
-  | no_work(Job)        // The work is 0 or less.
-  | no_time(Job)        // No working tick is left between the release and the deadline.
-  | too_much_work       // The unfinished work of all jobs wouldn't fit in an Int.
-
-Refusal is Shown {
-  fn text(self) -> LogLine {
-    match self {
-      :overload(overload) => overload_text(overload)
-      :no_work(job) => "a job's work is {job.work}, but has to be above 0"
-      :no_time(job) => "no time is left between ticks {job.release} and {job.deadline}"
-      :too_much_work => too_much_work_text()
-    }
-  }
-}
-
-fn overload_text(overload: Overload) -> LogLine {
-  Overload { interval, top_speed } = overload
-  (start, end, speed) = (interval.start, interval.end, interval.speed())
-  "ticks {start} to {end} need a speed of {speed}, and the top speed is {top_speed}"
-}
-
-fn too_much_work_text() -> LogLine { "the unfinished work would be more than {Int.max_value()}" }
 
 pub type Queue {
   pub readonly levels: Levels,
@@ -121,224 +94,6 @@ pub fn Queue.new(take levels: Levels, now: Tick = 0) -> Queue {
     accepted: proof_only([]),
     released: proof_only([]),
   }
-}
-
-// Adds a job, replans all that's unfinished, and returns the job's id. A refusal changes nothing.
-pub fn Queue.submit(edit self, job: Job) -> JobId fails Refusal {
-  claim succeeds == (old self).can_submit([job])
-  claim if fails refusal {
-    identical(self, old self) and @is_right_to_refuse([job], refusal)
-  }
-
-  claim if succeeds {
-    result == old @next_id and @accepted == old @accepted + [job] and @now == old @now
-  }
-
-  claim if succeeds {
-    @is_planned_for((old self).tasks_with([job]), (old self).bookings())
-  }
-
-  claim never panics except [out_of_ids]
-  claim terminates
-
-  @submit_all([job])[0]
-}
-
-// Adds all of the jobs or none, and returns their ids in the same order. It replans only once,
-// and an empty batch changes nothing.
-pub fn Queue.submit_all(edit self, jobs: [Job]) -> List<JobId> fails Refusal {
-  claim succeeds == (jobs.is_empty() or (old self).can_submit(jobs))
-  claim if fails refusal {
-    identical(self, old self) and @is_right_to_refuse(jobs, refusal)
-  }
-
-  // A submission that adds no job can't change what the worker was told to expect.
-  claim if @accepted == old @accepted { identical(self, old self) }
-
-  claim @bookings() == (old self).bookings() and @next_booking_id == old @next_booking_id
-
-  // Ids count up, and only the jobs that are accepted use them.
-  claim if succeeds {
-    result.map(id => Int(id)) == range_list(Int(old @next_id), Int(@next_id))
-      and result.size == jobs.size
-      and @accepted == old @accepted + jobs
-      and @released == old @released
-      and @now == old @now
-  }
-
-  claim if succeeds and not jobs.is_empty() {
-    @is_planned_for((old self).tasks_with(jobs), @bookings())
-  }
-
-  claim never panics except [out_of_ids]
-  claim terminates
-
-  if jobs.is_empty() { return [] }
-
-  var draft = @draft(@bookings())
-  draft.next_id = JobId(id_after(Int(@next_id), jobs.size))
-  proof unfinished_work_fits(self, draft.bookings)
-  var ids = List<JobId>(), total = draft.tasks.sum(task => task.work)
-  for at, job in jobs {
-    invariant @could_add(jobs[..at]) and draft.tasks == @tasks_with(jobs[..at])
-    invariant total == draft.tasks.sum(task => task.work)
-    invariant total
-      == @plan.tasks.sum(task => task.work) + jobs[..at].sum(done => max(done.work, 0))
-    invariant every id: JobId {
-      work_of(draft.tasks, id)
-        == work_of(@plan.tasks, id) + (jobs[..at].get(Int(id) - Int(@next_id))?.work else 0)
-    }
-
-    release = max(job.release, @now)
-    proof uptime_is_bounded(draft.bookings, release, job.deadline)
-    if job.work <= 0 { fail :no_work(job) }
-    if job.deadline <= release or draft.calendar.working_ticks(release, job.deadline) == 0 {
-      fail :no_time(job)
-    }
-
-    total = total.checked_add(job.work) else fail :too_much_work
-
-    id = @next_id + JobId(at)
-    draft.tasks.push(Task { id, amount: job.work, work: job.work, release, deadline: job.deadline })
-    ids.push(id)
-  }
-
-  prove every id in @next_id..draft.next_id { work_done(@released, id) == whole(0) } by {
-    never_ran(@released, id)
-  }
-
-  draft.accepted = proof_only(@accepted + jobs)
-  @replan(draft) catch overload { fail :overload(overload) }
-  ids
-}
-
-// Moves the clock on, and returns what the worker has to do from the old `now` until `tick`. The
-// queue counts that work as done, so later arrivals can only change what comes after `tick`.
-// A tick in the past counts as now, so it changes nothing.
-pub fn Queue.advance_to(edit self, tick: Int) -> List<Run> {
-  claim if tick <= old @now {
-    result.is_empty() and identical(self, old self)
-  } else {
-    @now == tick
-  }
-
-  claim @levels == old @levels and only_work_fell(old @plan.tasks, @plan.tasks)
-  claim @accepted == old @accepted and @released == old @released + result
-  claim every run in result { is_in_own_window(run, old @plan.tasks) and @allows(run) }
-
-  // The work that's counted as done is just what the runs do.
-  claim do_the_difference(result, old @plan.tasks, @plan.tasks)
-
-  // The worker does one thing at a time, and only between the two ticks.
-  claim go_forward(result) and every run in result { run.lies_in(old @now, tick) }
-
-  // No run overlaps downtime, and all that a booking loses is the time that has passed.
-  claim every booking in (old self).bookings() {
-    every run in result { run.avoids(booking) }
-  }
-
-  claim @bookings() == still_to_come((old self).bookings(), @now)
-  claim @next_booking_id == old @next_booking_id
-
-  // Idle time is never given as a run.
-  claim every run in result { run.speed > 0 }
-
-  claim every speed: Speed {
-    if (old @plan).stays_under(speed) {
-      @plan.stays_under(speed) and every run in result { run.speed <= speed }
-    }
-  }
-
-  claim never panics
-  claim terminates
-
-  // Cutting the listed bookings at the new tick gives the same as cutting the stored ones there.
-  proof time_passes_in_steps(@booked, @now, max(tick, @now))
-  if tick <= @now { return [] }
-
-  runs = @plan.run_until(tick)
-  proof one_after_another(@released, runs, @now, tick)
-
-  // Without this step, the search reaches its limit in a project that imports the package.
-  prove every run in runs { @allows(run) } by {
-    window_is_the_jobs(run, old @plan.tasks, @accepted, @now)
-  }
-
-  prove every at, job in @accepted {
-    work_done(@released + runs, JobId(at)).equals(whole(job.work - work_of(@plan.tasks, JobId(at))))
-  } by {
-    id = JobId(at)
-    (had, has) = (work_of(old @plan.tasks, id), work_of(@plan.tasks, id))
-    whole_works_add_up(@released, runs, @released + runs, id, job.work - had, had - has)
-  }
-
-  @released = proof_only(@released + runs)
-  @now = tick
-  runs
-}
-
-// Returns all that the worker will do from now on, if the jobs and the bookings stay as they are.
-pub fn Queue.upcoming(self) -> List<Run> {
-  claim go_forward(result) and do_the_difference(result, @plan.tasks, [])
-  claim every run in result { @allows(run) and run.lies_in(@now, Int.max_value()) }
-  claim every run in result { run.speed > 0 }
-  claim every booking in @bookings() {
-    every run in result { run.avoids(booking) }
-  }
-
-  claim every speed: Speed {
-    if @plan.stays_under(speed) {
-      every run in result { run.speed <= speed }
-    }
-  }
-
-  claim never panics
-  claim terminates
-
-  var rehearsal = copy @plan
-  rehearsal.run_until(Int.max_value())
-}
-
-// Works out the ideal speeds for the unfinished work, before any rounding to levels.
-pub fn Queue.profile(self) -> Profile {
-  claim has_lowest_peak(result, @unfinished(), @bookings())
-  claim never panics
-  claim terminates
-
-  proof unfinished_work_fits(self, @bookings())
-  profile.profile_of(@unfinished(), Calendar(@bookings()))
-}
-
-// Returns the work that a job has left, which is 0 once it's done, or none if no job had that id.
-pub fn Queue.remaining(self, id: JobId) -> Int? {
-  claim (result is not none) == (0 <= id < @next_id)
-  claim if result is some(work) { work == work_of(@plan.tasks, id) }
-  claim never panics
-  claim terminates
-
-  if not (0 <= id < @next_id) { return none }
-
-  // The tasks are in order of id, and finished ones are dropped at each replanning.
-  at = @plan.tasks.partition_point(task => task.id < id)
-  if @plan.tasks.get(at) is some(task) and task.id == id { task.work } else { 0 }
-}
-
-fn Queue.unfinished(self) -> List<Task> {
-  claim result == still_to_do(@plan.tasks, @now)
-
-  // Replanning neither loses nor repeats work.
-  claim result.sum(task => task.work) == @plan.tasks.sum(task => task.work)
-  claim every id: JobId { work_of(result, id) == work_of(@plan.tasks, id) }
-  claim ids_rise(result) and every task in result { 0 <= task.id < @next_id }
-
-  // All that a job's window loses is the time that has passed.
-  claim every task in result {
-    0 < task.work <= task.amount and is_part_of(task, @accepted[Int(task.id)], @now)
-  }
-
-  @plan.tasks
-    .filter(task => task.work > 0)
-    .map(task => Task { ..task, release: max(task.release, @now) })
 }
 
 // What's left at `now` of the tasks that aren't finished.
@@ -434,15 +189,4 @@ spec fn is_part_of(task: Task, job: Job, now: Tick) -> Bool {
   task.amount == job.work
     and task.release == max(job.release, now)
     and task.deadline == job.deadline
-}
-
-proof fn window_is_the_jobs(run: Run, tasks: [Task], jobs: [Job], now: Tick) {
-  require is_in_own_window(run, tasks)
-  require every task in tasks {
-    0 <= Int(task.id) < jobs.size and keeps_window(task, jobs[Int(task.id)], now)
-  }
-
-  claim jobs.get(Int(run.job)) is some(job)
-    and run.start.is_between(job.release, job.deadline)
-    and run.end.is_between(job.release, job.deadline)
 }

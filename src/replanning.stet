@@ -61,6 +61,15 @@ fn out_of_ids() -> never {
   panic("a queue takes fewer than 2^63 jobs, and as many bookings")
 }
 
+// More than one kind of refusal has these texts.
+fn overload_text(overload: Overload) -> LogLine {
+  Overload { interval, top_speed } = overload
+  (start, end, speed) = (interval.start, interval.end, interval.speed())
+  "ticks {start} to {end} need a speed of {speed}, and the top speed is {top_speed}"
+}
+
+fn too_much_work_text() -> LogLine { "the unfinished work would be more than {Int.max_value()}" }
+
 // Says that the queue would keep its claims with any plan for the draft.
 spec fn Queue.can_become(self, draft: Draft) -> Bool {
   (tasks, bookings) = (draft.tasks, draft.bookings)

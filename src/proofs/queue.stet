@@ -61,6 +61,17 @@ proof fn one_task_changes(queue: Queue, id: JobId, amount: Int, at: Int) {
   prove before[at + 1..].filter(task => task.work > 0) == before[at + 1..]
 }
 
+proof fn window_is_the_jobs(run: Run, tasks: [Task], jobs: [Job], now: Tick) {
+  require is_in_own_window(run, tasks)
+  require every task in tasks {
+    0 <= Int(task.id) < jobs.size and keeps_window(task, jobs[Int(task.id)], now)
+  }
+
+  claim jobs.get(Int(run.job)) is some(job)
+    and run.start.is_between(job.release, job.deadline)
+    and run.end.is_between(job.release, job.deadline)
+}
+
 proof fn time_passes_in_steps(bookings: [Booking], now: Tick, later: Tick) {
   require now <= later
   claim still_to_come(still_to_come(bookings, now), later) == still_to_come(bookings, later)
