@@ -6,11 +6,17 @@
 //     for run in queue.advance_to(5) { … }
 //
 // The queue reads no clock and runs nothing itself. The caller chooses the units of work and time.
+//
+// This file has the queue's type, and what always holds of it. The rest is in src/:
+// - submission.stet, correction.stet and booking.stet have the calls that change what's planned.
+// - replanning.stet has the step that those share.
+// - advancing.stet has `advance_to`, and asking.stet has `upcoming`, `profile` and `remaining`.
+// - terms.stet defines the words in the queue's claims.
 
 pub module
 
 part src/submission, src/correction, src/booking, src/replanning, src/advancing, src/asking
-part src/proofs/queue
+part src/terms, src/proofs/queue
 
 import ./src/calendar as work_calendar {
   Calendar, fit_under, have_time, is_down, uptime, uptime_is_bounded,
@@ -94,99 +100,4 @@ pub fn Queue.new(take levels: Levels, now: Tick = 0) -> Queue {
     accepted: proof_only([]),
     released: proof_only([]),
   }
-}
-
-// What's left at `now` of the tasks that aren't finished.
-spec fn still_to_do(tasks: [Task], now: Tick) -> [Task] {
-  require every task in tasks { task.work == 0 or now < task.deadline }
-
-  tasks.filter(task => task.work > 0).map(task => Task { ..task, release: max(task.release, now) })
-}
-
-// The unfinished tasks, and then one for each new job, under the id that it would get.
-spec fn Queue.tasks_with(self, jobs: [Job]) -> [Task] {
-  require @could_add(jobs)
-  claim result.sum(task => task.work)
-    == @plan.tasks.sum(task => task.work) + jobs.sum(job => job.work)
-
-  proof no_work_is_lost(@plan.tasks, @now)
-
-  last = jobs.last() else return still_to_do(@plan.tasks, @now)
-  earlier = jobs[..jobs.size - 1]
-  added = Task {
-    id: @next_id + JobId(earlier.size),
-    amount: last.work,
-    work: last.work,
-    release: max(last.release, @now),
-    deadline: last.deadline,
-  }
-
-  @tasks_with(earlier) + [added]
-}
-
-// Says that each job has some work, a working tick, and an id to be given.
-spec fn Queue.could_add(self, jobs: [Job]) -> Bool {
-  Int(@next_id) + jobs.size <= Int.max_value()
-    and every job in jobs { job.work > 0 and @has_time_for(job) }
-}
-
-spec fn Queue.has_time_for(self, job: Job) -> Bool {
-  release = max(job.release, @now)
-  release < job.deadline and uptime(@bookings(), release, job.deadline) > 0
-}
-
-// Says that the tasks' work fits in an Int, and that no interval needs more than the top speed.
-spec fn Queue.has_room_for(self, tasks: [Task], bookings: [Booking]) -> Bool {
-  tasks.sum(task => task.work) <= Int.max_value() and fit_under(tasks, bookings, @levels.top(), 1)
-}
-
-// Says that the plan is for just these tasks and bookings, and uses no level above the lowest one
-// that's enough for every interval.
-spec fn Queue.is_planned_for(self, tasks: [Task], bookings: [Booking]) -> Bool {
-  @plan.tasks == tasks and @bookings() == bookings and every speed in @levels.speeds {
-    if fit_under(tasks, bookings, speed, 1) { @plan.stays_under(speed) }
-  }
-}
-
-// Says that an overload is true, and that no other interval has more demand per working tick.
-spec fn Queue.is_worst(self, overload: Overload, tasks: [Task], bookings: [Booking]) -> Bool {
-  Overload { interval, top_speed } = overload
-  top_speed == @levels.top()
-    and is_true_of(interval, tasks, bookings)
-    and interval.work > top_speed * interval.working_ticks
-    and fit_under(tasks, bookings, interval.work, interval.working_ticks)
-}
-
-spec fn Queue.can_submit(self, jobs: [Job]) -> Bool {
-  @could_add(jobs) and @has_room_for(@tasks_with(jobs), @bookings())
-}
-
-spec fn Queue.is_right_to_refuse(self, jobs: [Job], refusal: Refusal) -> Bool {
-  match refusal {
-    :overload(overload) => @could_add(jobs) and @is_worst(overload, @tasks_with(jobs), @bookings())
-    :no_work(job) => jobs.has(job) and job.work <= 0
-    :no_time(job) => jobs.has(job) and not @has_time_for(job)
-    // A batch is refused at its first fault, so a later job's work may be negative. That mustn't
-    // cancel the work of the jobs before it.
-    :too_much_work =>
-      @plan.tasks.sum(task => task.work) + jobs.sum(job => max(job.work, 0)) > Int.max_value()
-  }
-}
-
-// Says that a run is at a permitted level, and in the window that its job was submitted with.
-spec fn Queue.allows(self, run: Run) -> Bool {
-  @levels.speeds.has(run.speed)
-    and @accepted.get(Int(run.job)) is some(job)
-    and run.start.is_between(job.release, job.deadline)
-    and run.end.is_between(job.release, job.deadline)
-}
-
-spec fn keeps_window(task: Task, job: Job, now: Tick) -> Bool {
-  job.release <= task.release <= max(job.release, now) and task.deadline == job.deadline
-}
-
-spec fn is_part_of(task: Task, job: Job, now: Tick) -> Bool {
-  task.amount == job.work
-    and task.release == max(job.release, now)
-    and task.deadline == job.deadline
 }

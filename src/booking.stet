@@ -125,17 +125,6 @@ pub fn Queue.bookings(self) -> List<Booking> {
     .map(booking => Booking { ..booking, start: max(booking.start, @now) })
 }
 
-spec fn still_to_come(bookings: [Booking], now: Tick) -> [Booking] {
-  // A tick stays booked until it has passed.
-  claim every tick: Tick {
-    is_down(result, tick) == (tick >= now and is_down(bookings, tick))
-  }
-
-  bookings
-    .filter(booking => booking.end > now)
-    .map(booking => Booking { ..booking, start: max(booking.start, now) })
-}
-
 fn Queue.bookings_for(self, batch: [Downtime]) -> List<Booking> fails BookingRefusal {
   claim if batch.first_where(downtime => downtime.is_empty_from(@now)) is some(first) {
     fails :bad_end(bad) and bad == first
@@ -179,34 +168,4 @@ fn Queue.plan_around(edit self, take bookings: List<Booking>, next_booking_id: B
   }
 
   @replan(draft) catch overload { fail :overload(overload) }
-}
-
-spec fn Downtime.is_empty_from(self, now: Tick) -> Bool { @end <= @start or @end <= now }
-
-// Says that the ids rise, and were given before `next`.
-spec fn are_numbered(bookings: [Booking], next: BookingId) -> Bool {
-  next >= 0 and every j, booking in bookings {
-    0 <= booking.id < next and every i in 0..j { bookings[i].id < booking.id }
-  }
-}
-
-// Says that just `bookings` are in force, and that the work from `before` is planned around them.
-spec fn Queue.is_replanned(self, before: Queue, bookings: [Booking]) -> Bool {
-  tasks = still_to_do(before.plan.tasks, before.now)
-  before.has_room_for(tasks, bookings)
-    and @is_planned_for(tasks, bookings)
-    and @now == before.now
-    and @accepted == before.accepted
-    and @released == before.released
-}
-
-// Says that the unfinished work can't fit around `bookings`, and that the refusal says why.
-spec fn Queue.is_right_not_to_book(self, bookings: [Booking], refusal: BookingRefusal) -> Bool {
-  tasks = still_to_do(@plan.tasks, @now)
-  stranded = tasks.first_where(task => uptime(bookings, task.release, task.deadline) == 0)
-  not @has_room_for(tasks, bookings) and match refusal {
-    :overload(overload) => stranded is none and @is_worst(overload, tasks, bookings)
-    :no_time_for(id) => stranded?.id == id
-    :bad_end(_) => false
-  }
 }

@@ -96,50 +96,3 @@ pub fn Queue.correct(edit self, id: JobId, amount: Int) fails CorrectionRefusal 
   draft.accepted = proof_only(@accepted[..Int(id)] + [corrected] + @accepted[Int(id) + 1..])
   @replan(draft) catch overload { fail :overload(overload) }
 }
-
-// The unfinished tasks, once the job `id` has `amount` of work in all.
-spec fn Queue.tasks_with_amount(self, id: JobId, amount: Int) -> [Task] {
-  require @could_change(id, amount)
-
-  still_to_do(@plan.tasks, @now)
-    .map(task => with_amount(task, id, amount))
-    .filter(task => task.work > 0)
-}
-
-spec fn with_amount(task: Task, id: JobId, amount: Int) -> Task {
-  require if task.id == id { 0 <= task.amount - task.work <= amount }
-
-  if task.id != id { return task }
-  Task { ..task, amount, work: amount - (task.amount - task.work) }
-}
-
-// Says that the job is unfinished, and that the amount covers its released work.
-spec fn Queue.could_change(self, id: JobId, amount: Int) -> Bool {
-  job = @accepted.get(Int(id)) else return false
-  left = work_of(@plan.tasks, id)
-  left > 0 and amount >= job.work - left
-}
-
-spec fn Queue.can_correct(self, id: JobId, amount: Int) -> Bool {
-  @could_change(id, amount) and @has_room_for(@tasks_with_amount(id, amount), @bookings())
-}
-
-// Says that the refusal gives the first reason that applies.
-spec fn Queue.is_right_not_to_correct(
-  self,
-  id: JobId,
-  amount: Int,
-  refusal: CorrectionRefusal,
-) -> Bool {
-  job = @accepted.get(Int(id)) else return refusal is :unknown_job(named) and named == id
-  left = work_of(@plan.tasks, id)
-  if left == 0 { return refusal is :finished(named) and named == id }
-  if amount < 0 { return refusal is :no_work(given) and given == amount }
-  if amount < job.work - left {
-    return refusal is :already_released(work) and work_done(@released, id).equals(whole(work))
-  }
-
-  tasks = @tasks_with_amount(id, amount)
-  if tasks.sum(task => task.work) > Int.max_value() { return refusal is :too_much_work }
-  refusal is :overload(overload) and @is_worst(overload, tasks, @bookings())
-}

@@ -69,28 +69,3 @@ fn overload_text(overload: Overload) -> LogLine {
 }
 
 fn too_much_work_text() -> LogLine { "the unfinished work would be more than {Int.max_value()}" }
-
-// Says that the queue would keep its claims with any plan for the draft.
-spec fn Queue.can_become(self, draft: Draft) -> Bool {
-  (tasks, bookings) = (draft.tasks, draft.bookings)
-  draft.calendar.bookings == bookings
-    and are_numbered(bookings, draft.next_booking_id)
-    and draft.next_booking_id >= @next_booking_id
-    and (every booking in bookings { booking.start >= @now })
-    and have_time(tasks, bookings)
-    and tasks.sum(task => task.work) <= Int.max_value()
-    and ids_rise(tasks)
-    and Int(draft.next_id) == draft.accepted.size
-    and draft.next_id >= @next_id
-    and (every task in tasks {
-      0 <= task.id < draft.next_id
-        and task.work <= task.amount
-        and is_part_of(task, draft.accepted[Int(task.id)], @now)
-    })
-    and (every at, job in @accepted {
-      draft.accepted[at].release == job.release and draft.accepted[at].deadline == job.deadline
-    })
-    and every at, job in draft.accepted {
-      work_done(@released, JobId(at)).equals(whole(job.work - work_of(tasks, JobId(at))))
-    }
-}
