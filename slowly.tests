@@ -1,9 +1,6 @@
 import random
 import ./src/model { Outage, Sketch, any_magnitude }
-
-fn described(runs: [Run]) -> List<Text> {
-  runs.map(run => "job {run.job} at {run.speed}: {run.start}..{run.end}")
-}
+import ./test/helpers { described }
 
 test "an empty queue has nothing to do" {
   var queue = Queue(Levels([1]), now: 3)

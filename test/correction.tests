@@ -1,20 +1,9 @@
 // Correcting a job's amount of work, as a caller sees it.
 
 import slowly {
-  Booking, CorrectionRefusal, Downtime, Fraction, Interval, Job, Levels, Overload, Queue, Run,
+  Booking, CorrectionRefusal, Downtime, Fraction, Interval, Job, Levels, Overload, Queue,
 }
-
-fn job(work: Int, release: Int, deadline: Int) -> Job { Job { work, release, deadline } }
-
-fn queue_with(jobs: [Job]) -> Queue {
-  var queue = Queue(Levels([1, 2, 4]))
-  for next in jobs { _ = queue.submit(next) }
-  queue
-}
-
-fn described(runs: [Run]) -> List<Text> {
-  runs.map(run => "job {run.job} at {run.speed}: {run.start}..{run.end}")
-}
+import ./helpers { described, job, queue_with }
 
 test "a job can be corrected before it starts" {
   var queue = queue_with([job(12, 0, 10)])

@@ -1,10 +1,7 @@
 // A clock that steps back, as a caller sees it.
 
-import slowly { Booking, Downtime, Job, Levels, Queue, Run }
-
-fn described(runs: [Run]) -> List<Text> {
-  runs.map(run => "job {run.job} at {run.speed}: {run.start}..{run.end}")
-}
+import slowly { Booking, Downtime, Job, Levels, Queue }
+import ./helpers { described }
 
 test "advancing to the past releases nothing, and the queue carries on" {
   var queue = Queue(Levels([1, 2, 4]))

@@ -1,22 +1,10 @@
 // Downtime, as a caller sees it.
 
 import slowly {
-  Booking, BookingRefusal, Downtime, Fraction, Interval, Job, Levels, Overload, Queue, Run,
+  Booking, BookingRefusal, Downtime, Fraction, Interval, Job, Levels, Overload, Queue,
   UnknownBooking,
 }
-
-fn job(work: Int, release: Int, deadline: Int) -> Job { Job { work, release, deadline } }
-fn down(start: Int, end: Int) -> Downtime { Downtime { start, end } }
-
-fn queue_with(jobs: [Job]) -> Queue {
-  var queue = Queue(Levels([1, 2, 4]))
-  _ = queue.submit_all(jobs)
-  queue
-}
-
-fn described(runs: [Run]) -> List<Text> {
-  runs.map(run => "job {run.job} at {run.speed}: {run.start}..{run.end}")
-}
+import ./helpers { described, down, job, queue_with }
 
 fn paces(queue: Queue) -> List<Text> {
   queue.profile().paces.map(pace => "{pace.speed}: {pace.start}..{pace.end}")
