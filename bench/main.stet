@@ -1,16 +1,13 @@
 // Times the queue on large batches, and on a long stream of arrivals.
 
 import random
-import slowly { Downtime, Job, Levels, Queue }
+import slowly { Job, Queue }
+import /test/loads { batch_size, booking_count }
 
-const batch_size = 100_000
-const booking_count = 10_000
 const arrivals = 100_000
 
-fn new_queue() -> Queue { Queue(Levels(List.filled_by(62, power => 1 << power))) }
-
 fn time_batch(shape: Str, jobs: [Job]) {
-  var queue = new_queue()
+  var queue = loads.fast_queue()
   started = Clock.monotonic()
   _ = queue.submit_all(jobs)
   planning = Clock.monotonic() - started
@@ -19,17 +16,9 @@ fn time_batch(shape: Str, jobs: [Job]) {
 }
 
 fn time_bookings(edit rng: random.Rng) {
-  var queue = new_queue()
-  _ = queue.submit_all(List.filled_by(batch_size, _ => {
-    release = rng.below(100_000_000)
-    Job { work: 1 + rng.below(1_000_000), release, deadline: release + 50_000 + rng.below(50_000) }
-  }))
-
-  batch = List.filled_by(booking_count, _ => {
-    start = rng.below(100_000_000)
-    Downtime { start, end: start + 1 + rng.below(5000) }
-  })
-
+  var queue = loads.fast_queue()
+  _ = queue.submit_all(loads.wide_jobs(edit rng))
+  batch = loads.scattered_downtime(edit rng)
   started = Clock.monotonic()
   _ = queue.book_all(batch)
   planning = Clock.monotonic() - started
@@ -50,7 +39,7 @@ fn time_one_change(edit queue: Queue) {
 }
 
 fn time_stream(edit rng: random.Rng) {
-  var queue = new_queue()
+  var queue = loads.fast_queue()
   started = Clock.monotonic()
   for tick in 0..arrivals {
     _ = queue.submit(Job {
@@ -67,16 +56,8 @@ fn time_stream(edit rng: random.Rng) {
 
 fn main() {
   var rng = random.new(1)
-  time_batch("scattered", List.filled_by(batch_size, _ => {
-    release = rng.below(1_000_000_000)
-    Job { work: 1 + rng.below(1_000_000), release, deadline: release + 1 + rng.below(50_000) }
-  }))
-
-  // Each of these runs at a speed of its own, so there are as many rounds as jobs.
-  time_batch("nested", List.filled_by(batch_size, at => {
-    Job { work: (at + 1) * (at + 1), release: at, deadline: 2 * batch_size - at }
-  }))
-
+  time_batch("scattered", loads.scattered_jobs(edit rng))
+  time_batch("nested", loads.nested_jobs())
   time_stream(edit rng)
   time_bookings(edit rng)
 }

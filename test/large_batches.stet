@@ -2,17 +2,13 @@
 
 import random
 import slowly { BookingId, Downtime, Fraction, Job, JobId, Levels, Queue }
-
-const batch_size = 100_000
-const booking_count = 10_000
+import ./loads { batch_size, booking_count }
 
 data Mistake { what: Text }
 
 fn check(is_right: Bool, what: Str) {
   if not is_right { fail Mistake { what } }
 }
-
-fn new_queue() -> Queue { Queue(Levels(List.filled_by(62, power => 1 << power))) }
 
 // Runs a queue to its end, and checks the runs against the jobs and the downtime that it was given.
 fn check_runs(edit queue: Queue, jobs: [Job], downtime: [Downtime] = []) {
@@ -37,12 +33,8 @@ fn check_runs(edit queue: Queue, jobs: [Job], downtime: [Downtime] = []) {
 }
 
 fn check_scattered() {
-  var rng = random.new(1), queue = new_queue()
-  jobs = List.filled_by(batch_size, _ => {
-    release = rng.below(1_000_000_000)
-    Job { work: 1 + rng.below(1_000_000), release, deadline: release + 1 + rng.below(50_000) }
-  })
-
+  var rng = random.new(1), queue = loads.fast_queue()
+  jobs = loads.scattered_jobs(edit rng)
   ids = queue.submit_all(jobs[..batch_size / 2]) + queue.submit_all(jobs[batch_size / 2..])
   check(ids == List.filled_by(batch_size, at => JobId(at)), "the ids don't count up")
   check_runs(edit queue, jobs)
@@ -50,11 +42,8 @@ fn check_scattered() {
 
 // Each job is busier than the one around it, so it's left just its own first and last tick.
 fn check_nested() {
-  var queue = new_queue()
-  jobs = List.filled_by(batch_size, at => {
-    Job { work: (at + 1) * (at + 1), release: at, deadline: 2 * batch_size - at }
-  })
-
+  var queue = loads.fast_queue()
+  jobs = loads.nested_jobs()
   _ = queue.submit_all(jobs)
   profile = queue.profile()
   check(profile.peak() == Fraction(batch_size * batch_size, 2), "the peak is wrong")
@@ -88,17 +77,9 @@ fn check_full() {
 
 // A booking is too short to cover a window, but may cut into one, or overlap another booking.
 fn check_downtime() {
-  var rng = random.new(2), queue = new_queue()
-  jobs = List.filled_by(batch_size, _ => {
-    release = rng.below(100_000_000)
-    Job { work: 1 + rng.below(1_000_000), release, deadline: release + 50_000 + rng.below(50_000) }
-  })
-
-  downtime = List.filled_by(booking_count, _ => {
-    start = rng.below(100_000_000)
-    Downtime { start, end: start + 1 + rng.below(5000) }
-  })
-
+  var rng = random.new(2), queue = loads.fast_queue()
+  jobs = loads.wide_jobs(edit rng)
+  downtime = loads.scattered_downtime(edit rng)
   _ = queue.submit_all(jobs)
   ids = queue.book_all(downtime)
   check(
