@@ -271,8 +271,9 @@ fn Ledger.check_gentleness(self) {
   }
 }
 
-test "the rules hold through any arrivals, bookings, corrections and pauses" (steps: List<Step>) {
-  var ledger = Ledger { queue: Queue(Levels([2, 3, 7, 12])) }
+// Takes the steps on a new queue, with every check after each, and then lets all its jobs finish.
+fn check_session(speeds: [Int], steps: [Step]) -> Ledger {
+  var ledger = Ledger { queue: Queue(Levels(speeds)) }
   for step in steps {
     match step {
       :submit(sketch) => ledger.submit(sketch)
@@ -289,71 +290,54 @@ test "the rules hold through any arrivals, bookings, corrections and pauses" (st
   }
 
   ledger.wait(model.horizon)
+  ledger
+}
+
+// Returns the arrival of a job that's released in one of the next `ticks` ticks.
+fn any_arrival(edit rng: random.Rng, ticks: Int) -> Step {
+  :submit(Sketch { start: rng.below(ticks), length: 1 + rng.below(12), work: 1 + rng.below(20) })
+}
+
+test "the rules hold through any arrivals, bookings, corrections and pauses" (steps: List<Step>) {
+  _ = check_session([2, 3, 7, 12], steps)
 }
 
 test "the rules hold through a long run that replans on every tick" {
-  var ledger = Ledger { queue: Queue(Levels([2, 7, 12])) }, rng = random.new(1)
+  var steps = List<Step>(), rng = random.new(1)
   for _ in 0..600 {
-    ledger.submit(Sketch {
-      start: rng.below(4),
-      length: 1 + rng.below(12),
-      work: 1 + rng.below(20),
-    })
-
-    ledger.wait(1)
-    ledger.check_peak()
-    ledger.check_gentleness()
+    steps.push(any_arrival(edit rng, ticks: 4))
+    steps.push(:wait(1))
   }
 
-  ledger.wait(model.horizon)
+  ledger = check_session([2, 7, 12], steps)
   expect 300 < ledger.jobs.size < 600
 }
 
 test "the rules hold through a long run that books and lifts downtime" {
-  var ledger = Ledger { queue: Queue(Levels([2, 7, 12])) }, rng = random.new(each(0..4))
-  for _ in 0..600 {
-    match rng.below(6) {
-      0 | 1 => ledger.submit(Sketch {
-        start: rng.below(6),
-        length: 1 + rng.below(12),
-        work: 1 + rng.below(20),
-      })
-      2 => ledger.book(List.filled_by(1 + rng.below(2), _ => {
-        (Offset(rng.below(16) - 2), Length(1 + rng.below(4)))
-      }))
-      3 => ledger.lift(rng.below(5))
-      else => ledger.wait(rng.below(3))
-    }
+  var rng = random.new(each(0..4))
+  steps = List<Step>.filled_by(600, _ => match rng.below(6) {
+    0 | 1 => any_arrival(edit rng, ticks: 6)
+    2 => :book(List.filled_by(1 + rng.below(2), _ => {
+      (Offset(rng.below(16) - 2), Length(1 + rng.below(4)))
+    }))
+    3 => :lift(rng.below(5))
+    else => :wait(rng.below(3))
+  })
 
-    expect ledger.queue.bookings() == ledger.bookings
-    ledger.check_peak()
-    ledger.check_gentleness()
-  }
-
-  ledger.wait(model.horizon)
+  ledger = check_session([2, 7, 12], steps)
   expect ledger.jobs.size > 100 and ledger.booking_count > 25
 }
 
 test "the rules hold through a long run that corrects jobs around downtime" {
-  var ledger = Ledger { queue: Queue(Levels([1, 3, 6])) }, rng = random.new(each(0..4))
-  for _ in 0..600 {
-    match rng.below(10) {
-      0 | 1 => ledger.submit(Sketch {
-        start: rng.below(3),
-        length: 1 + rng.below(12),
-        work: 1 + rng.below(20),
-      })
-      2 => ledger.book([(Offset(rng.below(12)), Length(1 + rng.below(2)))])
-      3 | 4 => ledger.wait(1 + rng.below(2))
-      else => ledger.correct(rng.below(5), rng.below(25) - 12)
-    }
+  var rng = random.new(each(0..4))
+  steps = List<Step>.filled_by(600, _ => match rng.below(10) {
+    0 | 1 => any_arrival(edit rng, ticks: 3)
+    2 => :book([(Offset(rng.below(12)), Length(1 + rng.below(2)))])
+    3 | 4 => :wait(1 + rng.below(2))
+    else => :correct(rng.below(5), rng.below(25) - 12)
+  })
 
-    expect ledger.queue.bookings() == ledger.bookings
-    ledger.check_peak()
-    ledger.check_gentleness()
-  }
-
-  ledger.wait(model.horizon)
+  ledger = check_session([1, 3, 6], steps)
   expect ledger.jobs.size > 50
 }
 
