@@ -295,7 +295,11 @@ fn check_session(speeds: [Int], steps: [Step]) -> Ledger {
 
 // Returns the arrival of a job that's released in one of the next `ticks` ticks.
 fn any_arrival(edit rng: random.Rng, ticks: Int) -> Step {
-  :submit(Sketch { start: rng.below(ticks), length: 1 + rng.below(12), work: 1 + rng.below(20) })
+  :submit(Sketch {
+    start: rng.below(ticks),
+    length: 1 + rng.below(model.max_length),
+    work: 1 + rng.below(model.max_load),
+  })
 }
 
 test "the rules hold through any arrivals, bookings, corrections and pauses" (steps: List<Step>) {
@@ -373,7 +377,7 @@ test "advancing in steps does just what was announced" (
   pauses: List<Pause>,
   outages: List<Outage>,
 ) {
-  var queue = Queue(Levels([2, 3, 7, 20 * sketches.size]))
+  var queue = Queue(Levels([2, 3, 7, model.enough_speed(sketches.size)]))
   _ = queue.submit_all(sketches.map(sketch => Job {
     work: sketch.work,
     release: sketch.start,

@@ -1,13 +1,12 @@
 import ./fraction { Fraction }
-import ./model { Sketch }
-import ./timeline { Task }
+import ./model { Sketch, new_task }
 
 expect find_tiers(Timeline([])).is_empty()
 
 test "a long job is planned around a burst" {
   line = Timeline([
-    Task { id: 0, amount: 4, work: 4, release: 0, deadline: 10 },
-    Task { id: 1, amount: 6, work: 6, release: 4, deadline: 6 },
+    new_task(0, work: 4, release: 0, deadline: 10),
+    new_task(1, work: 6, release: 4, deadline: 6),
   ])
 
   expect line.cuts == [0, 4, 6, 10]

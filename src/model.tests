@@ -8,21 +8,33 @@ import ./runs { Run }
 import ./timeline { JobId, Task }
 
 pub const horizon = 24
+pub const max_length = 12
+pub const max_load = 20
 
 type Start = Int where 0 <= it <= 12
-type Length = Int where 1 <= it <= 12
-type Load = Int where 1 <= it <= 20
+type Length = Int where 1 <= it <= max_length
+type Load = Int where 1 <= it <= max_load
 
 pub data Sketch { start: Start, length: Length, work: Load }
 
-pub fn tasks_of(sketches: [Sketch]) -> List<Task> {
-  var tasks = List<Task>()
-  for at, sketch in sketches {
-    (id, deadline) = (JobId(at), sketch.start + sketch.length)
-    tasks.push(Task { id, amount: sketch.work, work: sketch.work, release: sketch.start, deadline })
-  }
+// Returns a speed that's enough for `count` sketches, even if they all have the same single tick.
+pub fn enough_speed(count: Size) -> Int { max_load * count }
 
-  tasks
+// Returns a task with all of its work still to do.
+pub fn new_task(id: Int, work: Int, release: Int, deadline: Int) -> Task {
+  Task { id: JobId(id), amount: work, work, release, deadline }
+}
+
+pub fn tasks_of(sketches: [Sketch]) -> List<Task> {
+  List.filled_by(sketches.size, at => {
+    Sketch { start, length, work } = sketches[at]
+    new_task(at, work, release: start, deadline: start + length)
+  })
+}
+
+// Leaves out the tasks that have no working tick, since a queue would refuse them.
+pub fn tasks_with_time(sketches: [Sketch], bookings: [Booking]) -> List<Task> {
+  tasks_of(sketches).filter(task => has_time(task, bookings))
 }
 
 type OutageStart = Int where 0 <= it <= 20
@@ -210,27 +222,27 @@ pub fn any_magnitude(edit rng: random.Rng, most_bits: Int = 56) -> Int {
   1 + rng.below(1 << bits)
 }
 
+// A test that calls this runs twice, with each kind of tasks below.
+pub fn large_tasks(edit rng: random.Rng) -> List<Task> {
+  if each(false, true) { mixed_tasks(edit rng) } else { nearly_tied_tasks(edit rng) }
+}
+
 // Returns jobs that have huge and tiny numbers side by side.
-pub fn mixed_tasks(edit rng: random.Rng) -> List<Task> {
+fn mixed_tasks(edit rng: random.Rng) -> List<Task> {
   List.filled_by(1 + rng.below(24), at => {
     (work, release) = (any_magnitude(edit rng), any_magnitude(edit rng) - 1)
-    Task { id: JobId(at), amount: work, work, release, deadline: release + any_magnitude(edit rng) }
+    new_task(at, work, release, deadline: release + any_magnitude(edit rng))
   })
 }
 
 // Returns small jobs that have been scaled up and nudged, so speeds differ only in their last bits.
-pub fn nearly_tied_tasks(edit rng: random.Rng) -> List<Task> {
+fn nearly_tied_tasks(edit rng: random.Rng) -> List<Task> {
   (work_scale, time_scale) = (any_magnitude(edit rng, 54), 1 + any_magnitude(edit rng))
   List.filled_by(1 + rng.below(24), at => {
     (start, length) = (rng.below(16), 1 + rng.below(4))
     work = (1 + rng.below(4)) * work_scale + rng.below(2)
-    Task {
-      id: JobId(at),
-      amount: work,
-      work,
-      release: start * time_scale + rng.below(2),
-      deadline: (start + length) * time_scale + rng.below(2),
-    }
+    release = start * time_scale + rng.below(2)
+    new_task(at, work, release, deadline: (start + length) * time_scale + rng.below(2))
   })
 }
 

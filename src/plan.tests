@@ -1,13 +1,13 @@
 import random
 import ./fraction { Fraction }
-import ./model { Outage, Sketch, booked, least_power }
+import ./model { Outage, Sketch, booked, least_power, new_task }
 
 type Level = Int where 1 <= it <= 60
 
 test "a job isn't cut where nothing changes for it" {
   tasks: List<Task> = [
-    Task { id: 7, amount: 4, work: 4, release: 0, deadline: 4 },
-    Task { id: 8, amount: 4, work: 4, release: 1, deadline: 4 },
+    new_task(7, work: 4, release: 0, deadline: 4),
+    new_task(8, work: 4, release: 1, deadline: 4),
   ]
 
   var plan = Plan(tasks, Levels([2]), Calendar([]))
@@ -37,7 +37,7 @@ test "each job gets its work in its window, for the least energy that the levels
   lower: List<Level>,
 ) {
   tasks = model.tasks_of(sketches)
-  speeds = lower.map(level => Int(level)) + [0, 20 * tasks.size + 1].list()
+  speeds = lower.map(level => Int(level)) + [0, model.enough_speed(tasks.size) + 1].list()
   var plan = Plan(tasks, Levels(speeds), Calendar([]))
   var done = List.filled(tasks.size, Fraction(0)), energy = Fraction(0), reached = Fraction(0)
   for run in plan.run_until(model.horizon) {
@@ -58,12 +58,7 @@ test "each job gets its work in its window, for the least energy that the levels
 
 test "the least energy is used, however large the numbers" {
   var rng = random.new(each(0..40))
-  tasks = if each(false, true) {
-    model.mixed_tasks(edit rng)
-  } else {
-    model.nearly_tied_tasks(edit rng)
-  }
-
+  tasks = model.large_tasks(edit rng)
   speeds = List.filled_by(6, _ => model.any_magnitude(edit rng)) + [0, Int.max_value()].list()
   var plan = Plan(tasks, Levels(speeds), Calendar([]))
   expect model.energy_of(plan.run_until(Int.max_value())) == model.least_energy(tasks, speeds)
@@ -71,8 +66,8 @@ test "the least energy is used, however large the numbers" {
 
 test "the earlier of two deadlines in the same downtime runs first" {
   tasks: List<Task> = [
-    Task { id: 0, amount: 1, work: 1, release: 0, deadline: 5 },
-    Task { id: 1, amount: 1, work: 1, release: 0, deadline: each(2, 3) },
+    new_task(0, work: 1, release: 0, deadline: 5),
+    new_task(1, work: 1, release: 0, deadline: each(2, 3)),
   ]
 
   var plan = Plan(tasks, Levels([1]), Calendar(booked([(2, 5)])))
@@ -80,7 +75,7 @@ test "the earlier of two deadlines in the same downtime runs first" {
 }
 
 test "a worker that has finished early doesn't start again after downtime" {
-  tasks: List<Task> = [Task { id: 0, amount: 3, work: 3, release: 0, deadline: 10 }]
+  tasks: List<Task> = [new_task(0, work: 3, release: 0, deadline: 10)]
   var plan = Plan(tasks, Levels([2]), Calendar(booked([(1, 3), (5, 6)])))
   expect plan.run_until(10) == [
     Run { job: 0, speed: 2, start: Fraction(0), end: Fraction(1) },
@@ -94,7 +89,7 @@ test "around downtime, jobs are refused just when the model's peak is above the 
   top: Level,
 ) {
   bookings = model.bookings_of(outages)
-  tasks = model.tasks_of(sketches).filter(task => model.has_time(task, bookings))
+  tasks = model.tasks_with_time(sketches, bookings)
   fits = model.ideal_speeds(tasks, bookings).all(speed => speed.compare(Fraction(top)) <= 0)
   _ = Plan(tasks, Levels([top]), Calendar(bookings)) catch Overload(overload) {
     expect not fits and overload.interval == model.busiest(tasks, bookings)
@@ -109,9 +104,9 @@ test "the worker only speeds up once a release or a deadline has passed" (
   outages: [Outage; 4],
 ) {
   bookings = model.bookings_of(outages)
-  tasks = model.tasks_of(sketches).filter(task => model.has_time(task, bookings))
+  tasks = model.tasks_with_time(sketches, bookings)
   edges = tasks.flat_map(task => [Fraction(task.release), Fraction(task.deadline)].list())
-  var plan = Plan(tasks, Levels([1, 3, 7, 20 * tasks.size]), Calendar(bookings))
+  var plan = Plan(tasks, Levels([1, 3, 7, model.enough_speed(tasks.size)]), Calendar(bookings))
   runs = plan.run_until(model.horizon)
   for at in 1..runs.size {
     (last, next) = (runs[at - 1], runs[at])
@@ -122,12 +117,7 @@ test "the worker only speeds up once a release or a deadline has passed" (
 
 test "runs avoid downtime and use the least energy, however large the numbers" {
   var rng = random.new(each(0..40))
-  tasks = if each(false, true) {
-    model.mixed_tasks(edit rng)
-  } else {
-    model.nearly_tied_tasks(edit rng)
-  }
-
+  tasks = model.large_tasks(edit rng)
   bookings = model.bookings_among(tasks, edit rng)
   speeds = List.filled_by(6, _ => model.any_magnitude(edit rng)) + [0, Int.max_value()].list()
   var plan = Plan(tasks, Levels(speeds), Calendar(bookings))

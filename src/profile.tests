@@ -1,5 +1,5 @@
 import random
-import ./model { Outage, Sketch, booked }
+import ./model { Outage, Sketch, booked, new_task }
 
 expect profile_of([], Calendar([])) == Profile { busiest: none, paces: [] }
 expect profile_of([], Calendar([])).peak() == Fraction(0)
@@ -7,9 +7,9 @@ expect profile_of([], Calendar([])).peak() == Fraction(0)
 test "of equally busy intervals, the earliest is named, at its full length" {
   profile = profile_of(
     [
-      Task { id: 0, amount: 3, work: 3, release: 8, deadline: 10 },
-      Task { id: 1, amount: 3, work: 3, release: 2, deadline: 4 },
-      Task { id: 2, amount: 3, work: 3, release: 0, deadline: 2 },
+      new_task(0, work: 3, release: 8, deadline: 10),
+      new_task(1, work: 3, release: 2, deadline: 4),
+      new_task(2, work: 3, release: 0, deadline: 2),
     ],
     Calendar([]),
   )
@@ -33,12 +33,7 @@ test "the paces are the model's" (sketches: List<Sketch>) {
 
 test "the paces are the model's, however large the numbers" {
   var rng = random.new(each(0..60))
-  tasks = if each(false, true) {
-    model.mixed_tasks(edit rng)
-  } else {
-    model.nearly_tied_tasks(edit rng)
-  }
-
+  tasks = model.large_tasks(edit rng)
   paces = model.ideal_paces(tasks)
   var fastest = paces[0]
   for pace in paces {
@@ -63,8 +58,8 @@ test "no interval demands more than the peak" (sketches: List<Sketch>) {
 
 test "equally busy stretches with only downtime between them make one interval" {
   tasks = [
-    Task { id: 0, amount: 4, work: 4, release: 1, deadline: 4 },
-    Task { id: 1, amount: 2, work: 2, release: 7, deadline: 9 },
+    new_task(0, work: 4, release: 1, deadline: 4),
+    new_task(1, work: 2, release: 7, deadline: 9),
   ]
 
   profile = profile_of(tasks, Calendar(booked([(0, 2), (4, 7), (8, 12)])))
@@ -75,7 +70,7 @@ test "equally busy stretches with only downtime between them make one interval" 
 
 test "around downtime, the profile is the model's" (sketches: List<Sketch>, outages: [Outage; 4]) {
   bookings = model.bookings_of(outages)
-  tasks = model.tasks_of(sketches).filter(task => model.has_time(task, bookings))
+  tasks = model.tasks_with_time(sketches, bookings)
   profile = profile_of(tasks, Calendar(bookings))
   expect profile.busiest == model.busiest(tasks, bookings)
   expect profile.paces == model.ideal_paces(tasks, bookings)
@@ -87,12 +82,7 @@ test "around downtime, the profile is the model's" (sketches: List<Sketch>, outa
 
 test "around downtime, the profile is the model's, however large the numbers" {
   var rng = random.new(each(0..60))
-  tasks = if each(false, true) {
-    model.mixed_tasks(edit rng)
-  } else {
-    model.nearly_tied_tasks(edit rng)
-  }
-
+  tasks = model.large_tasks(edit rng)
   bookings = model.bookings_among(tasks, edit rng)
   profile = profile_of(tasks, Calendar(bookings))
   expect profile.busiest == model.busiest(tasks, bookings)
