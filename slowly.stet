@@ -23,13 +23,15 @@ import ./src/calendar as work_calendar {
 }
 import ./src/fraction
 import ./src/levels as speed_levels
-import ./src/plan { Plan, do_the_difference, is_in_own_window, only_work_fell, plan_shows_room }
+import ./src/plan {
+  Plan, do_the_difference, is_in_own_window, only_remaining_fell, plan_shows_room,
+}
 import ./src/profile { has_lowest_peak, is_true_of }
 import ./src/ratio { whole }
 import ./src/runs as worker_runs {
   go_forward, never_ran, one_after_another, whole_works_add_up, work_done,
 }
-import ./src/timeline { Task, demand, ids_rise, work_of }
+import ./src/timeline { Task, demand, ids_rise, remaining_of }
 
 pub type BadLevels = speed_levels.BadLevels
 pub type Booking = work_calendar.Booking
@@ -57,18 +59,18 @@ pub type Queue {
   released: ProofOnly<List<Run>>,  // Every run that `advance_to` has returned.
 }
   // No job is ever late.
-  claim every task in @plan.tasks { task.work == 0 or @now < task.deadline }
+  claim every task in @plan.tasks { task.remaining == 0 or @now < task.deadline }
   claim @plan.uses_only(@levels) and @plan.starts_from(@now, 1)
-  claim @plan.tasks.sum(task => task.work) <= Int.max_value()
+  claim @plan.tasks.sum(task => task.remaining) <= Int.max_value()
   // No two jobs have the same id, and no id is ever given again.
   claim ids_rise(@plan.tasks) and Int(@next_id) == @accepted.size
   claim every task in @plan.tasks { 0 <= task.id < @next_id }
   // However often the plan changes, a job keeps the window that it was submitted with.
   claim every task in @plan.tasks { keeps_window(task, @accepted[Int(task.id)], @now) }
-  claim every task in @plan.tasks { task.work <= task.amount == @accepted[Int(task.id)].work }
+  claim every task in @plan.tasks { task.remaining <= task.work == @accepted[Int(task.id)].work }
   // What the worker was told to do for a job, and what's left of it, make up exactly its work.
   claim every at, job in @accepted {
-    work_done(@released, JobId(at)).equals(whole(job.work - work_of(@plan.tasks, JobId(at))))
+    work_done(@released, JobId(at)).equals(whole(job.work - remaining_of(@plan.tasks, JobId(at))))
   }
   claim every run in @released { @allows(run) and run.lies_in(0, @now) }
   claim go_forward(@released)

@@ -68,8 +68,8 @@ fn Ledger.submit(edit self, sketch: Sketch) {
   job = Job { work: sketch.work, release, deadline: release + sketch.length }
   task = Task {
     id: JobId(@jobs.size),
-    amount: job.work,
     work: job.work,
+    remaining: job.work,
     release,
     deadline: job.deadline,
   }
@@ -167,20 +167,21 @@ fn Ledger.correct(edit self, age: Age, change: Change) {
   }
 
   job = @jobs[Int(id)]
-  (amount, left) = (job.amount + change, job.work + change)
-  reason: CorrectionRefusal? = if job.work == 0 {
+  (amount, left) = (job.work + change, job.remaining + change)
+  reason: CorrectionRefusal? = if job.remaining == 0 {
     :finished(id)
   } else if amount < 0 {
     :no_work(amount)
   } else if left < 0 {
-    :already_released(job.amount - job.work)
+    :already_released(job.work - job.remaining)
   } else {
     none
   }
 
   @queue.correct(id, amount) catch refusal {
     if reason is none and refusal is :overload(overload) {
-      wanted = @known().map(task => if task.id == id { Task { ..task, work: left } } else { task })
+      wanted =
+        @known().map(task => if task.id == id { Task { ..task, remaining: left } } else { task })
       @check_overload(overload, wanted, @bookings)
       expect change > 0 and overload.interval.jobs.has(id)
     } else {
@@ -192,8 +193,8 @@ fn Ledger.correct(edit self, age: Age, change: Change) {
   }
 
   expect reason is none
-  @jobs[Int(id)] = Task { ..job, amount, work: left }
-  expect @jobs.all(task => @queue.remaining(task.id) == task.work)
+  @jobs[Int(id)] = Task { ..job, work: amount, remaining: left }
+  expect @jobs.all(task => @queue.remaining(task.id) == task.remaining)
   if change == 0 { @check_unchanged(before) } else { @peak_at_replanning = @queue.profile().peak() }
 }
 
@@ -208,8 +209,9 @@ fn Ledger.wait(edit self, ticks: Int) {
     expect model.avoids(run, @bookings)
     for job in @jobs {
       // A job that's more urgent, or as urgent and older, is either done or not yet released.
-      if job.work > 0 and (job.deadline, job.id) < (@jobs[Int(run.job)].deadline, run.job) {
-        expect done.get(job.id) == Fraction(job.work) or run.end.compare(Fraction(job.release)) <= 0
+      if job.remaining > 0 and (job.deadline, job.id) < (@jobs[Int(run.job)].deadline, run.job) {
+        expect done.get(job.id) == Fraction(job.remaining)
+          or run.end.compare(Fraction(job.release)) <= 0
       }
     }
 
@@ -219,9 +221,9 @@ fn Ledger.wait(edit self, ticks: Int) {
 
   for edit job in @jobs {
     left = @queue.remaining(job.id) else panic("the queue gave this id")
-    expect Fraction(job.work - left) == (done.get(job.id) else Fraction(0))
+    expect Fraction(job.remaining - left) == (done.get(job.id) else Fraction(0))
     expect left == 0 or until < job.deadline
-    job.work = left
+    job.remaining = left
   }
 
   @bookings.retain(booking => booking.end > until)
@@ -236,7 +238,7 @@ fn Ledger.step_back(edit self, ticks: Size) {
 
 fn Ledger.known(self) -> List<Task> {
   @jobs
-    .filter(job => job.work > 0)
+    .filter(job => job.remaining > 0)
     .map(job => Task { ..job, release: max(job.release, @queue.now) })
 }
 
@@ -365,7 +367,7 @@ test "any outage can be booked, by stopping the jobs that its refusals name" (
       }
 
       job = ledger.jobs[Int(id)]
-      queue.correct(id, job.amount - job.work)
+      queue.correct(id, job.work - job.remaining)
       expect queue.remaining(id) == 0 and queue.upcoming().all(run => run.job != id)
       if queue.profile().busiest is some(interval) { expect not interval.jobs.has(id) }
     }

@@ -12,7 +12,7 @@ pub fn Queue.advance_to(edit self, tick: Int) -> List<Run> {
     @now == tick
   }
 
-  claim @levels == old @levels and only_work_fell(old @plan.tasks, @plan.tasks)
+  claim @levels == old @levels and only_remaining_fell(old @plan.tasks, @plan.tasks)
   claim @accepted == old @accepted and @released == old @released + result
   claim every run in result { is_in_own_window(run, old @plan.tasks) and @allows(run) }
 
@@ -55,10 +55,11 @@ pub fn Queue.advance_to(edit self, tick: Int) -> List<Run> {
   }
 
   prove every at, job in @accepted {
-    work_done(@released + runs, JobId(at)).equals(whole(job.work - work_of(@plan.tasks, JobId(at))))
+    work_done(@released + runs, JobId(at))
+      .equals(whole(job.work - remaining_of(@plan.tasks, JobId(at))))
   } by {
     id = JobId(at)
-    (had, has) = (work_of(old @plan.tasks, id), work_of(@plan.tasks, id))
+    (had, has) = (remaining_of(old @plan.tasks, id), remaining_of(@plan.tasks, id))
     whole_works_add_up(@released, runs, @released + runs, id, job.work - had, had - has)
   }
 

@@ -37,7 +37,7 @@ pub fn Queue.profile(self) -> Profile {
 // Returns the work that a job has left, which is 0 once it's done, or none if no job had that id.
 pub fn Queue.remaining(self, id: JobId) -> Int? {
   claim (result is not none) == (0 <= id < @next_id)
-  claim if result is some(work) { work == work_of(@plan.tasks, id) }
+  claim if result is some(work) { work == remaining_of(@plan.tasks, id) }
   claim never panics
   claim terminates
 
@@ -45,23 +45,23 @@ pub fn Queue.remaining(self, id: JobId) -> Int? {
 
   // The tasks are in order of id, and finished ones are dropped at each replanning.
   at = @plan.tasks.partition_point(task => task.id < id)
-  if @plan.tasks.get(at) is some(task) and task.id == id { task.work } else { 0 }
+  if @plan.tasks.get(at) is some(task) and task.id == id { task.remaining } else { 0 }
 }
 
 fn Queue.unfinished(self) -> List<Task> {
   claim result == still_to_do(@plan.tasks, @now)
 
   // Replanning neither loses nor repeats work.
-  claim result.sum(task => task.work) == @plan.tasks.sum(task => task.work)
-  claim every id: JobId { work_of(result, id) == work_of(@plan.tasks, id) }
+  claim result.sum(task => task.remaining) == @plan.tasks.sum(task => task.remaining)
+  claim every id: JobId { remaining_of(result, id) == remaining_of(@plan.tasks, id) }
   claim ids_rise(result) and every task in result { 0 <= task.id < @next_id }
 
   // All that a job's window loses is the time that has passed.
   claim every task in result {
-    0 < task.work <= task.amount and is_part_of(task, @accepted[Int(task.id)], @now)
+    0 < task.remaining <= task.work and is_part_of(task, @accepted[Int(task.id)], @now)
   }
 
   @plan.tasks
-    .filter(task => task.work > 0)
+    .filter(task => task.remaining > 0)
     .map(task => Task { ..task, release: max(task.release, @now) })
 }

@@ -163,7 +163,7 @@ fn Queue.plan_around(edit self, take bookings: List<Booking>, next_booking_id: B
   var draft = @draft(bookings)
   draft.next_booking_id = next_booking_id
   for task in draft.tasks {
-    prove 0 < task.work <= demand(draft.tasks, task.release, task.deadline)
+    prove 0 < task.remaining <= demand(draft.tasks, task.release, task.deadline)
     if draft.calendar.working_ticks(task.release, task.deadline) == 0 { fail :no_time_for(task.id) }
   }
 

@@ -62,7 +62,7 @@ pub spec fn are_ideal(tiers: [Tier], line: Timeline) -> Bool {
 
 // Returns the tiers from fastest to slowest. Idle cells are in none of them.
 pub fn find_tiers(line: Timeline) -> List<Tier> {
-  proved require line.needs.sum(need => need.amount) <= Int.max_value()
+  proved require line.needs.sum(need => need.remaining) <= Int.max_value()
   claim are_ideal(result, line)
   claim never panics
   claim terminates
@@ -88,7 +88,7 @@ pub fn find_tiers(line: Timeline) -> List<Tier> {
         <= tiers.sum(tier => tier.work_in(set, line)) + set_aside.sum(other => other.asked(set))
     }
 
-    work = Int(region.needs.sum(need => need.amount))
+    work = Int(region.needs.sum(need => need.remaining))
     prove every set: CellSet { region.asked(set) <= work }
     if work == 0 { continue }
 
@@ -123,8 +123,8 @@ fn Region.faster_than(self, work: Work, ticks: Int, line: Timeline) -> List<Bool
   claim result.has(true) == (@overload(@picked(result), work, ticks, line) > 0)
 
   // Both sides are multiplied by `ticks`, to keep them whole.
-  prove every need in @needs { need.amount <= Int.max_value() }
-  needs = @needs.map(need => Need { ..need, amount: need.amount * ticks })
+  prove every need in @needs { need.remaining <= Int.max_value() }
+  needs = @needs.map(need => Need { ..need, remaining: need.remaining * ticks })
   capacities = @cells.map(cell => Amount(i128(work) * line.ticks_in(cell)))
   is_busy = blame(needs, capacities)
   prove every set: CellSet {
@@ -160,7 +160,7 @@ fn Region.split(self, is_busy: [Bool]) -> (Region, Region) {
   spec (busy_cells, rest_cells) = (busy.cells, rest.cells)
   for at, need in @needs {
     invariant if @is_unbroken() { busy.is_unbroken() }
-    invariant busy.work() + rest.work() == @needs[..at].sum(done => done.amount)
+    invariant busy.work() + rest.work() == @needs[..at].sum(done => done.remaining)
     invariant every set: CellSet {
       asked_from(busy_cells, busy.needs, set)
         == asked_from(@cells, @needs[..at], set.intersection(picked))

@@ -54,7 +54,7 @@ pub spec fn have_time(tasks: [Task], bookings: [Booking]) -> Bool {
 // Says that `squeezed` are the same tasks, with their windows in working time.
 pub spec fn are_squeezed(squeezed: [Task], tasks: [Task], bookings: [Booking]) -> Bool {
   squeezed.size == tasks.size and every at, task in tasks {
-    squeezed[at].work == task.work
+    squeezed[at].remaining == task.remaining
       and squeezed[at].release == worked_by(bookings, task.release)
       and squeezed[at].deadline == worked_by(bookings, task.deadline)
   }
@@ -156,7 +156,7 @@ pub fn Calendar.shifts_during(self, start: Tick, end: Tick) -> [Shift] {
 pub fn Calendar.squeeze(self, tasks: [Task]) -> List<Task> {
   proved require have_time(tasks, @bookings)
   claim are_squeezed(result, tasks, @bookings)
-  claim result.sum(task => task.work) == tasks.sum(task => task.work)
+  claim result.sum(task => task.remaining) == tasks.sum(task => task.remaining)
   claim never panics
 
   tasks.map(task => Task {

@@ -35,7 +35,8 @@ pub fn Queue.correct(edit self, id: JobId, amount: Int) fails CorrectionRefusal 
   claim if fails :overload(_) | :too_much_work { amount > @accepted[Int(id)].work }
 
   // Any unfinished job can be stopped, by giving just its released work, even if that's none.
-  claim if work_of(old @plan.tasks, id) > 0 and work_done(@released, id).equals(whole(amount)) {
+  claim if remaining_of(old @plan.tasks, id) > 0
+      and work_done(@released, id).equals(whole(amount)) {
     succeeds and @remaining(id) == 0 and every task in @plan.tasks { task.id != id }
   }
 
@@ -74,22 +75,27 @@ pub fn Queue.correct(edit self, id: JobId, amount: Int) fails CorrectionRefusal 
   proof unfinished_work_fits(self, draft.bookings)
   edit tasks = draft.tasks
   at = tasks.partition_point(task => task.id < id)
-  prove tasks[at].id == id and tasks[at].work == left
+  prove tasks[at].id == id and tasks[at].remaining == left
   proof if @could_change(id, amount) { one_task_changes(self, id, amount, at) }
-  if amount == tasks[at].amount { return }
+  if amount == tasks[at].work { return }
 
-  done = tasks[at].amount - left
+  done = tasks[at].work - left
   if amount < done { fail :already_released(done) }
 
-  work = amount - done
-  if work - left > Int.max_value() - tasks.sum(task => task.work) { fail :too_much_work }
+  remaining = amount - done
+  if remaining - left > Int.max_value() - tasks.sum(task => task.remaining) { fail :too_much_work }
 
   // A job with nothing left is finished, so no interval may list it.
-  if work == 0 { _ = tasks.remove(at) } else { tasks[at] = Task { ..tasks[at], amount, work } }
+  if remaining == 0 {
+    _ = tasks.remove(at)
+  } else {
+    tasks[at] = Task { ..tasks[at], work: amount, remaining }
+  }
 
   prove tasks == @tasks_with_amount(id, amount)
   prove every other: JobId {
-    work_of(tasks, other) == if other == id { work } else { work_of(@plan.tasks, other) }
+    remaining_of(tasks, other)
+      == if other == id { remaining } else { remaining_of(@plan.tasks, other) }
   }
 
   spec corrected = Job { ..@accepted[Int(id)], work: amount }

@@ -22,7 +22,7 @@ pub fn enough_speed(count: Size) -> Int { max_load * count }
 
 // Returns a task with all of its work still to do.
 pub fn new_task(id: Int, work: Int, release: Int, deadline: Int) -> Task {
-  Task { id: JobId(id), amount: work, work, release, deadline }
+  Task { id: JobId(id), work, remaining: work, release, deadline }
 }
 
 pub fn tasks_of(sketches: [Sketch]) -> List<Task> {
@@ -171,7 +171,7 @@ pub fn busiest(tasks: [Task], bookings: [Booking]) -> Interval? {
         start,
         end,
         working_ticks: working.sum(stretch => stretch.end - stretch.start),
-        work: inside.sum(task => task.work),
+        work: inside.sum(task => task.remaining),
         jobs: inside.map(task => task.id),
       }
 
@@ -268,5 +268,5 @@ pub fn has_time(task: Task, bookings: [Booking]) -> Bool {
 }
 
 pub fn work_inside(tasks: [Task], start: Int, end: Int) -> Int {
-  tasks.sum(task => if start <= task.release and task.deadline <= end { task.work } else { 0 })
+  tasks.sum(task => if start <= task.release and task.deadline <= end { task.remaining } else { 0 })
 }

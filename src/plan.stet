@@ -15,7 +15,7 @@ import ./quotas { keep_to, stay_under, whole_quotas }
 import ./ratio { whole }
 import ./runs { Run, do_the_same, go_forward, join, whole_works_add_up, work_done }
 import ./sharing { Amount, Share, given, room_is_enough, share_out }
-import ./timeline { JobId, Task, Tick, Timeline, Work, demand, work_of }
+import ./timeline { JobId, Task, Tick, Timeline, Work, demand, remaining_of }
 
 // The task at position `task` gets the units `from..to` of a blend's work.
 data Turn { task: Size, blend: Blend, from: Work, to: Work } where from < to <= blend.work
@@ -23,7 +23,7 @@ data Turn { task: Size, blend: Blend, from: Work, to: Work } where from < to <= 
 // Each task has the work that's still to do, and `turns` does it, in order of time.
 pub type Plan { pub readonly tasks: List<Task>, turns: Deque<Turn> }
   // Every task is planned exactly its work,
-  claim every at, task in @tasks { planned(@turns.items(), at) == task.work }
+  claim every at, task in @tasks { planned(@turns.items(), at) == task.remaining }
   // inside its own window,
   claim every turn in @turns.items() { turn.is_in_window(@tasks) }
   // and no two turns overlap.
@@ -38,7 +38,7 @@ pub fn Plan.new(take tasks: List<Task>, levels: Levels, calendar: Calendar) -> P
   spec bookings = calendar.bookings
 
   proved require have_time(tasks, bookings)
-  proved require tasks.sum(task => task.work) <= Int.max_value()
+  proved require tasks.sum(task => task.remaining) <= Int.max_value()
   claim if succeeds { result.tasks == old tasks and result.uses_only(levels) }
   claim if succeeds {
     every booking in bookings { result.avoids(booking) }
@@ -149,16 +149,18 @@ fn Plan.in_real_time(take self, take tasks: List<Task>, calendar: Calendar) -> P
 
   var turns = Deque<Turn>()
   for at, shift in calendar.shifts {
-    invariant only_work_fell(old @tasks, @tasks) and @starts_from(reach(calendar.shifts, at), 1)
+    invariant only_remaining_fell(old @tasks, @tasks)
+      and @starts_from(reach(calendar.shifts, at), 1)
     invariant are_sound(turns.items(), tasks, calendar.bookings)
     invariant @follows(turns.items(), tasks, calendar.shifts.get(at - 1)?.delay else 0)
     invariant keeps_speeds(old self, turns.items()) and keeps_speeds(old self, @turns.items())
-    invariant at == 0
-      or every task in @tasks { task.work == 0 or reach(calendar.shifts, at) < task.deadline }
+    invariant at == 0 or every task in @tasks {
+      task.remaining == 0 or reach(calendar.shifts, at) < task.deadline
+    }
 
     while @next_turn(shift.working_end()) is some(turn) {
-      decreases @tasks.sum(task => task.work)
-      invariant only_work_fell(old @tasks, @tasks) and @starts_from(shift.working_start(), 1)
+      decreases @tasks.sum(task => task.remaining)
+      invariant only_remaining_fell(old @tasks, @tasks) and @starts_from(shift.working_start(), 1)
       invariant are_sound(turns.items(), tasks, calendar.bookings)
       invariant @follows(turns.items(), tasks, shift.delay)
       invariant keeps_speeds(old self, turns.items()) and keeps_speeds(old self, @turns.items())
@@ -172,7 +174,7 @@ fn Plan.in_real_time(take self, take tasks: List<Task>, calendar: Calendar) -> P
   }
 
   // The last shift reaches every deadline, so no turn is left.
-  prove every at, task in tasks { @tasks[at].work == 0 } by {
+  prove every at, task in tasks { @tasks[at].remaining == 0 } by {
     uptime_is_bounded(calendar.bookings, task.deadline, Int.max_value())
   }
 
@@ -181,9 +183,9 @@ fn Plan.in_real_time(take self, take tasks: List<Task>, calendar: Calendar) -> P
 
 // Removes all that's planned before `tick`, counts it as done, and returns it.
 pub fn Plan.run_until(edit self, tick: Tick) -> List<Run> {
-  claim only_work_fell(old @tasks, @tasks)
-  claim @tasks.sum(task => task.work) <= (old @tasks).sum(task => task.work)
-  claim every task in @tasks { task.work == 0 or tick < task.deadline }
+  claim only_remaining_fell(old @tasks, @tasks)
+  claim @tasks.sum(task => task.remaining) <= (old @tasks).sum(task => task.remaining)
+  claim every task in @tasks { task.remaining == 0 or tick < task.deadline }
   claim every run in result { is_in_own_window(run, old @tasks) }
   claim every run in result { run.speed > 0 }
   claim every levels: Levels {
@@ -217,7 +219,7 @@ pub fn Plan.run_until(edit self, tick: Tick) -> List<Run> {
 
   var runs = List<Run>()
   while @next_turn(tick) is some(turn) {
-    decreases @tasks.sum(task => task.work)
+    decreases @tasks.sum(task => task.remaining)
     invariant go_forward(runs) and do_the_difference(runs, old @tasks, @tasks)
     invariant if runs.last() is some(last) {
       @starts_from(last.end.numerator.value(), last.end.denominator.value())
@@ -257,12 +259,13 @@ pub fn Plan.run_until(edit self, tick: Tick) -> List<Run> {
 
 // Removes as much of the first turn as comes before `tick`, and counts it as done.
 fn Plan.next_turn(edit self, tick: Tick) -> Turn? {
-  claim only_work_fell(old @tasks, @tasks)
+  claim only_remaining_fell(old @tasks, @tasks)
   claim if result is some(turn) {
-    turn.is_in_window(@tasks)
-      and every at, task in old @tasks { @tasks[at].work == task.work - planned([turn], at) }
+    turn.is_in_window(@tasks) and every at, task in old @tasks {
+      @tasks[at].remaining == task.remaining - planned([turn], at)
+    }
   } else {
-    @tasks == old @tasks and every task in @tasks { task.work == 0 or tick < task.deadline }
+    @tasks == old @tasks and every task in @tasks { task.remaining == 0 or tick < task.deadline }
   }
 
   claim every levels: Levels {
@@ -273,7 +276,7 @@ fn Plan.next_turn(edit self, tick: Tick) -> Turn? {
 
   claim if result is some(turn) {
     every job: JobId {
-      work_of(old @tasks, job) - work_of(@tasks, job)
+      remaining_of(old @tasks, job) - remaining_of(@tasks, job)
         == if job == @tasks[turn.task].id { turn.to - turn.from } else { 0 }
     }
   }
@@ -306,7 +309,7 @@ fn Plan.next_turn(edit self, tick: Tick) -> Turn? {
 
   _ = @turns.pop_front()
   if reached < turn.to { @turns.push_front(Turn { ..turn, from: reached }) }
-  @tasks[turn.task].work -= reached - turn.from
+  @tasks[turn.task].remaining -= reached - turn.from
   Turn { ..turn, to: reached }
 }
 
@@ -372,7 +375,7 @@ spec fn start_from(turns: [Turn], time: Int, per: Int) -> Bool {
 // The work that, from `now` on, can only be done between `start` and `end`.
 pub spec fn demand_from(now: Tick, tasks: [Task], start: Int, end: Int) -> Int {
   tasks.sum(task => if start <= max(task.release, now) and task.deadline <= end {
-    task.work
+    task.remaining
   } else {
     0
   })
@@ -381,13 +384,14 @@ pub spec fn demand_from(now: Tick, tasks: [Task], start: Int, end: Int) -> Int {
 // Says that the runs do just the work that each job had `before` and doesn't have `after`.
 pub spec fn do_the_difference(runs: [Run], before: [Task], after: [Task]) -> Bool {
   every job: JobId {
-    work_done(runs, job).equals(whole(work_of(before, job) - work_of(after, job)))
+    work_done(runs, job).equals(whole(remaining_of(before, job) - remaining_of(after, job)))
   }
 }
 
-pub spec fn only_work_fell(before: [Task], after: [Task]) -> Bool {
+pub spec fn only_remaining_fell(before: [Task], after: [Task]) -> Bool {
   after.size == before.size and every at, task in before {
-    after[at].work <= task.work and after[at] == Task { ..task, work: after[at].work }
+    after[at].remaining <= task.remaining
+      and after[at] == Task { ..task, remaining: after[at].remaining }
   }
 }
 

@@ -49,7 +49,7 @@ test "each job gets its work in its window, for the least energy that the levels
     energy = energy.add(run.ticks().mul(Fraction(run.speed.pow(3))))
   }
 
-  expect done == tasks.map(task => Fraction(task.work))
+  expect done == tasks.map(task => Fraction(task.remaining))
 
   var least = Fraction(0)
   for ideal in model.ideal_speeds(tasks) { least = least.add(least_power(speeds, ideal)) }

@@ -32,7 +32,7 @@ pub spec fn is_true_of(interval: Interval, tasks: [Task], bookings: [Booking]) -
 // Says that the busiest interval's demand per tick is the most of any interval, and of any pace.
 pub spec fn has_lowest_peak(profile: Profile, tasks: [Task], bookings: [Booking]) -> Bool {
   interval =
-    profile.busiest else return profile.paces.is_empty() and tasks.all(task => task.work == 0)
+    profile.busiest else return profile.paces.is_empty() and tasks.all(task => task.remaining == 0)
   ticks = interval.working_ticks
   is_true_of(interval, tasks, bookings)
     and interval.work > 0
@@ -59,7 +59,7 @@ pub fn Profile.peak(self) -> Fraction {
 }
 
 pub fn profile_of(tasks: [Task], calendar: Calendar) -> Profile {
-  proved require tasks.sum(task => task.work) <= Int.max_value()
+  proved require tasks.sum(task => task.remaining) <= Int.max_value()
   proved require have_time(tasks, calendar.bookings)
   claim has_lowest_peak(result, tasks, calendar.bookings)
 
@@ -82,7 +82,7 @@ pub fn busiest_interval(
   tiers: [Tier],
 ) -> Interval? {
   proved require is_line_of(line, tasks, calendar.bookings) and are_ideal(tiers, line)
-  proved require tasks.sum(task => task.work) <= Int.max_value()
+  proved require tasks.sum(task => task.remaining) <= Int.max_value()
 
   // No schedule can stay below this interval's demand, so a plan that stays at it is the best.
   claim if result is some(interval) {
@@ -91,7 +91,7 @@ pub fn busiest_interval(
       and fit_under(tasks, calendar.bookings, interval.work, interval.working_ticks)
       and are_no_faster(tiers, interval.work, interval.working_ticks)
   } else {
-    tiers.is_empty() and tasks.all(task => task.work == 0)
+    tiers.is_empty() and tasks.all(task => task.remaining == 0)
   }
 
   claim never panics
@@ -115,7 +115,7 @@ pub fn busiest_interval(
 fn interval_of(tasks: [Task], calendar: Calendar, from: Tick, to: Tick) -> Interval {
   spec bookings = calendar.bookings
 
-  proved require tasks.sum(task => task.work) <= Int.max_value()
+  proved require tasks.sum(task => task.remaining) <= Int.max_value()
   proved require have_time(tasks, bookings) and working_demand(tasks, bookings, from, to) > 0
   claim is_true_of(result, tasks, bookings)
   claim result.work == working_demand(tasks, bookings, from, to)
@@ -140,7 +140,7 @@ fn interval_of(tasks: [Task], calendar: Calendar, from: Tick, to: Tick) -> Inter
     if from <= calendar.working_time(task.release) and calendar.working_time(task.deadline) <= to {
       start = min(start, task.release)
       end = max(end, task.deadline)
-      work += task.work
+      work += task.remaining
       jobs.push(task.id)
     }
   }
@@ -155,7 +155,7 @@ fn interval_of(tasks: [Task], calendar: Calendar, from: Tick, to: Tick) -> Inter
 // Says that `line` is the timeline of `tasks` in working time.
 pub spec fn is_line_of(line: Timeline, tasks: [Task], bookings: [Booking]) -> Bool {
   line.needs.size == tasks.size and every at, task in tasks {
-    line.needs[at].amount == task.work
+    line.needs[at].remaining == task.remaining
       and line.cuts.get(line.needs[at].first) == worked_by(bookings, task.release)
       and line.cuts.get(line.needs[at].end) == worked_by(bookings, task.deadline)
   }

@@ -7,8 +7,8 @@ import ./cell_set { CellSet, span }
 
 pub type Amount = i128 where it >= 0
 
-// An amount that may only come from the cells `first..end`.
-pub data Need { first: Size, end: Size, amount: Amount }
+// What a task has `remaining`, which may only come from the cells `first..end`.
+pub data Need { first: Size, end: Size, remaining: Amount }
 
 // The units `from..to` of a cell's capacity go to a need.
 pub data Share { cell: Size, need: Size, from: Amount, to: Amount } where from < to
@@ -43,7 +43,7 @@ pub spec fn Need.lies_in(self, set: CellSet) -> Bool {
 
 // The amount that can only come from the cells in `set`.
 pub spec fn asked_of(needs: [Need], set: CellSet) -> Int {
-  needs.sum(need => if need.lies_in(set) { need.amount } else { 0 })
+  needs.sum(need => if need.lies_in(set) { need.remaining } else { 0 })
 }
 
 pub spec fn held_by(capacities: [Amount], set: CellSet) -> Int {
@@ -104,7 +104,7 @@ pub spec fn Sharing.is_by_deadline(self, needs: [Need], capacities: [Amount]) ->
       }
     })
     and every at, need in needs {
-      given(@shares, at) + @unmet[at] == need.amount
+      given(@shares, at) + @unmet[at] == need.remaining
         and every cell in need.first..min(need.end, capacities.size) {
           @unmet[at] == 0 or is_crowded(cell, need.end, @shares, needs, capacities)
         }
@@ -120,7 +120,10 @@ pub fn share_out<Rank: Ordered + Plain>(
 ) -> Sharing {
   require ranks.size == needs.size
   claim result.unmet.size == needs.size
-  claim every at, need in needs { given(result.shares, at) + result.unmet[at] == need.amount }
+  claim every at, need in needs {
+    given(result.shares, at) + result.unmet[at] == need.remaining
+  }
+
   claim every share in result.shares { share.fits(needs, capacities) }
   claim in_order(result.shares)
   claim result.is_by_deadline(needs, capacities)
@@ -132,7 +135,7 @@ pub fn share_out<Rank: Ordered + Plain>(
 
   // An entry is a need's end, its rank and its position.
   var open = Heap<(Size, Rank, Size)>()
-  var shares = List<Share>(), unmet: List<Amount> = needs.map(need => need.amount)
+  var shares = List<Share>(), unmet: List<Amount> = needs.map(need => need.remaining)
   shares.reserve(needs.size + capacities.size)
   for cell, capacity in capacities {
     invariant every entry in open.items() { is_open(entry.0, entry.2, needs, cell) }
@@ -160,7 +163,7 @@ pub fn share_out<Rank: Ordered + Plain>(
       decreases (capacity - used, open.size)
 
       // No unit is lost or given twice.
-      invariant every at in 0..needs.size { given(shares, at) + unmet[at] == needs[at].amount }
+      invariant every at in 0..needs.size { given(shares, at) + unmet[at] == needs[at].remaining }
       invariant every share in shares { share.fits(needs, capacities) }
       invariant every entry in open.items() { is_open(entry.0, entry.2, needs, cell) }
       invariant every share in shares {

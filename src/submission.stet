@@ -77,15 +77,15 @@ pub fn Queue.submit_all(edit self, jobs: [Job]) -> List<JobId> fails Refusal {
   var draft = @draft(@bookings())
   draft.next_id = JobId(id_after(Int(@next_id), jobs.size))
   proof unfinished_work_fits(self, draft.bookings)
-  var ids = List<JobId>(), total = draft.tasks.sum(task => task.work)
+  var ids = List<JobId>(), total = draft.tasks.sum(task => task.remaining)
   for at, job in jobs {
     invariant @could_add(jobs[..at]) and draft.tasks == @tasks_with(jobs[..at])
-    invariant total == draft.tasks.sum(task => task.work)
+    invariant total == draft.tasks.sum(task => task.remaining)
     invariant total
-      == @plan.tasks.sum(task => task.work) + jobs[..at].sum(done => max(done.work, 0))
+      == @plan.tasks.sum(task => task.remaining) + jobs[..at].sum(done => max(done.work, 0))
     invariant every id: JobId {
-      work_of(draft.tasks, id)
-        == work_of(@plan.tasks, id) + (jobs[..at].get(Int(id) - Int(@next_id))?.work else 0)
+      remaining_of(draft.tasks, id)
+        == remaining_of(@plan.tasks, id) + (jobs[..at].get(Int(id) - Int(@next_id))?.work else 0)
     }
 
     release = max(job.release, @now)
@@ -98,7 +98,14 @@ pub fn Queue.submit_all(edit self, jobs: [Job]) -> List<JobId> fails Refusal {
     total = total.checked_add(job.work) else fail :too_much_work
 
     id = @next_id + JobId(at)
-    draft.tasks.push(Task { id, amount: job.work, work: job.work, release, deadline: job.deadline })
+    draft.tasks.push(Task {
+      id,
+      work: job.work,
+      remaining: job.work,
+      release,
+      deadline: job.deadline,
+    })
+
     ids.push(id)
   }
 

@@ -31,9 +31,11 @@ spec fn are_numbered(bookings: [Booking], next: BookingId) -> Bool {
 
 // What's left at `now` of the tasks that aren't finished.
 spec fn still_to_do(tasks: [Task], now: Tick) -> [Task] {
-  require every task in tasks { task.work == 0 or now < task.deadline }
+  require every task in tasks { task.remaining == 0 or now < task.deadline }
 
-  tasks.filter(task => task.work > 0).map(task => Task { ..task, release: max(task.release, now) })
+  tasks
+    .filter(task => task.remaining > 0)
+    .map(task => Task { ..task, release: max(task.release, now) })
 }
 
 // What's left at `now` of the bookings that aren't over.
@@ -50,16 +52,15 @@ spec fn still_to_come(bookings: [Booking], now: Tick) -> [Booking] {
 
 // Says that the task has the job's total work, and what's left at `now` of its window.
 spec fn is_part_of(task: Task, job: Job, now: Tick) -> Bool {
-  task.amount == job.work
-    and task.release == max(job.release, now)
-    and task.deadline == job.deadline
+  task.work == job.work and task.release == max(job.release, now) and task.deadline == job.deadline
 }
 
 // Replanning.
 
 // Says that the tasks' work fits in an Int, and that no interval needs more than the top speed.
 spec fn Queue.has_room_for(self, tasks: [Task], bookings: [Booking]) -> Bool {
-  tasks.sum(task => task.work) <= Int.max_value() and fit_under(tasks, bookings, @levels.top(), 1)
+  tasks.sum(task => task.remaining) <= Int.max_value()
+    and fit_under(tasks, bookings, @levels.top(), 1)
 }
 
 // Says that the plan is for just these tasks and bookings, and uses no level above the lowest one
@@ -87,20 +88,20 @@ spec fn Queue.can_become(self, draft: Draft) -> Bool {
     and draft.next_booking_id >= @next_booking_id
     and (every booking in bookings { booking.start >= @now })
     and have_time(tasks, bookings)
-    and tasks.sum(task => task.work) <= Int.max_value()
+    and tasks.sum(task => task.remaining) <= Int.max_value()
     and ids_rise(tasks)
     and Int(draft.next_id) == draft.accepted.size
     and draft.next_id >= @next_id
     and (every task in tasks {
       0 <= task.id < draft.next_id
-        and task.work <= task.amount
+        and task.remaining <= task.work
         and is_part_of(task, draft.accepted[Int(task.id)], @now)
     })
     and (every at, job in @accepted {
       draft.accepted[at].release == job.release and draft.accepted[at].deadline == job.deadline
     })
     and every at, job in draft.accepted {
-      work_done(@released, JobId(at)).equals(whole(job.work - work_of(tasks, JobId(at))))
+      work_done(@released, JobId(at)).equals(whole(job.work - remaining_of(tasks, JobId(at))))
     }
 }
 
@@ -109,8 +110,8 @@ spec fn Queue.can_become(self, draft: Draft) -> Bool {
 // The unfinished tasks, and then one for each new job, under the id that it would get.
 spec fn Queue.tasks_with(self, jobs: [Job]) -> [Task] {
   require @could_add(jobs)
-  claim result.sum(task => task.work)
-    == @plan.tasks.sum(task => task.work) + jobs.sum(job => job.work)
+  claim result.sum(task => task.remaining)
+    == @plan.tasks.sum(task => task.remaining) + jobs.sum(job => job.work)
 
   proof no_work_is_lost(@plan.tasks, @now)
 
@@ -118,8 +119,8 @@ spec fn Queue.tasks_with(self, jobs: [Job]) -> [Task] {
   earlier = jobs[..jobs.size - 1]
   added = Task {
     id: @next_id + JobId(earlier.size),
-    amount: last.work,
     work: last.work,
+    remaining: last.work,
     release: max(last.release, @now),
     deadline: last.deadline,
   }
@@ -150,7 +151,7 @@ spec fn Queue.is_right_to_refuse(self, jobs: [Job], refusal: Refusal) -> Bool {
     // A batch is refused at its first fault, so a later job's work may be negative. That mustn't
     // cancel the work of the jobs before it.
     :too_much_work =>
-      @plan.tasks.sum(task => task.work) + jobs.sum(job => max(job.work, 0)) > Int.max_value()
+      @plan.tasks.sum(task => task.remaining) + jobs.sum(job => max(job.work, 0)) > Int.max_value()
   }
 }
 
@@ -162,20 +163,20 @@ spec fn Queue.tasks_with_amount(self, id: JobId, amount: Int) -> [Task] {
 
   still_to_do(@plan.tasks, @now)
     .map(task => with_amount(task, id, amount))
-    .filter(task => task.work > 0)
+    .filter(task => task.remaining > 0)
 }
 
 spec fn with_amount(task: Task, id: JobId, amount: Int) -> Task {
-  require if task.id == id { 0 <= task.amount - task.work <= amount }
+  require if task.id == id { 0 <= task.work - task.remaining <= amount }
 
   if task.id != id { return task }
-  Task { ..task, amount, work: amount - (task.amount - task.work) }
+  Task { ..task, work: amount, remaining: amount - (task.work - task.remaining) }
 }
 
 // Says that the job is unfinished, and that the amount covers its released work.
 spec fn Queue.could_change(self, id: JobId, amount: Int) -> Bool {
   job = @accepted.get(Int(id)) else return false
-  left = work_of(@plan.tasks, id)
+  left = remaining_of(@plan.tasks, id)
   left > 0 and amount >= job.work - left
 }
 
@@ -191,7 +192,7 @@ spec fn Queue.is_right_not_to_correct(
   refusal: CorrectionRefusal,
 ) -> Bool {
   job = @accepted.get(Int(id)) else return refusal is :unknown_job(named) and named == id
-  left = work_of(@plan.tasks, id)
+  left = remaining_of(@plan.tasks, id)
   if left == 0 { return refusal is :finished(named) and named == id }
   if amount < 0 { return refusal is :no_work(given) and given == amount }
   if amount < job.work - left {
@@ -199,7 +200,7 @@ spec fn Queue.is_right_not_to_correct(
   }
 
   tasks = @tasks_with_amount(id, amount)
-  if tasks.sum(task => task.work) > Int.max_value() { return refusal is :too_much_work }
+  if tasks.sum(task => task.remaining) > Int.max_value() { return refusal is :too_much_work }
   refusal is :overload(overload) and @is_worst(overload, tasks, @bookings())
 }
 

@@ -8,8 +8,8 @@ pub type Tick = Int where it >= 0
 pub type Work = Int where it >= 0
 pub type JobId = distinct Int
 
-// What's left of a job that was accepted. `work` is the part of its `amount` that's still to do.
-pub data Task { id: JobId, amount: Work, work: Work, release: Tick, deadline: Tick }
+// A job that was accepted. As in a Job, `work` is its total. `remaining` is the part still to do.
+pub data Task { id: JobId, work: Work, remaining: Work, release: Tick, deadline: Tick }
   where release < deadline
 
 pub spec fn Task.lies_in(self, start: Int, end: Int) -> Bool {
@@ -18,11 +18,11 @@ pub spec fn Task.lies_in(self, start: Int, end: Int) -> Bool {
 
 // The work that can only be done between `start` and `end`.
 pub spec fn demand(tasks: [Task], start: Int, end: Int) -> Int {
-  tasks.sum(task => if task.lies_in(start, end) { task.work } else { 0 })
+  tasks.sum(task => if task.lies_in(start, end) { task.remaining } else { 0 })
 }
 
-pub spec fn work_of(tasks: [Task], id: JobId) -> Int {
-  tasks.sum(task => if task.id == id { task.work } else { 0 })
+pub spec fn remaining_of(tasks: [Task], id: JobId) -> Int {
+  tasks.sum(task => if task.id == id { task.remaining } else { 0 })
 }
 
 pub spec fn ids_rise(tasks: [Task]) -> Bool {
@@ -39,13 +39,13 @@ pub fn Timeline.new(tasks: [Task]) -> Timeline {
   claim never panics
   claim terminates
   claim result.is_of(tasks)
-    and result.needs.sum(need => need.amount) == tasks.sum(task => task.work)
+    and result.needs.sum(need => need.remaining) == tasks.sum(task => task.remaining)
 
   cuts = cuts_of(tasks)
   needs = tasks.map(task => Need {
     first: position(cuts, task.release),
     end: position(cuts, task.deadline),
-    amount: task.work,
+    remaining: task.remaining,
   })
 
   Timeline { cuts, needs }
@@ -88,7 +88,7 @@ pub spec fn Timeline.is_of(self, tasks: [Task]) -> Bool {
 }
 
 spec fn stands_for(need: Need, task: Task, cuts: [Tick]) -> Bool {
-  need.amount == task.work
+  need.remaining == task.remaining
     and cuts.get(need.first) == task.release
     and cuts.get(need.end) == task.deadline
 }

@@ -2,7 +2,7 @@
 
 part of busiest
 
-spec fn Region.work(self) -> Int { @needs.sum(need => need.amount) }
+spec fn Region.work(self) -> Int { @needs.sum(need => need.remaining) }
 
 // The most rounds that a region and its parts can take.
 spec fn Region.rounds(self) -> Int {
@@ -29,7 +29,7 @@ spec fn are_in(cells: [Size], first: Int, end: Int, set: CellSet) -> Bool {
 }
 
 spec fn asked_from(cells: [Size], needs: [Need], set: CellSet) -> Int {
-  needs.sum(need => if are_in(cells, need.first, need.end, set) { need.amount } else { 0 })
+  needs.sum(need => if are_in(cells, need.first, need.end, set) { need.remaining } else { 0 })
 }
 
 // The work that can only be done in the cells of `set`.
@@ -160,7 +160,7 @@ proof fn excess_is_overload(
   require every at, need in region.needs {
     needs[at].first == need.first
       and needs[at].end == need.end
-      and needs[at].amount == need.amount * ticks
+      and needs[at].remaining == need.remaining * ticks
   }
 
   require every at, cell in region.cells { capacities[at] == work * line.length(cell) }

@@ -12,7 +12,7 @@ spec fn are_sound(turns: [Turn], tasks: [Task], bookings: [Booking]) -> Bool {
 // if it's delayed by `delay` ticks.
 spec fn Plan.follows(self, moved: [Turn], tasks: [Task], delay: Int) -> Bool {
   @tasks.size == tasks.size
-    and (every at, task in tasks { planned(moved, at) + @tasks[at].work == task.work })
+    and (every at, task in tasks { planned(moved, at) + @tasks[at].remaining == task.remaining })
     and every turn in moved {
       every later in @turns.items() { turn.precedes_delayed(later, delay) }
     }

@@ -4,7 +4,7 @@ part of profile
 
 // The work that can only be done in the working time `from..to`.
 spec fn working_demand(tasks: [Task], bookings: [Booking], from: Int, to: Int) -> Int {
-  tasks.sum(task => if works_in(task, bookings, from, to) { task.work } else { 0 })
+  tasks.sum(task => if works_in(task, bookings, from, to) { task.remaining } else { 0 })
 }
 
 spec fn works_in(task: Task, bookings: [Booking], from: Int, to: Int) -> Bool {
@@ -29,7 +29,7 @@ proof fn demand_in_cells(tasks: [Task], bookings: [Booking], line: Timeline, fir
 
 proof fn no_tier_means_no_work(tasks: [Task], bookings: [Booking], line: Timeline, tiers: [Tier]) {
   require is_line_of(line, tasks, bookings), are_fast_enough(tiers, line)
-  claim if tiers.is_empty() { tasks.all(task => task.work == 0) }
+  claim if tiers.is_empty() { tasks.all(task => task.remaining == 0) }
 
   if tiers.is_empty() { prove asked_of(line.needs, span(0, line.cuts.size)) <= 0 }
 }

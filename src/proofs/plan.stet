@@ -20,7 +20,7 @@ proof fn busiest_decides(
       and fit_under(tasks, bookings, interval.work, interval.working_ticks)
       and are_no_faster(tiers, interval.work, interval.working_ticks)
   } else {
-    tiers.is_empty() and tasks.all(task => task.work == 0)
+    tiers.is_empty() and tasks.all(task => task.remaining == 0)
   }
 
   claim fit_under(tasks, bookings, speed, 1) == covers(speed, busiest)
@@ -131,14 +131,15 @@ proof fn count_runs(
   require every run in added { run.job == id }
   require do_the_same(both, earlier + added)
   require every job: JobId {
-    work_done(earlier, job)
-      .equals(whole(work_of(before, job) - work_of(after, job) - if job == id { work } else { 0 }))
+    work_done(earlier, job).equals(
+      whole(remaining_of(before, job) - remaining_of(after, job) - if job == id { work } else { 0 })
+    )
   }
 
   claim do_the_difference(both, before, after)
 
   prove every job: JobId {
-    work_done(both, job).equals(whole(work_of(before, job) - work_of(after, job)))
+    work_done(both, job).equals(whole(remaining_of(before, job) - remaining_of(after, job)))
   } by {
     gain = if job == id { work } else { 0 }
     only_one_job_gains(added, id, work, job)
@@ -147,7 +148,7 @@ proof fn count_runs(
       added,
       both,
       job,
-      work_of(before, job) - work_of(after, job) - gain,
+      remaining_of(before, job) - remaining_of(after, job) - gain,
       gain,
     )
   }

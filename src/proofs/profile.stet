@@ -34,7 +34,7 @@ pub proof fn no_schedule_is_slower(
 // Each task gets its work inside its window.
 pub spec fn serves(schedule: [Piece], tasks: [Task], denominator: Int) -> Bool {
   every at, task in tasks {
-    work_for(schedule, at) == task.work * denominator
+    work_for(schedule, at) == task.remaining * denominator
       and stays_between(schedule, at, task.release * denominator, task.deadline * denominator)
   }
 }

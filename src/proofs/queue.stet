@@ -20,13 +20,13 @@ proof fn unfinished_work_fits(queue: Queue, bookings: [Booking]) {
   }
 
   prove every task in tasks { uptime(bookings, task.release, task.deadline) > 0 } by {
-    prove task.work <= demand(tasks, task.release, task.deadline)
+    prove task.remaining <= demand(tasks, task.release, task.deadline)
   }
 }
 
 proof fn no_work_is_lost(tasks: [Task], now: Tick) {
-  require every task in tasks { task.work == 0 or now < task.deadline }
-  claim still_to_do(tasks, now).sum(task => task.work) == tasks.sum(task => task.work)
+  require every task in tasks { task.remaining == 0 or now < task.deadline }
+  claim still_to_do(tasks, now).sum(task => task.remaining) == tasks.sum(task => task.remaining)
   decreases tasks.size
 
   if tasks.size > 0 { no_work_is_lost(tasks[..tasks.size - 1], now) }
@@ -40,25 +40,26 @@ proof fn one_task_changes(queue: Queue, id: JobId, amount: Int, at: Int) {
   require before[at].id == id
 
   spec after = queue.tasks_with_amount(id, amount)
-  spec work = before[at].work + amount - before[at].amount
+  spec remaining = before[at].remaining + amount - before[at].work
   claim after
-    == if work == 0 {
+    == if remaining == 0 {
       before[..at] + before[at + 1..]
     } else {
-      before[..at] + [Task { ..before[at], amount, work }] + before[at + 1..]
+      before[..at] + [Task { ..before[at], work: amount, remaining }] + before[at + 1..]
     }
 
-  claim after.sum(task => task.work) == before.sum(task => task.work) + work - before[at].work
-  claim if work <= before[at].work {
+  claim after.sum(task => task.remaining)
+    == before.sum(task => task.remaining) + remaining - before[at].remaining
+  claim if remaining <= before[at].remaining {
     every start: Tick {
       every end: Tick { demand(after, start, end) <= demand(before, start, end) }
     }
   }
 
-  changed = before[..at] + [Task { ..before[at], amount, work }] + before[at + 1..]
+  changed = before[..at] + [Task { ..before[at], work: amount, remaining }] + before[at + 1..]
   prove before.map(task => with_amount(task, id, amount)) == changed
-  prove before[..at].filter(task => task.work > 0) == before[..at]
-  prove before[at + 1..].filter(task => task.work > 0) == before[at + 1..]
+  prove before[..at].filter(task => task.remaining > 0) == before[..at]
+  prove before[at + 1..].filter(task => task.remaining > 0) == before[at + 1..]
 }
 
 proof fn window_is_the_jobs(run: Run, tasks: [Task], jobs: [Job], now: Tick) {
