@@ -160,7 +160,7 @@ fn Queue.plan_around(edit self, take bookings: List<Booking>, next_booking_id: B
   claim never panics
   claim terminates
 
-  var draft = @draft(bookings)
+  var draft = @draft(@unfinished(), bookings)
   draft.next_booking_id = next_booking_id
   for task in draft.tasks {
     prove 0 < task.remaining <= demand(draft.tasks, task.release, task.deadline)

@@ -71,9 +71,8 @@ pub fn Queue.correct(edit self, id: JobId, amount: Int) fails CorrectionRefusal 
   if left == 0 { fail :finished(id) }
   if amount < 0 { fail :no_work(amount) }
 
-  var draft = @draft(@bookings())
-  proof unfinished_work_fits(self, draft.bookings)
-  edit tasks = draft.tasks
+  proof unfinished_work_fits(self, @bookings())
+  var tasks = @unfinished()
   at = tasks.partition_point(task => task.id < id)
   prove tasks[at].id == id and tasks[at].remaining == left
   proof if @could_change(id, amount) { one_task_changes(self, id, amount, at) }
@@ -98,6 +97,7 @@ pub fn Queue.correct(edit self, id: JobId, amount: Int) fails CorrectionRefusal 
       == if other == id { remaining } else { remaining_of(@plan.tasks, other) }
   }
 
+  var draft = @draft(tasks, @bookings())
   spec corrected = Job { ..@accepted[Int(id)], work: amount }
   draft.accepted = proof_only(@accepted[..Int(id)] + [corrected] + @accepted[Int(id) + 1..])
   @replan(draft) catch overload { fail :overload(overload) }

@@ -14,11 +14,11 @@ type Draft {
   accepted: ProofOnly<List<Job>>,
 }
 
-// Returns a draft of the unfinished work, with just these bookings in force.
-fn Queue.draft(self, take bookings: List<Booking>) -> Draft {
+// Returns a draft with just these tasks and bookings, and the rest as it is in the queue.
+fn Queue.draft(self, take tasks: List<Task>, take bookings: List<Booking>) -> Draft {
   calendar = Calendar(bookings)
   Draft {
-    tasks: @unfinished(),
+    tasks,
     bookings,
     calendar,
     next_id: @next_id,

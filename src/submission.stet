@@ -74,7 +74,7 @@ pub fn Queue.submit_all(edit self, jobs: [Job]) -> List<JobId> fails Refusal {
 
   if jobs.is_empty() { return [] }
 
-  var draft = @draft(@bookings())
+  var draft = @draft(@unfinished(), @bookings())
   draft.next_id = JobId(id_after(Int(@next_id), jobs.size))
   proof unfinished_work_fits(self, draft.bookings)
   var ids = List<JobId>(), total = draft.tasks.sum(task => task.remaining)
