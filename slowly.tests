@@ -25,7 +25,7 @@ test "huge and tiny numbers may be mixed" {
   expect owed.all(work => work == Fraction(0))
 }
 
-type Pause = Int where 0 <= it <= 5
+type Wait = Int where 0 <= it <= 5
 type Offset = Int where -2 <= it <= 16
 type Length = Int where 0 <= it <= 5
 type Age = Int where 0 <= it <= 4
@@ -33,7 +33,7 @@ type Change = Int where -12 <= it <= 24
 
 type Step =
   | submit(Sketch)
-  | wait(Pause)
+  | wait(Wait)
   | step_back(Size)
   | book(List<(Offset, Length)>)
   | lift(Age)
@@ -304,11 +304,11 @@ fn any_arrival(edit rng: random.Rng, ticks: Int) -> Step {
   })
 }
 
-test "the rules hold through any arrivals, bookings, corrections and pauses" (steps: List<Step>) {
+test "the rules hold through any arrivals, bookings, corrections and waits" (steps: List<Step>) {
   _ = check_session([2, 3, 7, 12], steps)
 }
 
-test "the rules hold through a long run that replans on every tick" {
+test "the rules hold through a long session that replans on every tick" {
   var steps = List<Step>(), rng = random.new(1)
   for _ in 0..600 {
     steps.push(any_arrival(edit rng, ticks: 4))
@@ -319,7 +319,7 @@ test "the rules hold through a long run that replans on every tick" {
   expect 300 < ledger.jobs.size < 600
 }
 
-test "the rules hold through a long run that books and lifts downtime" {
+test "the rules hold through a long session that books and lifts downtime" {
   var rng = random.new(each(0..4))
   steps = List<Step>.filled_by(600, _ => match rng.below(6) {
     0 | 1 => any_arrival(edit rng, ticks: 6)
@@ -334,7 +334,7 @@ test "the rules hold through a long run that books and lifts downtime" {
   expect ledger.jobs.size > 100 and ledger.booking_count > 25
 }
 
-test "the rules hold through a long run that corrects jobs around downtime" {
+test "the rules hold through a long session that corrects jobs around downtime" {
   var rng = random.new(each(0..4))
   steps = List<Step>.filled_by(600, _ => match rng.below(10) {
     0 | 1 => any_arrival(edit rng, ticks: 3)
@@ -349,12 +349,12 @@ test "the rules hold through a long run that corrects jobs around downtime" {
 
 test "any outage can be booked, by stopping the jobs that its refusals name" (
   sketches: List<Sketch>,
-  pause: Pause,
+  elapsed: Wait,
   outage: Outage,
 ) {
   var ledger = Ledger { queue: Queue(Levels([1, 2, 4])) }
   for sketch in sketches { ledger.submit(sketch) }
-  ledger.wait(pause)
+  ledger.wait(elapsed)
 
   edit queue = ledger.queue
   start = queue.now + outage.start
@@ -376,7 +376,7 @@ test "any outage can be booked, by stopping the jobs that its refusals name" (
 
 test "advancing in steps does just what was announced" (
   sketches: List<Sketch>,
-  pauses: List<Pause>,
+  waits: List<Wait>,
   outages: List<Outage>,
 ) {
   var queue = Queue(Levels([2, 3, 7, model.enough_speed(sketches.size)]))
@@ -400,7 +400,7 @@ test "advancing in steps does just what was announced" (
   announced = queue.upcoming()
 
   var pieces = List<Run>(), joined = List<Run>()
-  for ticks in pauses { pieces.append(queue.advance_to(queue.now + ticks)) }
+  for ticks in waits { pieces.append(queue.advance_to(queue.now + ticks)) }
   for run in pieces + queue.upcoming() {
     if joined.last() is some(last)
         and (last.job, last.speed, last.end) == (run.job, run.speed, run.start) {

@@ -39,7 +39,10 @@ pub fn blame(needs: [Need], capacities: [Amount]) -> List<Bool> {
   claim never panics
   claim terminates
 
-  trial = share_out(needs, capacities, needs.map(_ => ()))
+  // The same cells are blamed however ties are settled, so every need gets the same rank. An empty
+  // one takes no room, and no time to compare.
+  equal_ranks = needs.map(_ => ())
+  trial = share_out(needs, capacities, equal_ranks)
   count = capacities.size
 
   // Blame only spreads backward in time, since a need that took another's cell ends no later.
@@ -76,7 +79,7 @@ pub fn blame(needs: [Need], capacities: [Amount]) -> List<Bool> {
   }
 
   var is_blamed = List.filled(count, false), blamed_from = count
-  spec var until = count  // The end of the run of cells that's being blamed.
+  spec var until = count  // The end of the span of cells that's being blamed.
   for cell in reverse 0..count {
     invariant is_blamed.size == count and cell <= until <= count and blamed_from >= 0
     invariant if blamed_from < cell {
@@ -103,7 +106,7 @@ pub fn blame(needs: [Need], capacities: [Amount]) -> List<Bool> {
     spec until = if blamed_from <= cell { until } else { cell + 1 }
     blamed_from = min(blamed_from, short_from[cell])
     if blamed_from <= cell {
-      // The run is used up by needs that end inside it, so only their starts can widen it.
+      // The span is used up by needs that end inside it, so only their starts can widen it.
       prove trial.crowds(blamed_from, until, needs, capacities)
       is_blamed[cell] = true
       blamed_from = min(blamed_from, used_from[cell])

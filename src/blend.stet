@@ -52,7 +52,7 @@ pub fn Blend.runs(self, job: JobId, from: Work, to: Work) -> List<Run> {
     run.start.is_between(@start, @end) and run.end.is_between(@start, @end)
   }
 
-  claim go_forward(result) and every run in result { @keeps_to(run, from, to) }
+  claim go_forward(result) and every run in result { @encloses(run, from, to) }
 
   // The fast part lasts `extra / gap` ticks, and so does `fast_work / gap` of the work.
   gap = @fast - @slow
@@ -61,7 +61,7 @@ pub fn Blend.runs(self, job: JobId, from: Work, to: Work) -> List<Run> {
   if i128(to) * gap <= fast_work {
     run = Run { job, speed: @fast, start: @fast_moment(from), end: @fast_moment(to) }
     proof run_work(run, @start * @fast + from, @fast, @start * @fast + to, @fast, to - from, 1)
-    proof run_keeps_to(
+    proof run_is_enclosed(
       self,
       run,
       from,
@@ -78,7 +78,7 @@ pub fn Blend.runs(self, job: JobId, from: Work, to: Work) -> List<Run> {
   if i128(from) * gap >= fast_work {
     run = Run { job, speed: @slow, start: @slow_moment(from), end: @slow_moment(to) }
     proof run_work(run, slow_origin + from, @slow, slow_origin + to, @slow, to - from, 1)
-    proof run_keeps_to(self, run, from, to, slow_origin + from, @slow, slow_origin + to, @slow)
+    proof run_is_enclosed(self, run, from, to, slow_origin + from, @slow, slow_origin + to, @slow)
     return [run]
   }
 
@@ -94,8 +94,8 @@ pub fn Blend.runs(self, job: JobId, from: Work, to: Work) -> List<Run> {
   proof run_work(first, @start * @fast + from, @fast, moment, gap, before, gap)
   proof run_work(second, moment, gap, slow_origin + to, @slow, after, gap)  // The slow part.
   proof works_add_up(first, second, before, after, gap, to - from)
-  proof run_keeps_to(self, first, from, to, @start * @fast + from, @fast, moment, gap)
-  proof run_keeps_to(self, second, from, to, moment, gap, slow_origin + to, @slow)
+  proof run_is_enclosed(self, first, from, to, @start * @fast + from, @fast, moment, gap)
+  proof run_is_enclosed(self, second, from, to, moment, gap, slow_origin + to, @slow)
   [first, second]
 }
 
@@ -126,7 +126,7 @@ pub spec fn Blend.has_not_passed(self, done: Int, time: Int, per: Int) -> Bool {
 }
 
 // Says that a run stays in the time that the units `from..to` take.
-pub spec fn Blend.keeps_to(self, run: Run, from: Int, to: Int) -> Bool {
+pub spec fn Blend.encloses(self, run: Run, from: Int, to: Int) -> Bool {
   @has_reached(from, run.start.numerator.value(), run.start.denominator.value())
     and @has_not_passed(to, run.end.numerator.value(), run.end.denominator.value())
 }

@@ -120,7 +120,7 @@ pub fn find_tiers(line: Timeline) -> List<Tier> {
 fn Region.faster_than(self, work: Work, ticks: Int, line: Timeline) -> List<Bool> {
   proved require @is_on(line) and ticks > 0
   claim result.size == @cells.size and @is_busiest(@picked(result), work, ticks, line)
-  claim result.has(true) == (@overload(@picked(result), work, ticks, line) > 0)
+  claim result.has(true) == (@excess(@picked(result), work, ticks, line) > 0)
 
   // Both sides are multiplied by `ticks`, to keep them whole.
   prove every need in @needs { need.remaining <= Int.max_value() }
@@ -128,9 +128,9 @@ fn Region.faster_than(self, work: Work, ticks: Int, line: Timeline) -> List<Bool
   capacities = @cells.map(cell => Amount(i128(work) * line.ticks_in(cell)))
   is_busy = blame(needs, capacities)
   prove every set: CellSet {
-    excess(@positions(set), needs, capacities) == @overload(set, work, ticks, line)
+    excess(@positions(set), needs, capacities) == @excess(set, work, ticks, line)
   } by {
-    excess_is_overload(self, set, needs, capacities, work, ticks, line)
+    excesses_agree(self, set, needs, capacities, work, ticks, line)
   }
 
   prove marks(is_busy, @positions(@picked(is_busy)))

@@ -4,7 +4,7 @@ const last = Int.max_value()
 
 expect Calendar([]).shifts == [Shift { start: 0, end: last, delay: 0 }]
 
-test "bookings that touch, overlap or nest make one pause" {
+test "bookings that touch, overlap or nest make one gap between shifts" {
   expect Calendar(booked([(12, 13), (5, 8), (2, 5), (3, 4), (7, 9)])).shifts == [
     Shift { start: 0, end: 2, delay: 0 },
     Shift { start: 9, end: 12, delay: 7 },

@@ -75,7 +75,7 @@ pub fn Queue.correct(edit self, id: JobId, amount: Int) fails CorrectionRefusal 
   var tasks = @unfinished()
   at = tasks.partition_point(task => task.id < id)
   prove tasks[at].id == id and tasks[at].remaining == left
-  proof if @could_change(id, amount) { one_task_changes(self, id, amount, at) }
+  proof if @is_valid_correction(id, amount) { one_task_changes(self, id, amount, at) }
   if amount == tasks[at].work { return }
 
   done = tasks[at].work - left

@@ -1,6 +1,6 @@
 // Turns the ideal speeds into a timetable for the worker, and hands it out as time passes.
 
-part proofs/plan, proofs/pauses, proofs/room
+part proofs/plan, proofs/downtime, proofs/room
 
 import ./blend { Blend, do_exactly, moments_are_in_order, one_blend_is_closest, only_one_job_gains }
 import ./busiest { Tier, find_tiers }
@@ -11,7 +11,7 @@ import ./calendar {
 import ./fraction { Fraction }
 import ./levels { Levels, Speed }
 import ./profile { Interval, are_no_faster, at_most_in_turn, busiest_interval, is_true_of }
-import ./quotas { keep_to, stay_under, whole_quotas }
+import ./quotas { quotas_need_at_most, tiers_need_at_most, whole_quotas }
 import ./ratio { whole }
 import ./runs { Run, do_the_same, go_forward, join, whole_works_add_up, work_done }
 import ./sharing { Amount, Share, given, room_is_enough, share_out }
@@ -71,7 +71,7 @@ pub fn Plan.new(take tasks: List<Task>, levels: Levels, calendar: Calendar) -> P
   busiest = busiest_interval(tasks, calendar, line, tiers)
   prove every speed: Speed {
     fit_under(tasks, bookings, speed, 1) == covers(speed, busiest)
-      and if covers(speed, busiest) { stay_under(tiers, speed) }
+      and if covers(speed, busiest) { tiers_need_at_most(tiers, speed) }
   } by {
     busiest_decides(tasks, bookings, tiers, busiest, speed)
   }
@@ -116,7 +116,7 @@ pub fn Plan.new(take tasks: List<Task>, levels: Levels, calendar: Calendar) -> P
   }
 
   prove every speed in levels.speeds {
-    if keep_to(quotas, speed, line) {
+    if quotas_need_at_most(quotas, speed, line) {
       every turn in turns.items() { turn.blend.fast <= speed }
     }
   }
@@ -365,10 +365,10 @@ pub spec fn Plan.avoids(self, booking: Booking) -> Bool {
 
 // Says that nothing is planned before the moment `time / per`.
 pub spec fn Plan.starts_from(self, time: Int, per: Int) -> Bool {
-  start_from(@turns.items(), time, per)
+  all_wait_until(@turns.items(), time, per)
 }
 
-spec fn start_from(turns: [Turn], time: Int, per: Int) -> Bool {
+spec fn all_wait_until(turns: [Turn], time: Int, per: Int) -> Bool {
   every turn in turns { turn.blend.has_not_passed(turn.from, time, per) }
 }
 

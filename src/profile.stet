@@ -73,8 +73,8 @@ pub fn profile_of(tasks: [Task], calendar: Calendar) -> Profile {
   Profile { busiest, paces: in_real_time(paces, calendar) }
 }
 
-// Returns the first run of the fastest tier that only downtime breaks. No job of that tier spans
-// any other gap in it, so each run's own jobs account for its speed.
+// Returns the first span of the fastest tier that only downtime breaks. No job of that tier spans
+// any other gap in it, so each span's own jobs account for its speed.
 pub fn busiest_interval(
   tasks: [Task],
   calendar: Calendar,
@@ -103,7 +103,7 @@ pub fn busiest_interval(
   while size < cells.size and cells[size] == cells[0] + size { size += 1 }
 
   (start, end) = (line.cuts[cells[0]], line.cuts[cells[0] + size])
-  proof first_run_is_busiest(tasks, calendar.bookings, line, tiers, size)
+  proof first_span_is_busiest(tasks, calendar.bookings, line, tiers, size)
   interval = interval_of(tasks, calendar, start, end)
   proof tiers_cover_demand(
     tasks, calendar.bookings, line, tiers, interval.work, interval.working_ticks,

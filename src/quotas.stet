@@ -18,7 +18,7 @@ pub fn whole_quotas(line: Timeline, tiers: [Tier]) -> List<Amount> {
   claim result.size == line.cell_count() and every quota in result { quota <= Int.max_value() }
   claim if are_fast_enough(tiers, line) { have_room(line.needs, result) }
   claim every speed: Speed {
-    if stay_under(tiers, speed) { keep_to(result, speed, line) }
+    if tiers_need_at_most(tiers, speed) { quotas_need_at_most(result, speed, line) }
   }
 
   claim never panics
@@ -29,7 +29,7 @@ pub fn whole_quotas(line: Timeline, tiers: [Tier]) -> List<Amount> {
     invariant quotas.size == line.cell_count()
       and every quota in quotas { quota <= Int.max_value() }
     invariant every speed: Speed {
-      if stay_under(tiers, speed) { keep_to(quotas, speed, line) }
+      if tiers_need_at_most(tiers, speed) { quotas_need_at_most(quotas, speed, line) }
     }
 
     invariant every cell, quota in quotas {
@@ -51,7 +51,7 @@ pub fn whole_quotas(line: Timeline, tiers: [Tier]) -> List<Amount> {
         and given == due_after(tier, ticks)
       invariant quotas.size == earlier.size and every quota in quotas { quota <= Int.max_value() }
       invariant every speed: Speed {
-        if stay_under(tiers, speed) { keep_to(quotas, speed, line) }
+        if tiers_need_at_most(tiers, speed) { quotas_need_at_most(quotas, speed, line) }
       }
 
       invariant every other, quota in quotas {
@@ -80,10 +80,10 @@ pub fn whole_quotas(line: Timeline, tiers: [Tier]) -> List<Amount> {
   quotas
 }
 
-pub spec fn stay_under(tiers: [Tier], speed: Int) -> Bool {
+pub spec fn tiers_need_at_most(tiers: [Tier], speed: Int) -> Bool {
   every tier in tiers { tier.work <= speed * tier.ticks }
 }
 
-pub spec fn keep_to(quotas: [Amount], speed: Int, line: Timeline) -> Bool {
+pub spec fn quotas_need_at_most(quotas: [Amount], speed: Int, line: Timeline) -> Bool {
   every cell, quota in quotas { quota <= speed * line.length(cell) }
 }

@@ -57,7 +57,7 @@ pub spec fn are_within(needs: [Need], count: Int) -> Bool {
   every need in needs { need.first < need.end <= count }
 }
 
-// Says that no run of cells is asked for more than it holds.
+// Says that no span of cells is asked for more than it holds.
 pub spec fn have_room(needs: [Need], capacities: [Amount]) -> Bool {
   every end in 0..=capacities.size {
     every first in 0..end {

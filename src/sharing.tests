@@ -23,7 +23,7 @@ test "a need gets nothing after its end" {
   expect share_out([Need { first: 0, end: 1, remaining: 5 }], [2, 9], [0]).unmet == [3]
 }
 
-test "all needs are met unless a run of cells is asked for more than it holds" (
+test "all needs are met unless a span of cells is asked for more than it holds" (
   wanted: List<(Cell, Cell, Small)>,
   sizes: [Small; 5],
 ) {

@@ -79,7 +79,7 @@ pub fn Queue.submit_all(edit self, jobs: [Job]) -> List<JobId> fails Refusal {
   proof unfinished_work_fits(self, draft.bookings)
   var ids = List<JobId>(), total = draft.tasks.sum(task => task.remaining)
   for at, job in jobs {
-    invariant @could_add(jobs[..at]) and draft.tasks == @tasks_with(jobs[..at])
+    invariant @are_valid_jobs(jobs[..at]) and draft.tasks == @tasks_with(jobs[..at])
     invariant total == draft.tasks.sum(task => task.remaining)
     invariant total
       == @plan.tasks.sum(task => task.remaining) + jobs[..at].sum(done => max(done.work, 0))

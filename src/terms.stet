@@ -109,7 +109,7 @@ spec fn Queue.can_become(self, draft: Draft) -> Bool {
 
 // The unfinished tasks, and then one for each new job, under the id that it would get.
 spec fn Queue.tasks_with(self, jobs: [Job]) -> [Task] {
-  require @could_add(jobs)
+  require @are_valid_jobs(jobs)
   claim result.sum(task => task.remaining)
     == @plan.tasks.sum(task => task.remaining) + jobs.sum(job => job.work)
 
@@ -129,7 +129,7 @@ spec fn Queue.tasks_with(self, jobs: [Job]) -> [Task] {
 }
 
 // Says that each job has some work, a working tick, and an id to be given.
-spec fn Queue.could_add(self, jobs: [Job]) -> Bool {
+spec fn Queue.are_valid_jobs(self, jobs: [Job]) -> Bool {
   Int(@next_id) + jobs.size <= Int.max_value()
     and every job in jobs { job.work > 0 and @has_time_for(job) }
 }
@@ -140,12 +140,13 @@ spec fn Queue.has_time_for(self, job: Job) -> Bool {
 }
 
 spec fn Queue.can_submit(self, jobs: [Job]) -> Bool {
-  @could_add(jobs) and @has_room_for(@tasks_with(jobs), @bookings())
+  @are_valid_jobs(jobs) and @has_room_for(@tasks_with(jobs), @bookings())
 }
 
 spec fn Queue.is_right_to_refuse(self, jobs: [Job], refusal: Refusal) -> Bool {
   match refusal {
-    :overload(overload) => @could_add(jobs) and @is_worst(overload, @tasks_with(jobs), @bookings())
+    :overload(overload) =>
+      @are_valid_jobs(jobs) and @is_worst(overload, @tasks_with(jobs), @bookings())
     :no_work(job) => jobs.has(job) and job.work <= 0
     :no_time(job) => jobs.has(job) and not @has_time_for(job)
     // A batch is refused at its first fault, so a later job's work may be negative. That mustn't
@@ -159,7 +160,7 @@ spec fn Queue.is_right_to_refuse(self, jobs: [Job], refusal: Refusal) -> Bool {
 
 // The unfinished tasks, once the job `id` has `amount` of work in all.
 spec fn Queue.tasks_with_amount(self, id: JobId, amount: Int) -> [Task] {
-  require @could_change(id, amount)
+  require @is_valid_correction(id, amount)
 
   still_to_do(@plan.tasks, @now)
     .map(task => with_amount(task, id, amount))
@@ -174,14 +175,14 @@ spec fn with_amount(task: Task, id: JobId, amount: Int) -> Task {
 }
 
 // Says that the job is unfinished, and that the amount covers its released work.
-spec fn Queue.could_change(self, id: JobId, amount: Int) -> Bool {
+spec fn Queue.is_valid_correction(self, id: JobId, amount: Int) -> Bool {
   job = @accepted.get(Int(id)) else return false
   left = remaining_of(@plan.tasks, id)
   left > 0 and amount >= job.work - left
 }
 
 spec fn Queue.can_correct(self, id: JobId, amount: Int) -> Bool {
-  @could_change(id, amount) and @has_room_for(@tasks_with_amount(id, amount), @bookings())
+  @is_valid_correction(id, amount) and @has_room_for(@tasks_with_amount(id, amount), @bookings())
 }
 
 // Says that the refusal gives the first reason that applies.

@@ -21,7 +21,7 @@ test "a booking moves the work to the working ticks" {
   expect described(queue.upcoming()) == ["job 0 at 2: 0..2", "job 0 at 2: 6..10"]
 }
 
-test "the faster level doesn't start afresh after a pause" {
+test "the faster level doesn't start afresh after downtime" {
   var queue = queue_with([])
   expect queue.book(down(2, 4)) == 0 and queue.submit(job(13, 0, 10)) == 0
   expect queue.profile().peak() == Fraction(13, 8)

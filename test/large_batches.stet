@@ -13,15 +13,15 @@ fn check(is_right: Bool, what: Str) {
 // Runs a queue to its end, and checks the runs against the jobs and the downtime that it was given.
 fn check_runs(edit queue: Queue, jobs: [Job], downtime: [Downtime] = []) {
   check(queue.advance_to(Int.min_value()).is_empty(), "a tick in the past released runs")
-  var to_come = downtime.sorted_by(pause => -pause.start)
+  var to_come = downtime.sorted_by(outage => -outage.start)
   var owed = jobs.map(job => Fraction(job.work)), reached = Fraction(queue.now)
   for run in queue.advance_to(Int.max_value()) {
     job = jobs[Int(run.job)]
     check(reached.compare(run.start) <= 0 and run.start.compare(run.end) < 0, "runs overlap")
     check(run.start.compare(Fraction(job.release)) >= 0, "a job ran early")
     check(run.end.compare(Fraction(job.deadline)) <= 0, "a job ran late")
-    while to_come.last() is some(pause) and run.end.compare(Fraction(pause.start)) > 0 {
-      check(run.start.compare(Fraction(pause.end)) >= 0, "a job ran in downtime")
+    while to_come.last() is some(outage) and run.end.compare(Fraction(outage.start)) > 0 {
+      check(run.start.compare(Fraction(outage.end)) >= 0, "a job ran in downtime")
       _ = to_come.pop()
     }
 

@@ -34,10 +34,19 @@ proof fn works_add_up(a: Run, b: Run, a_work: Int, b_work: Int, scale: Int, tota
 }
 
 // A run from `a / b` to `c / d` stays in its time, whatever terms its moments were reduced to.
-proof fn run_keeps_to(blend: Blend, run: Run, from: Int, to: Int, a: Int, b: Int, c: Int, d: Int) {
+proof fn run_is_enclosed(
+  blend: Blend,
+  run: Run,
+  from: Int,
+  to: Int,
+  a: Int,
+  b: Int,
+  c: Int,
+  d: Int,
+) {
   require b > 0, d > 0, run.start.is_ratio(a, b), run.end.is_ratio(c, d)
   require blend.has_reached(from, a, b), blend.has_not_passed(to, c, d), a * d < c * b
-  claim blend.keeps_to(run, from, to) and run.start.is_before(run.end)
+  claim blend.encloses(run, from, to) and run.start.is_before(run.end)
 }
 
 // Work that isn't yet done at `a / b`, and is done at `c / d`, puts those moments in order.

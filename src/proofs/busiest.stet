@@ -36,13 +36,13 @@ spec fn asked_from(cells: [Size], needs: [Need], set: CellSet) -> Int {
 spec fn Region.asked(self, set: CellSet) -> Int { asked_from(@cells, @needs, set) }
 
 // How far that's above what the speed `work / ticks` does there, multiplied by `ticks`.
-spec fn Region.overload(self, set: CellSet, work: Int, ticks: Int, line: Timeline) -> Int {
+spec fn Region.excess(self, set: CellSet, work: Int, ticks: Int, line: Timeline) -> Int {
   @asked(set) * ticks - work * line.time_of(@cells, set)
 }
 
 spec fn Region.is_busiest(self, set: CellSet, work: Int, ticks: Int, line: Timeline) -> Bool {
   every other: CellSet {
-    @overload(other, work, ticks, line) <= @overload(set, work, ticks, line)
+    @excess(other, work, ticks, line) <= @excess(set, work, ticks, line)
   }
 }
 
@@ -146,7 +146,7 @@ proof fn window_is_sorted_out(
   }
 }
 
-proof fn excess_is_overload(
+proof fn excesses_agree(
   region: Region,
   set: CellSet,
   needs: [Need],
@@ -166,7 +166,7 @@ proof fn excess_is_overload(
   require every at, cell in region.cells { capacities[at] == work * line.length(cell) }
 
   spec positions = region.positions(set)
-  claim excess(positions, needs, capacities) == region.overload(set, work, ticks, line)
+  claim excess(positions, needs, capacities) == region.excess(set, work, ticks, line)
 
   prove every at, need in region.needs {
     needs[at].lies_in(positions) == are_in(region.cells, need.first, need.end, set)
@@ -202,9 +202,9 @@ proof fn split_loses_nothing(
   claim every set: CellSet { region.asked(set) <= busy.asked(set) + rest.asked(set) }
 }
 
-// If not even the busiest cells are overloaded, the region's work fits at the tier's speed.
+// If not even the busiest cells have an excess, the region's work fits at the tier's speed.
 proof fn speed_is_enough(region: Region, busiest: CellSet, tier: Tier, line: Timeline) {
   require tier.cells == region.cells, region.is_busiest(busiest, tier.work, tier.ticks, line)
-  require region.overload(busiest, tier.work, tier.ticks, line) <= 0
+  require region.excess(busiest, tier.work, tier.ticks, line) <= 0
   claim every set: CellSet { region.asked(set) <= tier.work_in(set, line) }
 }

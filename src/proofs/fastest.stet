@@ -5,8 +5,8 @@ part of busiest
 spec fn Region.ticks(self, line: Timeline) -> Int { @cells.sum(cell => line.length(cell)) }
 
 // Says that the speed `work / ticks` is enough for the region.
-spec fn Region.keeps_to(self, work: Int, ticks: Int, line: Timeline) -> Bool {
-  every set: CellSet { @overload(set, work, ticks, line) <= 0 }
+spec fn Region.needs_at_most(self, work: Int, ticks: Int, line: Timeline) -> Bool {
+  every set: CellSet { @excess(set, work, ticks, line) <= 0 }
 }
 
 // Says that no cell has been cut out of the middle of a need's window.
@@ -27,12 +27,12 @@ spec fn Region.is_original(self, line: Timeline) -> Bool {
 spec fn fastest_leads(tiers: [Tier], set_aside: [Region], line: Timeline) -> Bool {
   if tiers.first() is some(first) {
     return first_is_fastest(tiers, line)
-      and every region in set_aside { region.keeps_to(first.work, first.ticks, line) }
+      and every region in set_aside { region.needs_at_most(first.work, first.ticks, line) }
   }
 
   next = set_aside.last() else return true
   next.is_original(line) and every at in 0..set_aside.size - 1 {
-    next.work() > 0 and set_aside[at].keeps_to(next.work(), next.ticks(line), line)
+    next.work() > 0 and set_aside[at].needs_at_most(next.work(), next.ticks(line), line)
   }
 }
 
@@ -55,10 +55,10 @@ proof fn faster_is_enough(
   require ticks > 0,
     its_ticks > 0,
     work * its_ticks <= more_work * ticks,
-    region.keeps_to(work, ticks, line)
-  claim region.keeps_to(more_work, its_ticks, line)
+    region.needs_at_most(work, ticks, line)
+  claim region.needs_at_most(more_work, its_ticks, line)
 
-  prove every set: CellSet { region.overload(set, more_work, its_ticks, line) <= 0 } by {
+  prove every set: CellSet { region.excess(set, more_work, its_ticks, line) <= 0 } by {
     (asked, time) = (region.asked(set), line.time_of(region.cells, set))
     prove asked * its_ticks * ticks <= more_work * time * ticks
   }
@@ -89,11 +89,10 @@ proof fn split_at_average(
   spec (work, ticks) = (region.work(), region.ticks(line))
 
   require region.is_on(line), region.splits_into(busy, rest, picked)
-  require region.is_busiest(picked, work, ticks, line),
-    region.overload(picked, work, ticks, line) > 0
+  require region.is_busiest(picked, work, ticks, line), region.excess(picked, work, ticks, line) > 0
 
   claim busy.work() * ticks > work * busy.ticks(line) and busy.ticks(line) > 0 and busy.work() > 0
-  claim rest.keeps_to(work, ticks, line)
+  claim rest.needs_at_most(work, ticks, line)
   claim busy.cells.size > 0 and rest.cells.size > 0 and ticks > 0
 
   split_loses_nothing(region, picked, busy, rest, line)
@@ -107,10 +106,10 @@ proof fn split_at_average(
   prove work >= 0 and ticks >= 0 and busy.ticks(line) >= 0
   prove busy.work() > 0
   prove busy.needs.size > 0 and busy.needs[0].end <= busy.cells.size
-  prove every set: CellSet { rest.overload(set, work, ticks, line) <= 0 } by {
+  prove every set: CellSet { rest.excess(set, work, ticks, line) <= 0 } by {
     time_is_split(region, picked, busy, rest, set, line)
-    prove region.overload(set.union(picked), work, ticks, line)
-      <= region.overload(picked, work, ticks, line)
+    prove region.excess(set.union(picked), work, ticks, line)
+      <= region.excess(picked, work, ticks, line)
   }
 }
 
@@ -126,8 +125,7 @@ proof fn busy_part_leads(
   spec (work, ticks) = (region.work(), region.ticks(line))
 
   require region.is_on(line), region.splits_into(busy, rest, picked)
-  require region.is_busiest(picked, work, ticks, line),
-    region.overload(picked, work, ticks, line) > 0
+  require region.is_busiest(picked, work, ticks, line), region.excess(picked, work, ticks, line) > 0
   require fastest_leads(tiers, others + [region], line)
 
   claim fastest_leads(tiers, others + [rest] + [busy], line)
@@ -138,12 +136,12 @@ proof fn busy_part_leads(
   split_at_average(region, picked, busy, rest, line)
   if tiers.first() is some(first) {
     whole_region(region, line)
-    prove region.keeps_to(first.work, first.ticks, line)
-    prove region.overload(span(0, line.cuts.size), first.work, first.ticks, line) <= 0
+    prove region.needs_at_most(first.work, first.ticks, line)
+    prove region.excess(span(0, line.cuts.size), first.work, first.ticks, line) <= 0
     faster_is_enough(rest, work, ticks, first.work, first.ticks, line)
-    prove every set: CellSet { busy.overload(set, first.work, first.ticks, line) <= 0 } by {
+    prove every set: CellSet { busy.excess(set, first.work, first.ticks, line) <= 0 } by {
       time_is_split(region, picked, busy, rest, set, line)
-      prove region.overload(set.intersection(picked), first.work, first.ticks, line) <= 0
+      prove region.excess(set.intersection(picked), first.work, first.ticks, line) <= 0
     }
   } else {
     prove every set: CellSet { busy.asked(set) <= asked_of(line.needs, set) } by {
@@ -151,7 +149,7 @@ proof fn busy_part_leads(
     }
 
     prove every other in others + [rest] {
-      other.keeps_to(busy.work(), busy.ticks(line), line)
+      other.needs_at_most(busy.work(), busy.ticks(line), line)
     } by {
       faster_is_enough(other, work, ticks, busy.work(), busy.ticks(line), line)
     }
@@ -171,13 +169,13 @@ proof fn first_tier_leads(
     tier.work == region.work(),
     tier.ticks == region.ticks(line)
   require region.is_busiest(busiest, tier.work, tier.ticks, line)
-  require region.overload(busiest, tier.work, tier.ticks, line) <= 0
+  require region.excess(busiest, tier.work, tier.ticks, line) <= 0
   require fastest_leads(tiers, others + [region], line)
   claim fastest_leads(tiers + [tier], others, line)
 
   whole_region(region, line)
   if tiers.first() is some(first) {
-    prove region.keeps_to(first.work, first.ticks, line)
+    prove region.needs_at_most(first.work, first.ticks, line)
   } else {
     start = tier.cells[0]
     prove every end in start..line.cuts.size {

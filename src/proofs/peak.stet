@@ -34,8 +34,8 @@ proof fn no_tier_means_no_work(tasks: [Task], bookings: [Booking], line: Timelin
   if tiers.is_empty() { prove asked_of(line.needs, span(0, line.cuts.size)) <= 0 }
 }
 
-// The time in a run of cells that has no gap.
-proof fn time_of_run(cells: [Size], size: Int, line: Timeline) {
+// The time in a span of cells that has no gap.
+proof fn time_of_span(cells: [Size], size: Int, line: Timeline) {
   require line.has_cells(cells), 0 <= size <= cells.size, cells.size > 0
   require every at in 0..size { cells[at] == cells[0] + at }
   claim line.time_of(cells, span(cells[0], cells[0] + size))
@@ -49,7 +49,7 @@ proof fn time_of_run(cells: [Size], size: Int, line: Timeline) {
   prove line.time_of(cells[size..], span(cells[0], cells[0] + size)) == 0
 }
 
-proof fn first_run_is_busiest(
+proof fn first_span_is_busiest(
   tasks: [Task],
   bookings: [Booking],
   line: Timeline,
@@ -68,7 +68,7 @@ proof fn first_run_is_busiest(
   claim work > 0 and are_no_faster(tiers, work, end - start)
 
   demand_in_cells(tasks, bookings, line, cells[0], cells[0] + size)
-  time_of_run(cells, size, line)
+  time_of_span(cells, size, line)
   prove not cells.has(cells[0] + size)
 }
 

@@ -24,7 +24,7 @@ proof fn busiest_decides(
   }
 
   claim fit_under(tasks, bookings, speed, 1) == covers(speed, busiest)
-  claim if covers(speed, busiest) { stay_under(tiers, speed) }
+  claim if covers(speed, busiest) { tiers_need_at_most(tiers, speed) }
 
   if busiest is some(interval) and covers(speed, busiest) {
     ticks = interval.working_ticks
@@ -57,7 +57,7 @@ proof fn later_turns_wait(turn: Turn, later: [Turn], time: Int, per: Int) {
     turn.blend.has_not_passed(turn.to, time, per)
   }
 
-  claim if turn.blend.has_not_passed(turn.to, time, per) { start_from(later, time, per) }
+  claim if turn.blend.has_not_passed(turn.to, time, per) { all_wait_until(later, time, per) }
 
   if turn.blend.has_not_passed(turn.to, time, per) {
     moments_are_in_order(turn.blend, turn.to, time, per, turn.blend.end, 1)
@@ -66,7 +66,7 @@ proof fn later_turns_wait(turn: Turn, later: [Turn], time: Int, per: Int) {
 
 // A turn's runs, `more`, fit between the `earlier` runs and the `later` turns.
 proof fn runs_fit_in(turn: Turn, more: [Run], earlier: [Run], later: [Turn], tick: Tick) {
-  require every run in more { turn.blend.keeps_to(run, turn.from, turn.to) }
+  require every run in more { turn.blend.encloses(run, turn.from, turn.to) }
   require go_forward(earlier), go_forward(more), more.size > 0
   require turn.blend.has_reached(turn.to, tick, 1), every next in later { turn.precedes(next) }
   require if earlier.last() is some(last) {
@@ -75,10 +75,10 @@ proof fn runs_fit_in(turn: Turn, more: [Run], earlier: [Run], later: [Turn], tic
 
   spec end = more[more.size - 1].end
   claim go_forward(earlier + more)
-  claim start_from(later, end.numerator.value(), end.denominator.value())
+  claim all_wait_until(later, end.numerator.value(), end.denominator.value())
   claim every since: Tick {
     if turn.blend.has_not_passed(turn.from, since, 1) {
-      start_from(later, since, 1) and every run in more { run.lies_in(since, tick) }
+      all_wait_until(later, since, 1) and every run in more { run.lies_in(since, tick) }
     }
   } by {
     if turn.blend.has_not_passed(turn.from, since, 1) {

@@ -36,7 +36,7 @@ proof fn no_work_is_lost(tasks: [Task], now: Tick) {
 proof fn one_task_changes(queue: Queue, id: JobId, amount: Int, at: Int) {
   spec before = still_to_do(queue.plan.tasks, queue.now)
 
-  require queue.could_change(id, amount), ids_rise(before), 0 <= at < before.size
+  require queue.is_valid_correction(id, amount), ids_rise(before), 0 <= at < before.size
   require before[at].id == id
 
   spec after = queue.tasks_with_amount(id, amount)

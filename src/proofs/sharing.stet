@@ -42,7 +42,7 @@ pub proof fn unmet_is_excess(sharing: Sharing, needs: [Need], capacities: [Amoun
     == taken_inside(sharing.shares, set, capacities.size)
 }
 
-// Every need is met, unless a run of cells is asked for more than it holds.
+// Every need is met, unless a span of cells is asked for more than it holds.
 pub proof fn room_is_enough(sharing: Sharing, needs: [Need], capacities: [Amount]) {
   require sharing.is_by_deadline(needs, capacities), are_within(needs, capacities.size)
   require have_room(needs, capacities)
@@ -54,7 +54,7 @@ pub proof fn room_is_enough(sharing: Sharing, needs: [Need], capacities: [Amount
 }
 
 // A need went short, and the cells from `first` to its end are crowded. Widening them to take in
-// each need that used one ends with a run that's asked for too much.
+// each need that used one ends with a span that's asked for too much.
 proof fn crowd_has_room(
   sharing: Sharing,
   needs: [Need],

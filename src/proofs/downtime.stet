@@ -58,7 +58,7 @@ proof fn shift_avoids_downtime(turn: Turn, shift: Shift, bookings: [Booking]) {
 }
 
 proof fn runs_avoid_downtime(turn: Turn, runs: [Run]) {
-  require every run in runs { turn.blend.keeps_to(run, turn.from, turn.to) }
+  require every run in runs { turn.blend.encloses(run, turn.from, turn.to) }
   claim every booking: Booking {
     if turn.avoids(booking) {
       every run in runs { run.avoids(booking) }
