@@ -66,14 +66,7 @@ fn Ledger.check_overload(self, overload: Overload, tasks: [Task], bookings: [Boo
 fn Ledger.submit(edit self, sketch: Sketch) {
   release = @queue.now + sketch.start
   job = Job { work: sketch.work, release, deadline: release + sketch.length }
-  task = Task {
-    id: JobId(@jobs.size),
-    work: job.work,
-    remaining: job.work,
-    release,
-    deadline: job.deadline,
-  }
-
+  task = model.new_task(@jobs.size, job.work, release, job.deadline)
   before = copy @queue
   id = @queue.submit(job) catch refusal {
     if refusal is :overload(overload) {
