@@ -1,16 +1,16 @@
 # slowly
 
-This Stet package is a deadline queue that also chooses the worker's speed. Running a processor, pump
-or uplink twice as fast often costs far more than twice as much, so the queue finishes every job on
-time at the gentlest pace. You tell it the jobs, and it tells you which to run, when and how fast. It
-reads no clock, and runs nothing itself.
+This Stet package is a deadline queue that also chooses the worker's speed. Running a processor,
+pump or uplink twice as fast often costs far more than twice as much, so the queue finishes every
+job on time at the gentlest pace. You tell it the jobs, and it tells you which to run, when and how
+fast. It reads no clock, and runs nothing itself.
 
 ## How it works
 
-Time is counted in *ticks*. A *job* has an amount of work, and a *window* in which to do it, from its
-release to its deadline. One worker does the jobs, and may interrupt one for another. The speeds that
-you permit, in work per tick, are its *levels*, and it may always stop. You choose the units. Work,
-ticks and levels are whole numbers, so for a level of 1.5, count work in halves.
+Time is counted in *ticks*. A *job* has an amount of work, and a *window* in which to do it, from
+its release to its deadline. One worker does the jobs, and may interrupt one for another. The speeds
+that you permit, in work per tick, are its *levels*, and it may always stop. You choose the units.
+Work, ticks and levels are whole numbers, so for a level of 1.5, count work in halves.
 
 A *booking* sets aside *downtime*, when the worker can't work, and a *working tick* is one that no
 booking covers. An interval's *demand per tick* is the work of the jobs whose windows lie in it,
@@ -24,8 +24,8 @@ goes first.
 
 ## Getting started
 
-Add the package with `stet add DIR local/slowly`, where DIR is this folder. Then make a queue, submit
-jobs as they arrive, and advance its clock to get the runs.
+Add the package with `stet add DIR local/slowly`, where DIR is this folder. Then make a queue,
+submit jobs as they arrive, and advance its clock to get the runs.
 
 ```stet
 import local/slowly { Job, Levels, Queue }
@@ -87,9 +87,9 @@ For a longer example, demo/main.stet follows a pump through a day. Build it with
 | `lift(id)` | Frees what's left of a booking, except where another covers it, and replans. If it's over or already lifted, nothing changes. |
 | `bookings()` | Lists what's still to come of each `Booking` (`id`, `start`, `end`) that's neither over nor lifted, in order of id. |
 
-A pace's speed, and a run's `start`, `end`, `ticks()` and `work()`, are exact `Fraction`s, which have
-`add`, `sub`, `mul`, `compare` and `to_float`. Blending levels and doing whole units put the worker
-ahead of or behind the ideal pace, so the peak can fall or rise as time passes.
+A pace's speed, and a run's `start`, `end`, `ticks()` and `work()`, are exact `Fraction`s, which
+have `add`, `sub`, `mul`, `compare` and `to_float`. Blending levels and doing whole units put the
+worker ahead of or behind the ideal pace, so the peak can fall or rise as time passes.
 
 Each of the examples below starts from a new queue with the levels 1, 2 and 4.
 
@@ -131,9 +131,9 @@ one kind, use them as keys, and turn one into a whole number and back.
 ## Refusals
 
 A call that's refused changes nothing, and fails with a reason that you can print or match. Any
-change but a lift can be refused as an `:overload`, which means that no schedule could stay under the
-top speed. That has the `top_speed`, and the `interval` with the greatest demand per tick, with its
-`start`, `end`, `working_ticks`, `work` and `jobs`.
+change but a lift can be refused as an `:overload`, which means that no schedule could stay under
+the top speed. That has the `top_speed`, and the `interval` with the greatest demand per tick, with
+its `start`, `end`, `working_ticks`, `work` and `jobs`.
 
 **Submitting** fails with a `Refusal`. The jobs are checked in turn, each for these faults in this
 order, and only then is the whole batch checked for an overload.
